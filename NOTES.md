@@ -1,0 +1,34 @@
+# Notes
+
+## Open questions for the owner
+Each has the answer that the app gives today.
+
+- **What is the middle of an even number of estimates?** Halfway between the two middle ones, with no rounding.
+- **Does "revise once" mean once for each question, or once for the paper?** Once for each question. In round one a judge can still correct or clear an entry, and their first estimate is what's there when the chair closes it.
+- **May the chair see estimates early?** No. The brief only hides them from other judges, but a chair who saw them could close a round when the figures suited them.
+- **What if a judge doesn't finish round one?** The chair is warned, and may close it once every question has an estimate. Each middle comes from the estimates that were given. The judge can't fill a gap in round two, since by then they've seen the others'.
+- **How is disagreement measured?** By how far a question's estimates lie from its middle, on average. So a split panel counts for more than one stray estimate does, and a question's points don't count.
+- **Who takes over if a chair leaves?** Nobody. Their papers wait until an admin gives them back their account and role, since an admin who could take a paper over could read any exam.
+
+## Who may see and do what
+- **A judge** sees the papers whose panel they're on, once round one has opened. They give and revise their own estimates. When a round has closed they see its estimates and reasons, without names.
+- **A chair** starts papers and invites judges. On their own papers they list the questions, choose the panel, and open and close the rounds. They see how far each judge has got, and when a round has closed, who said what. They can be a judge of another chair's paper.
+- **An admin** is a chair who also gives out roles. That shows them nobody else's papers.
+- **Anyone else** sees nothing. Accounts are by invitation.
+
+## Rules that must always hold
+1. Nobody sees another person's estimate, or their revision, until the chair closes its round.
+2. Only a paper's chair and its panel see its questions.
+3. Only a paper's chair changes the paper, its questions or its panel, and they're never on that panel.
+4. A paper only moves forward. No round is skipped or reopened, and only a draft can be deleted.
+5. The questions and their points can't change once round one has opened.
+6. The panel can't change once round one has closed, and a judge who has given an estimate can't be taken off it.
+7. A first estimate is given or changed only by its judge, and only in round one.
+8. An estimate is revised only by its judge, only in round two, and only once.
+9. A judge's first estimate stands unless they revise it.
+10. Round one doesn't close while a question has no estimate.
+11. The pass mark is the sum of each question's points times its middle estimate out of a hundred, rounded up to a whole point once, at the end.
+12. The pass mark is never more than the paper is worth.
+
+## Other rules
+- A question is worth a whole number of points, from 1 to 1,000. An estimate is a whole number from 0 to 100.
