@@ -1,0 +1,30 @@
+import test_tabs { css }
+import server/scenarios
+import ./main { play }
+import ./people { invited }
+
+with scenarios
+
+test "a chair starts papers, and sees the newest first" with test_tabs {
+  play(() => {
+    tab = invited("Chair", :staff).0.open_tab("/")
+    expect tab.has_text(css(".empty"), "You have no papers yet.")
+    for title in ["Biology", "Physics"] {
+      tab.click("New paper")
+      tab.type("Title", title)
+      tab.click("Create")
+      tab.click("Papers")
+    }
+
+    expect tab.texts(css("li h3")) == ["Physics", "Biology"]
+  })
+}
+
+test "a judge can't start a paper" with test_tabs {
+  play(() => {
+    (ann, _) = invited("Ann")
+    expect not ann.open_tab("/").is_visible("New paper")
+    creating = Server.papers.create(Details { title: "Biology", profile: "" })
+    expect ann.send(creating) fails e and e.kind is :forbidden
+  })
+}
