@@ -5,6 +5,13 @@
 
 :root { --font-heading: "Iowan Old Style", Charter, "Palatino Linotype", Georgia, serif }
 
+.top { align-items: start }
+.with-sidebar { display: grid; gap: 2rem; grid-template-columns: minmax(0, 1fr); align-items: start }
+
+@media (min-width: 60rem) {
+  .with-sidebar { grid-template-columns: minmax(0, 1fr) 21rem }
+}
+
 .sign-in { width: 100%; max-width: 24rem; margin-inline: auto }
 .signed-out { visibility: hidden }
 .sign-in-again { width: 26rem; border: 0; background: none; box-shadow: none }

@@ -7,7 +7,7 @@ with scenarios
 
 test "a chair starts papers, and sees the newest first" with test_tabs {
   play(() => {
-    tab = invited("Chair", :staff).0.open_tab("/")
+    tab = invited("Chair", :chair).0.open_tab("/")
     expect tab.has_text(css(".empty"), "You have no papers yet.")
     for title in ["Biology", "Physics"] {
       tab.click("New paper")

@@ -23,7 +23,7 @@ pub view VisitorLayout(children: view()) in Layout { <main class="flow narrow">c
 // Goes around the screens that need an account.
 pub view Shell(children: view()) in Layout {
   live name = await Server.account.my_name()
-  live is_staff = await Server.account.is_staff()
+  live is_chair = await Server.account.is_chair()
   live section = router.segments().first() else "papers"
 
   task live { await Server.follow_changes() }
@@ -35,7 +35,7 @@ pub view Shell(children: view()) in Layout {
         <a href="/" aria-current={if @section == "papers" { "page" }}>
           <Icon name={icons.files}/>"Papers"
         </a>
-        if @is_staff {
+        if @is_chair {
           <a href="/people" aria-current={if @section == "people" { "page" }}>
             <Icon name={icons.users}/>"People"
           </a>

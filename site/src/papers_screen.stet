@@ -7,13 +7,13 @@ import ./layout { Field, Shell }
 
 view PapersScreen() at "/" in Shell {
   live listed = await Server.papers.list()
-  live is_staff = await Server.account.is_staff()
+  live is_chair = await Server.account.is_chair()
   var is_adding = false
 
   <title>"Your papers"</title>
   <header>
     <h1>"Your papers"</h1>
-    if @is_staff {
+    if @is_chair {
       <button class="primary" on.click={@is_adding = true}>
         <Icon name={icons.plus}/>"New paper"
       </button>
