@@ -1,9 +1,8 @@
 // The papers that someone chairs or judges.
 import server/backend { Staff, Tx, User }
 import ./access
-import ./state { Paper, State }
-
-pub type Details = state.Details
+import ./rows { Details, Paper }
+import ./state { State }
 
 pub data ListedPaper { key id: Text, title: Text }
 
@@ -16,6 +15,6 @@ export query list(user: User, db: State) -> List<ListedPaper> {
 // Returns the new paper's id.
 export mutation create(_: Staff, edit db: State, edit tx: Tx, details: Details) -> Text {
   id = tx.new_id()
-  db.papers.insert(id, Paper { chair_id: tx.user_id, details })
+  db.papers.insert(id, Paper { chair_id: tx.user_id, details, stage: :draft, since: tx.now })
   id
 }

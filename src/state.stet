@@ -1,22 +1,21 @@
-// What the server saves, and the rules that it follows. Rows are held in memory, and each change is
-// synced to a log on disk before the reply is sent.
+// What the server saves. Rows are held in memory, and each change is synced to a log on disk before
+// the reply is sent.
+part rules
+
 import server/members
+import server/private_rows { Private }
 import server/saved_state
 import server/store
 import ./roles { Role }
+import ./rows { Estimate, Paper, Question, Seat, Stage }
 
 // A form shows the message that follows each `where`.
 pub type UserName = Text
   where not it.is_blank() and it.char_count() <= 100, "Enter a name of up to 100 characters."
 
-pub type Title = Text
-  where not it.is_blank() and it.char_count() <= 120, "Enter a title of up to 120 characters."
-
-// The chair's description of a barely qualified candidate, so that the judges picture the same one.
-pub type Profile = Text where it.char_count() <= 2_000, "Keep this to 2,000 characters."
-
-pub data Details { title: Title, profile: Profile }
-pub data Paper { chair_id: Text, details: Details }
+pub type QuestionKey = (Text, Text)        // the paper and the question
+pub type SeatKey = (Text, Text)            // the paper and the judge
+pub type EstimateKey = (Text, Text, Text)  // the paper, the question and the judge
 
 pub data PaperIndexes { chair: store.Index<Text> }
 
@@ -24,10 +23,33 @@ pub PaperIndexes is store.Indexes<Text, Paper> {
   fn add_keys(edit self, _id: Text, paper: Paper) { @chair.add(paper.chair_id) }
 }
 
+pub data SeatIndexes { judge: store.Index<Text> }
+
+pub SeatIndexes is store.Indexes<SeatKey, Seat> {
+  fn add_keys(edit self, key: SeatKey, _seat: Seat) { @judge.add(key.1) }
+}
+
+pub data EstimateIndexes { seat: store.Index<SeatKey> }
+
+pub EstimateIndexes is store.Indexes<EstimateKey, Private<Estimate>> {
+  fn add_keys(edit self, key: EstimateKey, _row: Private<Estimate>) { @seat.add((key.0, key.2)) }
+}
+
+// Only access.stet can look inside these rows. A question's owner is its paper, and an estimate's
+// is its judge.
+pub type Questions = store.Table<QuestionKey, Private<Question>>
+pub type Estimates = store.Table<EstimateKey, Private<Estimate>, store.InMemory, EstimateIndexes>
+
 pub type State {
   // By user id. Show these to others, and not email addresses.
   pub names: store.Table<Text, UserName> = store.Table(),
   pub papers: store.Table<Text, Paper, store.InMemory, PaperIndexes> = store.Table(),
+  pub questions: Questions = store.Table(),
+  pub seats: store.Table<SeatKey, Seat, store.InMemory, SeatIndexes> = store.Table(),
+
+  // Each round has a table of its own, so a revision never overwrites a first estimate.
+  pub estimates: Estimates = store.Table(),
+  pub revisions: store.Table<EstimateKey, Private<Estimate>> = store.Table(),
 }
 
 pub State is store.Tables
@@ -43,27 +65,4 @@ pub const store_options: saved_state.Options = saved_state.Options {
     // the rest, so say that in your README.
     top_role: Role.admin.rank(),
   },
-}
-
-pub State is saved_state.Stored {
-  keeps_members = true
-  keeps_jobs = true
-  staff_role = Role.chair.rank()  // The lowest rank for an export that takes `Staff`.
-
-  // This runs after every change, whichever mutation, job or sign-up made it. If a rule is broken,
-  // nothing is saved.
-  fn rules(before: State, after: State, edit tx: saved_state.Tx) {
-    State { names, papers } = after
-
-    only_own_name = names.all_changes(before.names, (member_id, _, _) => member_id == tx.user_id)
-    tx.guard_rule(
-      "only a chair can set someone else's name",
-      only_own_name or tx.role >= Role.chair.rank(),
-    )
-
-    only_own_papers = papers.all_old_rows(before.papers, paper => paper.chair_id == tx.user_id)
-      and papers.all_new_values(before.papers, paper => paper.chair_id, id => id == tx.user_id)
-    kept_chairs = tx.keeps_rule("only its chair changes a paper", only_own_papers)
-    proved require kept_chairs
-  }
 }

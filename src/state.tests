@@ -1,30 +1,120 @@
-// These tests break each rule in `State.rules` on purpose. The mutations never do, so nothing else
-// would notice if a rule were weakened or removed. The same works for a rule that you add.
+// These tests break each rule in rules.stet on purpose. The mutations never do, so nothing else
+// would notice if a rule were weakened or removed.
+import ./rows { Details, Wording }
 
-// Returns whether the rules let `user_id` make this edit, starting from a State in which Ann has
-// one paper.
-fn is_allowed(user_id: Str, role: Int = 0, make_edit: fn(edit State)) -> Bool {
-  var before = State {}
-  before.papers.insert("1", paper_of("ann"))
+// Ann and Bo are on the panel of a paper with one question, which only Ann has estimated.
+fn sample_state(stage: Stage) -> State {
+  var db = State {}
+  db.papers.insert("paper", paper_at(stage))
+  add_question(edit db, "q1")
+  for judge_id in ["ann", "bo"] { db.seats.insert(("paper", judge_id), Seat {}) }
+  estimate(edit db, "ann", 40)
+  db
+}
+
+fn paper_at(stage: Stage, chair_id: Str = "chair") -> Paper {
+  Paper {
+    chair_id,
+    details: Details { title: "Biology", profile: "" },
+    stage,
+    since: Moment.epoch(),
+  }
+}
+
+fn add_question(edit db: State, id: Str) {
+  question = Question { position: 0, wording: Wording { text: "Why?", points: 2 } }
+  db.questions.put(("paper", id), Private("paper", question))
+}
+
+fn estimate(edit db: State, judge_id: Str, count: Int, question_id: Str = "q1") {
+  db.estimates.put(("paper", question_id, judge_id), Private(judge_id, Estimate { count }))
+}
+
+fn revise(edit db: State, judge_id: Str, count: Int) {
+  db.revisions.put(("paper", "q1", judge_id), Private(judge_id, Estimate { count }))
+}
+
+fn is_allowed(before: State, user_id: Str, role: Int = 0, make_edit: fn(edit State)) -> Bool {
   var after = copy before, tx = saved_state.fake_tx(user_id, Moment.epoch(), role)
   make_edit(edit after)
   saved_state.run_rules(before, after, edit tx)
-  tx.broken_rule is none  // It's an Error, whose text() is the rule's message, or else its name.
+  tx.broken_rule is none
+}
+
+// The stages at which the rules let this user make this edit.
+fn stages_allowing(user_id: Str, make_edit: fn(edit State)) -> List<Stage> {
+  Stage.all.filter(stage => is_allowed(sample_state(stage), user_id, make_edit))
 }
 
 test "only a chair can set someone else's name" {
-  expect is_allowed("ann", current => current.names.put("ann", "Ann"))
-  expect not is_allowed("bo", current => current.names.put("ann", "Ann"))
-  expect is_allowed("bo", Role.chair.rank(), current => current.names.put("ann", "Ann"))
+  expect is_allowed(State {}, "ann", db => db.names.put("ann", "Ann"))
+  expect not is_allowed(State {}, "bo", db => db.names.put("ann", "Ann"))
+  expect is_allowed(State {}, "bo", Role.chair.rank(), db => db.names.put("ann", "Ann"))
 }
 
 test "only its chair changes a paper" {
-  expect is_allowed("ann", current => current.papers.remove("1"))
-  expect not is_allowed("bo", current => current.papers.remove("1"))
-  expect not is_allowed("bo", current => current.papers.put("1", paper_of("bo")))
-  expect not is_allowed("bo", current => current.papers.put("2", paper_of("ann")))
+  expect stages_allowing("ann", db => db.papers.remove("paper")) == []
+  expect stages_allowing("ann", db => db.papers.put("paper", paper_at(:draft, "ann"))) == []
+  expect stages_allowing("ann", db => db.papers.put("another", paper_at(:draft))) == []
 }
 
-fn paper_of(chair_id: Str) -> Paper {
-  Paper { chair_id, details: Details { title: "Biology", profile: "" } }
+test "a paper only moves forward" {
+  expect stages_allowing("chair", db => db.papers.remove("paper")) == [:draft]
+  expect stages_allowing("chair", db => db.papers.put("another", paper_at(:finished))) == []
+  expect stages_before(:draft) == []
+  expect stages_before(:first_round) == [:draft]
+  expect stages_before(:second_round) == [:first_round]
+  expect stages_before(:finished) == [:second_round]
+}
+
+fn stages_before(next: Stage) -> List<Stage> {
+  stages_allowing("chair", db => db.papers.put("paper", paper_at(next))).filter(it => it != next)
+}
+
+test "only the chair changes questions, in a draft" {
+  expect stages_allowing("chair", db => add_question(edit db, "q2")) == [:draft]
+  expect stages_allowing("chair", db => db.questions.remove(("paper", "q1"))) == [:draft]
+  expect stages_allowing("ann", db => add_question(edit db, "q2")) == []
+}
+
+test "the chair chooses the panel, but drops no estimate" {
+  early: List<Stage> = [:draft, :first_round]
+  expect stages_allowing("chair", db => db.seats.put(("paper", "cy"), Seat {})) == early
+  expect stages_allowing("chair", db => db.seats.remove(("paper", "bo"))) == early
+  expect stages_allowing("chair", db => db.seats.remove(("paper", "ann"))) == []
+  expect stages_allowing("chair", db => db.seats.put(("paper", "chair"), Seat {})) == []
+  user_id = each("ann", "cy")
+  expect stages_allowing(user_id, db => db.seats.put(("paper", "cy"), Seat {})) == []
+}
+
+test "nobody says for a judge that they're done" {
+  user_id = each("chair", "bo")
+  expect stages_allowing(user_id, db => db.seats.put(("paper", "ann"), Seat { is_done: true }))
+    == []
+}
+
+test "only its judge gives an estimate, in round one" {
+  expect stages_allowing("ann", db => estimate(edit db, "ann", 50)) == [:first_round]
+  expect stages_allowing("ann", db => estimate(edit db, "ann", 50, "no such question")) == []
+  expect stages_allowing("cy", db => estimate(edit db, "cy", 50)) == []
+  user_id = each("chair", "bo")
+  expect stages_allowing(user_id, db => estimate(edit db, "ann", 50)) == []
+  expect stages_allowing(user_id, db => db.estimates.remove(("paper", "q1", "ann"))) == []
+}
+
+test "only its judge revises one, once, in round two" {
+  expect stages_allowing("ann", db => revise(edit db, "ann", 50)) == [:second_round]
+  expect stages_allowing(each("chair", "bo"), db => revise(edit db, "ann", 50)) == []
+  expect stages_allowing("bo", db => revise(edit db, "bo", 50)) == []
+
+  var revised = sample_state(:second_round)
+  revise(edit revised, "ann", 50)
+  expect not is_allowed(revised, "ann", db => revise(edit db, "ann", 60))
+  expect not is_allowed(revised, "ann", db => db.revisions.remove(("paper", "q1", "ann")))
+}
+
+test "round one leaves no question without an estimate" {
+  var open = sample_state(:first_round)
+  add_question(edit open, "q2")
+  expect not is_allowed(open, "chair", db => db.papers.put("paper", paper_at(:second_round)))
 }

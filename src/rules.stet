@@ -1,0 +1,102 @@
+// The rules that every change has to follow. None of them needs to look inside a private row.
+part of state
+
+pub State is saved_state.Stored {
+  keeps_members = true
+  keeps_jobs = true
+  staff_role = Role.chair.rank()  // The lowest rank for an export that takes `Staff`.
+
+  // This runs after every change, and if a rule is broken, nothing is saved. Each `proved require`
+  // shows that no mutation can break its rule, even one that's added later.
+  fn rules(before: State, after: State, edit tx: saved_state.Tx) {
+    State { names, papers, questions, seats, estimates, revisions } = after
+
+    only_own_name = names.all_changes(before.names, (member_id, _, _) => member_id == tx.user_id)
+    tx.guard_rule(
+      "only a chair can set someone else's name",
+      only_own_name or tx.role >= Role.chair.rank(),
+    )
+
+    only_own_papers = papers.all_old_rows(before.papers, paper => paper.chair_id == tx.user_id)
+      and papers.all_new_values(before.papers, paper => paper.chair_id, id => id == tx.user_id)
+    kept_chairs = tx.keeps_rule("only its chair changes a paper", only_own_papers)
+    proved require kept_chairs
+
+    moves_forward = papers.all_changes(before.papers, (_, old_paper, new_paper) => {
+      old_paper?.stage == new_paper?.stage or is_step(old_paper?.stage, new_paper?.stage)
+    })
+
+    kept_stages = tx.keeps_rule("a paper only moves forward", moves_forward)
+    proved require kept_stages
+
+    only_in_draft = questions.all_changes(before.questions, ((paper_id, _), _, _) => {
+      before.is_chair(paper_id, tx.user_id) and before.is_at(paper_id, :draft)
+    })
+
+    kept_questions = tx.keeps_rule("only the chair changes questions, in a draft", only_in_draft)
+    proved require kept_questions
+
+    is_fair_panel = seats.all_changes(before.seats, ((paper_id, judge_id), old_seat, new_seat) => {
+      if old_seat is not none and new_seat is not none { return judge_id == tx.user_id }
+      before.is_chair(paper_id, tx.user_id)
+        and judge_id != tx.user_id
+        and (before.is_at(paper_id, :draft) or before.is_at(paper_id, :first_round))
+        and (old_seat is none
+          or before.estimates.count_by(it => it.seat, (paper_id, judge_id)) == 0)
+    })
+
+    kept_panel = tx.keeps_rule("the chair chooses the panel, but drops no estimate", is_fair_panel)
+    proved require kept_panel
+
+    own_estimates = estimates.all_changes(before.estimates, (key, _, _) => {
+      before.may_judge(tx.user_id, key, :first_round)
+    })
+
+    kept_estimates = tx.keeps_rule("only its judge gives an estimate, in round one", own_estimates)
+    proved require kept_estimates
+
+    revised_once = revisions.all_changes(before.revisions, (key, earlier, _) => {
+      before.may_judge(tx.user_id, key, :second_round) and estimates.has(key) and earlier is none
+    })
+
+    kept_revisions = tx.keeps_rule("only its judge revises one, once, in round two", revised_once)
+    proved require kept_revisions
+
+    all_estimated = papers.all_changes(before.papers, (id, old_paper, new_paper) => {
+      is_closing = old_paper?.stage == :first_round and new_paper?.stage == :second_round
+      not is_closing or is_fully_estimated(questions, estimates, id)
+    })
+
+    kept_covered = tx.keeps_rule("round one leaves no question without an estimate", all_estimated)
+    proved require kept_covered
+  }
+}
+
+// A paper has no stage before it's created, or after it's deleted.
+table is_step(from: Stage?, to: Stage?) -> Bool {
+  none                | some(:draft)        => true
+  some(:draft)        | none                => true
+  some(:draft)        | some(:first_round)  => true
+  some(:first_round)  | some(:second_round) => true
+  some(:second_round) | some(:finished)     => true
+  _                   | _                   => false
+}
+
+fn State.is_chair(self, paper_id: Str, user_id: Str) -> Bool {
+  @papers.get(paper_id) is some(paper) and paper.chair_id == user_id
+}
+
+fn State.is_at(self, paper_id: Str, stage: Stage) -> Bool { @papers.get(paper_id)?.stage == stage }
+
+fn State.may_judge(self, user_id: Str, key: EstimateKey, round: Stage) -> Bool {
+  (paper_id, question_id, judge_id) = key
+  judge_id == user_id
+    and @seats.has((paper_id, judge_id))
+    and @questions.has((paper_id, question_id))
+    and @is_at(paper_id, round)
+}
+
+// Whether each of a paper's questions has at least one first estimate.
+pub fn is_fully_estimated(questions: Questions, estimates: Estimates, paper_id: Str) -> Bool {
+  questions.keys_in(:under(paper_id)).all(key => estimates.count_under(key) > 0)
+}
