@@ -5,6 +5,7 @@
 
 :root { --font-heading: "Iowan Old Style", Charter, "Palatino Linotype", Georgia, serif }
 
+.as-typed { white-space: pre-line; overflow-wrap: anywhere }
 .top { align-items: start }
 .with-sidebar { display: grid; gap: 2rem; grid-template-columns: minmax(0, 1fr); align-items: start }
 

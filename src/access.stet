@@ -1,9 +1,60 @@
 // Who may see and do what. Queries and mutations get their rows from these functions, and don't
 // test the user themselves.
+import calls
 import server/backend { User }
+import ./roles { Role }
+import ./rows { Paper, Stage }
 import ./state { State }
+
+// Someone who may see a paper. Only this module can make one, so a query can't skip the test.
+pub check Viewer {
+  pub readonly user_id: Text,
+  pub readonly paper_id: Text,
+  pub readonly paper: Paper,
+}
+
+pub fn Viewer.is_chair(self) -> Bool { @paper.chair_id == @user_id }
+
+fn may_see(db: State, user: User, paper_id: Str) -> Bool {
+  paper = db.papers.get(paper_id) else return false
+  if paper.chair_id == user.id { return user.role >= Role.chair.rank() }
+  paper.stage != :draft and db.seats.has((paper_id, user.id))
+}
 
 // The ids of the papers that this user may see, newest first.
 pub fn paper_ids(db: State, user: User) -> List<Text> {
-  db.papers.all_with_key(it => it.chair, user.id).keys().reversed()
+  chaired = db.papers.all_with_key(it => it.chair, user.id).keys()
+  judged = db.seats.all_with_key(it => it.judge, user.id).keys().map(key => key.0)
+  (chaired + judged).filter(id => may_see(db, user, id)).sorted().reversed()
+}
+
+const no_such_paper = "That paper doesn't exist, or you aren't on its panel."
+
+pub fn viewer(db: State, user: User, paper_id: Str) -> Viewer {
+  claim if succeeds {
+    result.user_id == user.id
+      and result.paper_id == paper_id
+      and db.papers.get(paper_id) == result.paper
+      and (result.paper.chair_id == user.id
+        or (db.seats.has((paper_id, user.id)) and result.paper.stage != :draft))
+  }
+
+  paper = db.papers.get(paper_id) else fail calls.not_found(no_such_paper)
+  if not may_see(db, user, paper_id) { fail calls.not_found(no_such_paper) }
+  Viewer { user_id: user.id, paper_id, paper }
+}
+
+// Refuses anyone but the paper's chair, and them too unless it's at one of these stages.
+pub fn chair(db: State, user: User, paper_id: Str, stages: [Stage]) -> Viewer {
+  found = viewer(db, user, paper_id)
+  if not found.is_chair() { fail calls.forbidden("Only this paper's chair can do that.") }
+  if not stages.has(found.paper.stage) { fail calls.invalid(wrong_time(found.paper.stage)) }
+  found
+}
+
+table wrong_time(stage: Stage) -> Str {
+  :draft        => "That wasn't saved, because round one hasn't opened yet."
+  :first_round  => "That wasn't saved, because round one is under way."
+  :second_round => "That wasn't saved, because round one has closed."
+  :finished     => "That wasn't saved, because both rounds have closed."
 }

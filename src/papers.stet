@@ -1,15 +1,42 @@
 // The papers that someone chairs or judges.
+import calls { Edit, Seen }
 import server/backend { Staff, Tx, User }
-import ./access
-import ./rows { Details, Paper }
+import ./access { Viewer }
+import ./account
+import ./rows { Details, Paper, Stage }
 import ./state { State }
 
-pub data ListedPaper { key id: Text, title: Text }
+// A paper as one user sees it.
+pub data Summary {
+  key id: Text,
+  details: Details,
+  stage: Stage,
+  since: Moment,
+  chair: Text,
+  is_chair: Bool,
+  question_count: Int,
+  judge_count: Int,
+}
 
-export query list(user: User, db: State) -> List<ListedPaper> {
-  access.paper_ids(db, user).filter_map(id => {
-    ListedPaper { id, title: (try db.papers.get(id)).details.title }
-  })
+fn summarize(db: State, viewer: Viewer) -> Summary {
+  Summary {
+    id: viewer.paper_id,
+    details: viewer.paper.details,
+    stage: viewer.paper.stage,
+    since: viewer.paper.since,
+    chair: account.name_of(db, viewer.paper.chair_id),
+    is_chair: viewer.is_chair(),
+    question_count: db.questions.count_under(viewer.paper_id),
+    judge_count: db.seats.count_under(viewer.paper_id),
+  }
+}
+
+export query list(user: User, db: State) -> List<Summary> {
+  access.paper_ids(db, user).map(id => summarize(db, access.viewer(db, user, id)))
+}
+
+export query get(user: User, db: State, paper_id: Text) -> Summary {
+  summarize(db, access.viewer(db, user, paper_id))
 }
 
 // Returns the new paper's id.
@@ -17,4 +44,24 @@ export mutation create(_: Staff, edit db: State, edit tx: Tx, details: Details) 
   id = tx.new_id()
   db.papers.insert(id, Paper { chair_id: tx.user_id, details, stage: :draft, since: tx.now })
   id
+}
+
+export mutation update(
+  user: User,
+  edit db: State,
+  paper_id: Text,
+  change: Edit<Details>,
+) -> Details {
+  chair = access.chair(db, user, paper_id, [:draft])
+  details = change.over(chair.paper.details)
+  db.papers.put(paper_id, Paper { ..chair.paper, details })
+  details
+}
+
+export mutation delete(user: User, edit db: State, seen: Seen<Summary>) {
+  paper_id = seen.value.id
+  seen.check_unchanged(summarize(db, access.chair(db, user, paper_id, [:draft])))
+  _ = db.questions.remove_range(:under(paper_id))
+  _ = db.seats.remove_range(:under(paper_id))
+  db.papers.remove(paper_id)
 }

@@ -28,3 +28,26 @@ test "a judge can't start a paper" with test_tabs {
     expect ann.send(creating) fails e and e.kind is :forbidden
   })
 }
+
+test "a chair edits a draft's details, and then deletes it" with test_tabs {
+  play(() => {
+    tab = invited("Chair", :chair).0.open_tab("/")
+    tab.click("New paper")
+    tab.type("Title", " ")
+    tab.click("Create")
+    expect tab.is_visible("Enter a title of up to 120 characters.")
+    tab.type("Title", "Biolgy")
+    tab.click("Create")
+
+    tab.click("Edit details")
+    tab.type("Title", "Biology")
+    tab.type("The barely qualified candidate", "Knows the facts, but can't apply them.")
+    tab.click("Save")
+    expect tab.texts(css("h1")) == ["Biology"]
+    expect tab.is_visible("Knows the facts, but can't apply them.")
+
+    tab.click("Delete draft")
+    tab.click("Delete")
+    expect tab.address() == "/" and tab.is_visible("You have no papers yet.")
+  })
+}

@@ -1,9 +1,10 @@
 // The first screen lists the papers that someone chairs or judges.
 import icons { Icon }
-import widgets/dialog
 import ../../src/account
-import ../../src/papers
-import ./layout { Field, Shell }
+import ../../src/papers { Summary }
+import ./layout { Shell }
+import ./paper_forms { NewPaperDialog }
+import ./stages { StageBadge }
 
 view PapersScreen() at "/" in Shell {
   live listed = await Server.papers.list()
@@ -19,28 +20,37 @@ view PapersScreen() at "/" in Shell {
       </button>
     }
   </header>
-  if @listed.is_empty() { <p class="empty">"You have no papers yet."</p> }
-  <ul class="list">
-    for paper in @listed { <li><h3>{paper.title}</h3></li> }
+  if @listed.is_empty() { <NoPapers is_chair={@is_chair}/> }
+  <ul class="papers">
+    for paper in @listed { <li><PaperCard paper={paper}/></li> }
   </ul>
   if @is_adding { <NewPaperDialog on.close={@is_adding = false}/> }
 }
 
-view NewPaperDialog(on.close) {
-  <dialog.Dialog aria-label="Start a paper" on.close={on.close()}>
-    <form
-      on.submit={
-        _ = await Server.papers.create(form)
-        on.close()
-      }
-    >
-      <h2>"Start a paper"</h2>
-      <Field label="Title" name="title" required autofocus/>
-      <label>"The barely qualified candidate" <textarea name="profile"></textarea></label>
-      <footer>
-        <button type="button" on.click={on.close()}>"Cancel"</button>
-        <button class="primary">"Create"</button>
-      </footer>
-    </form>
-  </dialog.Dialog>
+view PaperCard(paper: Summary) {
+  <a class="card" href="/papers/{paper.id}">
+    <div class="row">
+      <StageBadge stage={paper.stage}/>
+      <small class="muted end">
+        if paper.is_chair { "You chair this" } else { "Chaired by {paper.chair}" }
+      </small>
+    </div>
+    <h3>{paper.details.title}</h3>
+    <p class="muted">
+      "{paper.question_count.with_noun("question", "questions")} · "
+      {paper.judge_count.with_noun("judge", "judges")}
+    </p>
+  </a>
+}
+
+view NoPapers(is_chair: Bool) {
+  <div class="empty">
+    <Icon name={icons.files}/>
+    <h2>"You have no papers yet."</h2>
+    if is_chair {
+      <p>"Start one, list its questions, and choose the judges who will set its pass mark."</p>
+    } else {
+      <p>"A paper appears here when its chair has put you on the panel and opened round one."</p>
+    }
+  </div>
 }

@@ -1,0 +1,19 @@
+// One paper. What it shows depends on its stage, and on whether the user chairs or judges it.
+import ../../src/papers
+import ./draft_view { DraftView }
+import ./layout { Shell }
+import ./stages { Steps }
+
+view PaperScreen(id: Text) at "/papers/{id}" in Shell {
+  live paper = await Server.papers.get(id)
+
+  <title>{@paper.details.title}</title>
+  <header>
+    <hgroup>
+      <h1>{@paper.details.title}</h1>
+      <p>"Chaired by {@paper.chair}"</p>
+    </hgroup>
+  </header>
+  <Steps current={@paper.stage}/>
+  <DraftView paper={@paper}/>
+}

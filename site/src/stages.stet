@@ -1,0 +1,40 @@
+// Showing how far a paper has got.
+import icons { Icon }
+import ../../src/rows { Stage }
+
+table stage_name(stage: Stage) -> Str {
+  :draft        => "Draft"
+  :first_round  => "Round one"
+  :second_round => "Round two"
+  :finished     => "Finished"
+}
+
+table stage_purpose(stage: Stage) -> Str {
+  :draft        => "Questions and panel"
+  :first_round  => "Estimate alone"
+  :second_round => "Compare and revise"
+  :finished     => "The pass mark"
+}
+
+pub view StageBadge(stage: Stage) {
+  <span
+    class="badge"
+    class.primary={stage is :first_round | :second_round}
+    class.success={stage is :finished}
+  >
+    {stage_name(stage)}
+  </span>
+}
+
+pub view Steps(current: Stage) {
+  <ol class="steps" aria-label="Stages">
+    for i, stage in Stage.all key stage {
+      <li class.passed={i < Int(current)} aria-current={if stage == current { "step" }}>
+        <span class="step-mark">
+          if i < Int(current) { <Icon name={icons.check}/> } else { "{i + 1}" }
+        </span>
+        <div><b>{stage_name(stage)}</b><small class="wide-only">{stage_purpose(stage)}</small></div>
+      </li>
+    }
+  </ol>
+}
