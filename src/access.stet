@@ -2,8 +2,9 @@
 // test the user themselves.
 import calls
 import server/backend { User }
+import server/private_rows
 import ./roles { Role }
-import ./rows { Paper, Stage }
+import ./rows { Paper, Question, Stage }
 import ./state { State }
 
 // Someone who may see a paper. Only this module can make one, so a query can't skip the test.
@@ -57,4 +58,22 @@ table wrong_time(stage: Stage) -> Str {
   :first_round  => "That wasn't saved, because round one is under way."
   :second_round => "That wasn't saved, because round one has closed."
   :finished     => "That wasn't saved, because both rounds have closed."
+}
+
+// ## Questions
+
+pub fn question(db: State, by: Viewer, id: Str) -> Question {
+  claim if succeeds { db.questions.get((by.paper_id, id))?.owner == by.paper_id }
+
+  stored =
+    db.questions.get((by.paper_id, id)) else fail calls.not_found("That question has been removed.")
+  stored.read(private_rows.read_as(by.paper_id)) else panic("a question's owner is its paper")
+}
+
+// A paper's questions with their ids, in order.
+pub fn questions(db: State, by: Viewer) -> List<(Text, Question)> {
+  var found =
+    db.questions.keys_in(:under(by.paper_id)).map(((_, id)) => (copy id, question(db, by, id)))
+  found.sort_by(((_, saved)) => saved.position)
+  found
 }

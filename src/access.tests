@@ -4,20 +4,30 @@ import server/two_worlds
 import ./account { joined, signed_in }
 import ./main { play }
 import ./people { invited }
+import ./questions { new_draft }
 
-// This fails if a user can see or change what's another's, or use what's only for staff. It finds
-// each export by itself.
-test "each route keeps users apart" with scenarios {
+// These two fail if a user can see or change what's another's, or use what's only for chairs. They
+// find each export by themselves. The first leaves out the ones that the second tries.
+test "each route keeps one chair's panel from another's" with scenarios {
+  set_time_limit(5m)
+  access_test.run(play, set_up_panel, [
+    :untested("/_calls/account/*"),
+    :untested("/_calls/people/*"),
+    :untested("/_calls/reset/*"),
+  ])
+}
+
+test "each route for accounts keeps users apart" with scenarios {
   set_time_limit(5m)
   access_test.run(play, set_up_users, [
     :shared("/_calls/account/join"),
     :shared("/_calls/reset/*"),
+    :untested("/_calls/papers/* /_calls/questions/*"),
   ])
 }
 
-// The test above lets a `:shared` route send anything. This one plays a scene twice, changing only
-// a secret, and fails if any route then sends an outsider something different. Copy it for each
-// thing that your app hides, such as a private title or a bid.
+// This plays a scene twice, changing only a secret, and fails if any route then sends an outsider
+// something different.
 test "only a chair can tell what a member's email address is" with scenarios {
   set_time_limit(5m)
   two_worlds.run(play, worlds => {
@@ -47,8 +57,14 @@ fn set_up_users(name: Str) -> Customer {
   Customer {
     people: [user],
     staff: [copy admin, copy clerk],  // They may see every user's data.
-    staff_only: ["/_calls/people/*", "/_calls/papers/create"],
+    staff_only: ["/_calls/people/*"],
     refused: [(signed_out, "/_calls/account/my_name"), (clerk, only_for_admins)],
     leavers: [(leaver, admin.new_call(Server.people.set_disabled(leaver_id, true)))],
   }
+}
+
+fn set_up_panel(name: Str) -> Customer {
+  (chair, _) = invited("chair-{name}", :chair)
+  _ = new_draft(chair, title: name)
+  Customer { people: [chair] }
 }

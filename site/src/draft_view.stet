@@ -4,10 +4,17 @@ import icons { Icon }
 import router
 import widgets/dialog
 import ../../src/papers { Summary }
+import ../../src/questions { Question }
 import ./paper_forms { DetailsDialog }
+import ./question_list { QuestionList }
 
-pub view DraftView(paper: Summary) {
-  <DetailsCard paper={paper}/>
+pub view DraftView(paper: Summary, listed: List<Question>) {
+  <div class="with-sidebar">
+    <QuestionList paper_id={paper.id} saved={listed}/>
+    <aside class="stack">
+      <DetailsCard paper={paper}/>
+    </aside>
+  </div>
 }
 
 view DetailsCard(paper: Summary) {

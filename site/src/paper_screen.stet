@@ -1,11 +1,13 @@
 // One paper. What it shows depends on its stage, and on whether the user chairs or judges it.
 import ../../src/papers
+import ../../src/questions
 import ./draft_view { DraftView }
 import ./layout { Shell }
 import ./stages { Steps }
 
 view PaperScreen(id: Text) at "/papers/{id}" in Shell {
   live paper = await Server.papers.get(id)
+  live listed = await Server.questions.list(id)
 
   <title>{@paper.details.title}</title>
   <header>
@@ -15,5 +17,5 @@ view PaperScreen(id: Text) at "/papers/{id}" in Shell {
     </hgroup>
   </header>
   <Steps current={@paper.stage}/>
-  <DraftView paper={@paper}/>
+  <DraftView paper={@paper} listed={@listed}/>
 }

@@ -1,0 +1,3 @@
+// Phrases that several screens use.
+
+pub fn points(count: Int) -> Text { count.with_noun("point", "points") }

@@ -1,0 +1,91 @@
+import test_tabs { BrowserTab, css }
+import server/scenarios { TestClient, wait }
+import ./main { play }
+import ./people { invited }
+import ./rows { Details }
+import ./papers
+
+with scenarios
+
+// Returns the id of a new draft, whose questions are worth 2, 3 and 10 points.
+pub fn new_draft(chair: TestClient, title: Str = "Biology") -> Text {
+  id = chair.send(Server.papers.create(Details { title, profile: "Knows the basics." }))
+  chair.send(Server.questions.add(id, [
+    Wording { text: "Cells", points: 2 },
+    Wording { text: "Enzymes", points: 3 },
+    Wording { text: "An essay on {title}", points: 10 },
+  ]))
+  id
+}
+
+fn open_draft() -> BrowserTab {
+  (chair, _) = invited("Chair", :chair)
+  chair.open_tab("/papers/{new_draft(chair)}")
+}
+
+fn listed(tab: BrowserTab) -> List<Text> { tab.texts(css(".question-row p")) }
+
+test "a chair adds, edits and removes questions, and the total follows" with test_tabs {
+  play(() => {
+    tab = open_draft()
+    expect tab.is_visible("15 points in all")
+    tab.type("New question", "Osmosis")
+    tab.type("Points", "0")
+    tab.click("Add question")
+    expect tab.is_visible("Enter a whole number from 1 to 1,000.")
+    tab.type("Points", "4")
+    tab.click("Add question")
+
+    tab.click("Edit question 1")
+    tab.type("Question", "Cell walls")
+    tab.type("Its points", "1")
+    tab.click("Save")
+    tab.click("Remove question 2")
+    tab.click("Remove")
+
+    expect listed(tab) == ["Cell walls", "An essay on Biology", "Osmosis"]
+    expect tab.texts(css(".question-number")) == ["1", "2", "3"]
+    expect tab.texts(css(".question-row .badge")) == ["1 point", "10 points", "4 points"]
+    expect tab.is_visible("15 points in all")
+  })
+}
+
+test "a chair moves a question down by the keys" with test_tabs {
+  play(() => {
+    tab = open_draft()
+    steps = each(1, 2)
+    tab.press_in("Move Cells", "space")
+    for _ in 0..steps { tab.press("down") }
+    tab.press("space")
+    tab.reload()
+    expect listed(tab).find("Cells") == steps
+    expect listed(tab).filter(it => it != "Cells") == ["Enzymes", "An essay on Biology"]
+  })
+}
+
+test "a question is added once, whatever the network does" with test_tabs {
+  play(() => {
+    tab = open_draft()
+    tab.type("New question", "Osmosis")
+    tab.set_network(each(:lost_request(1), :lost_reply(1), :repeat(5s)))
+    tab.click("Add question")
+    wait(45s)
+    expect listed(tab).size == 4 and tab.is_visible("16 points in all")
+  })
+}
+
+test "a screen that's behind can't overwrite or remove a question that has changed" {
+  play(() => {
+    (chair, _) = invited("Chair", :chair)
+    id = new_draft(chair)
+    seen = copy chair.send(Server.questions.list(id))[0]
+    change = Edit.of(seen.wording, Wording { text: "Cell walls", points: 2 })
+    _ = chair.send(Server.questions.update(id, seen.id, change))
+
+    stale = Edit.of(seen.wording, Wording { text: "Cells", points: 5 })
+    expect chair.send(Server.questions.update(id, seen.id, stale)) fails e
+      and e.code == "changed_elsewhere"
+    expect chair.send(Server.questions.remove(id, Seen.of(seen))) fails e
+      and e.code == "changed_elsewhere"
+  })
+}
