@@ -50,6 +50,20 @@ test "a chair adds, edits and removes questions, and the total follows" with tes
   })
 }
 
+test "a pasted list is added whole, or not at all" with test_tabs {
+  play(() => {
+    tab = open_draft()
+    tab.click("Paste a list")
+    tab.type("One question on each line", "Osmosis, 4\nGenes")
+    tab.click("Add them")
+    expect tab.screen().contains("Row 2 needs a question")
+    tab.type("One question on each line", "Osmosis, 4\nGenes, 6")
+    tab.click("Add them")
+    expect listed(tab) == ["Cells", "Enzymes", "An essay on Biology", "Osmosis", "Genes"]
+    expect tab.is_visible("25 points in all")
+  })
+}
+
 test "a chair moves a question down by the keys" with test_tabs {
   play(() => {
     tab = open_draft()

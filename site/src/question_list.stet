@@ -7,6 +7,7 @@ import widgets/dialog
 import ../../src/questions { Question }
 import ../../src/rows { Wording }
 import ./layout { Field }
+import ./pasting { PasteDialog }
 import ./words
 
 pub view QuestionList(paper_id: Text, saved: List<Question>) {
@@ -114,6 +115,8 @@ view QuestionDialog(paper_id: Text, question: Question, on.close) {
 }
 
 view NewQuestionForm(paper_id: Text) {
+  var is_pasting = false
+
   fn add(wording: Wording) { await Server.questions.add(paper_id, [wording]) }
 
   <form
@@ -133,6 +136,12 @@ view NewQuestionForm(paper_id: Text) {
     </div>
     <div class="row">
       <button><Icon name={icons.plus}/>"Add question"</button>
+      <button type="button" class="ghost" on.click={@is_pasting = true}>
+        <Icon name={icons.clipboard_paste}/>"Paste a list"
+      </button>
     </div>
   </form>
+  if @is_pasting {
+    <PasteDialog paper_id={paper_id} on.close={@is_pasting = false}/>
+  }
 }

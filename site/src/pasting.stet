@@ -1,0 +1,77 @@
+// Adding many questions at once, from a spreadsheet or a document.
+import calls
+import extra/data_table/clipboard_text
+import widgets/dialog
+import ../../src/questions
+import ../../src/rows { Points, QuestionText, Wording }
+
+pub view PasteDialog(paper_id: Text, on.close) {
+  fn add(pasted: Text) { await Server.questions.add(paper_id, read_questions(pasted)) }
+
+  <dialog.Dialog aria-label="Paste questions" on.close={on.close()}>
+    <form
+      on.submit={
+        await add(form)
+        on.close()
+      }
+    >
+      <h2>"Paste questions"</h2>
+      <p class="muted">
+        "Copy the questions and their points from a spreadsheet, with the points in the last column. Or end each line with a comma and its points."
+      </p>
+      <div>
+        <label>
+          "One question on each line"
+          <textarea
+            name="pasted"
+            rows="8"
+            placeholder="Define osmosis, 2"
+            required
+            autofocus
+          ></textarea>
+        </label>
+      </div>
+      <footer>
+        <button type="button" on.click={on.close()}>"Cancel"</button>
+        <button class="primary">"Add them"</button>
+      </footer>
+    </form>
+  </dialog.Dialog>
+}
+
+fn read_questions(pasted: Str) -> List<Wording> {
+  var wordings = List<Wording>()
+  for i, cells in clipboard_text.read(pasted) {
+    filled = cells.filter(cell => not cell.is_blank())
+    if filled.is_empty() { continue }
+    problem = "Row {i + 1} needs a question of up to 2,000 characters, and then its points, from 1 to 1,000."
+    wordings.push(read_row(filled) else fail calls.invalid(problem, field: "pasted"))
+  }
+
+  wordings
+}
+
+fn read_row(cells: [Text]) -> Wording? {
+  // A space has to follow the comma, so that a question that ends in "1,500" isn't worth 500.
+  (parts, separator) = if cells is [line] {
+    (line.split_text(", ").list().map(part => Text(part)), ", ")
+  } else {
+    (cells.map(cell => copy cell), " ")
+  }
+
+  points = try Points.of(try (try parts.last()).trim().to_int())
+  text = try QuestionText.of(parts[..parts.size - 1].join(separator).trim())
+  Wording { text, points }
+}
+
+test "points come from the last column, or from after the last comma" {
+  expect read_questions("1a\tName, in order\t2\r\n\nList 1, 2 and 3, 10\n") == [
+    Wording { text: "1a Name, in order", points: 2 },
+    Wording { text: "List 1, 2 and 3", points: 10 },
+  ]
+}
+
+test "a row that can't be read is named" {
+  row = each("Halve 1,500", "Cells, 0", "Cells\t1.5", "7", ", 7")
+  expect read_questions("Cells, 2\n\n{row}") fails e and e.message.starts_with("Row 3 ")
+}
