@@ -4,8 +4,8 @@ import calls
 import server/backend { User }
 import server/private_rows
 import ./roles { Role }
-import ./rows { Paper, Question, Stage }
-import ./state { State }
+import ./rows { Paper, Question, Seat, Stage }
+import ./state { SeatKey, State }
 
 // Someone who may see a paper. Only this module can make one, so a query can't skip the test.
 pub check Viewer {
@@ -58,6 +58,11 @@ table wrong_time(stage: Stage) -> Str {
   :first_round  => "That wasn't saved, because round one is under way."
   :second_round => "That wasn't saved, because round one has closed."
   :finished     => "That wasn't saved, because both rounds have closed."
+}
+
+// Only the chair is told who is on the panel, and how far each of them has got.
+pub fn seats(db: State, by: Viewer) -> List<(SeatKey, Seat)> {
+  if by.is_chair() { db.seats.all().under(by.paper_id).to_list() } else { [] }
 }
 
 // ## Questions

@@ -1,3 +1,4 @@
+import calls { Edit }
 import server/access_test { Customer }
 import server/scenarios { anonymous }
 import server/two_worlds
@@ -5,12 +6,14 @@ import ./account { joined, signed_in }
 import ./main { play }
 import ./people { invited }
 import ./questions { new_draft }
+import ./panel
 
 // These two fail if a user can see or change what's another's, or use what's only for chairs. They
 // find each export by themselves. The first leaves out the ones that the second tries.
 test "each route keeps one chair's panel from another's" with scenarios {
   set_time_limit(5m)
   access_test.run(play, set_up_panel, [
+    :shared_input("/_calls/panel/add", "judge_id"),  // A chair may choose anyone as a judge.
     :untested("/_calls/account/*"),
     :untested("/_calls/people/*"),
     :untested("/_calls/reset/*"),
@@ -22,7 +25,7 @@ test "each route for accounts keeps users apart" with scenarios {
   access_test.run(play, set_up_users, [
     :shared("/_calls/account/join"),
     :shared("/_calls/reset/*"),
-    :untested("/_calls/papers/* /_calls/questions/*"),
+    :untested("/_calls/papers/* /_calls/questions/* /_calls/panel/*"),
   ])
 }
 
@@ -64,7 +67,12 @@ fn set_up_users(name: Str) -> Customer {
 }
 
 fn set_up_panel(name: Str) -> Customer {
-  (chair, _) = invited("chair-{name}", :chair)
-  _ = new_draft(chair, title: name)
-  Customer { people: [chair] }
+  ((chair, _), (judge, judge_id)) = (invited("chair-{name}", :chair), invited("judge-{name}"))
+  id = new_draft(chair, title: name)
+  listed = chair.send(Server.questions.list(id))
+  change = Edit.of(listed[0].wording, listed[2].wording)
+  _ = chair.send(Server.questions.update(id, listed[0].id, change))
+  chair.send(Server.questions.move(id, listed[1].id, listed[0].id))
+  chair.send(Server.panel.add(id, judge_id))
+  Customer { people: [chair, judge] }
 }

@@ -5,6 +5,7 @@ import ./account
 import ./account_mail
 import ./papers
 import ./people
+import ./panel
 import ./questions
 import ./reset
 import ./state { database }
@@ -22,6 +23,7 @@ pub fn add(edit router: backend.Router) {
   papers.add_routes(edit router)
   people.add_routes(edit router)
   questions.add_routes(edit router)
+  panel.add_routes(edit router)
   reset.add_routes(edit router)
   backend.add_sign_out(edit router, database)
   router.background(() => account_mail.send_codes(database))

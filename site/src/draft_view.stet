@@ -5,13 +5,16 @@ import router
 import widgets/dialog
 import ../../src/papers { Summary }
 import ../../src/questions { Question }
+import ../../src/panel { Judge }
+import ./panel_card { PanelCard }
 import ./paper_forms { DetailsDialog }
 import ./question_list { QuestionList }
 
-pub view DraftView(paper: Summary, listed: List<Question>) {
+pub view DraftView(paper: Summary, listed: List<Question>, judges: List<Judge>) {
   <div class="with-sidebar">
     <QuestionList paper_id={paper.id} saved={listed}/>
     <aside class="stack">
+      <PanelCard paper={paper} judges={judges}/>
       <DetailsCard paper={paper}/>
     </aside>
   </div>

@@ -1,6 +1,7 @@
 // One paper. What it shows depends on its stage, and on whether the user chairs or judges it.
 import ../../src/papers
 import ../../src/questions
+import ../../src/panel
 import ./draft_view { DraftView }
 import ./layout { Shell }
 import ./stages { Steps }
@@ -8,6 +9,7 @@ import ./stages { Steps }
 view PaperScreen(id: Text) at "/papers/{id}" in Shell {
   live paper = await Server.papers.get(id)
   live listed = await Server.questions.list(id)
+  live judges = await Server.panel.list(id)
 
   <title>{@paper.details.title}</title>
   <header>
@@ -17,5 +19,5 @@ view PaperScreen(id: Text) at "/papers/{id}" in Shell {
     </hgroup>
   </header>
   <Steps current={@paper.stage}/>
-  <DraftView paper={@paper} listed={@listed}/>
+  <DraftView paper={@paper} listed={@listed} judges={@judges}/>
 }

@@ -1,0 +1,3 @@
+.panel:empty { display: none }
+.panel li { flex-wrap: nowrap }
+b { font-weight: 500 }

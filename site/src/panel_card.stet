@@ -1,0 +1,65 @@
+// The chair's list of a paper's judges.
+import avatar { Avatar }
+import icons { Icon }
+import text_search
+import widgets/combobox { Combobox }
+import ../../src/panel { Judge }
+import ../../src/papers { Summary }
+import ../../src/people
+
+pub view PanelCard(paper: Summary, judges: List<Judge>) {
+  live may_change = paper.stage is :draft | :first_round
+
+  <div class="card stack">
+    <h3>"The panel"</h3>
+    if judges.is_empty() { <p class="muted">"Nobody is on the panel yet."</p> }
+    <ul class="list panel" tabindex="-1">
+      for judge in judges {
+        <li>
+          <Avatar name={judge.name}/>
+          <div><b>{judge.name}</b></div>
+          if @may_change and judge.estimated == 0 {
+            <button
+              class="ghost icon small"
+              aria-label="Take {judge.name} off the panel"
+              on.click={await Server.panel.remove(paper.id, judge.id)}
+            >
+              <Icon name={icons.x}/>
+            </button>
+          }
+        </li>
+      }
+    </ul>
+    if @may_change { <JudgePicker paper_id={paper.id} judges={judges}/> }
+  </div>
+}
+
+view JudgePicker(paper_id: Text, judges: List<Judge>) {
+  var typed = ""
+  live everyone = Server.people.list()
+  live choices = (@everyone else []).filter(person => {
+    not (person.is_me or person.is_disabled or judges.any(judge => judge.id == person.id))
+      and text_search.contains("{person.name} {person.email}", @typed)
+  })
+
+  <Combobox
+    aria-label="Add a judge"
+    placeholder="Add a judge by name or email"
+    text={@typed}
+    options={@choices}
+    mode={:auto_highlight}
+    no_options="Nobody else matches."
+    on.input={@typed = value}
+    on.pick={
+      @typed = ""
+      await Server.panel.add(paper_id, value.id)
+    }
+  >
+    view row(person) {
+      <span>{person.name}</span> <small class="muted">" {person.email}"</small>
+    }
+  </Combobox>
+  <small class="muted">
+    "If they have no account yet, " <a href="/people">"invite them"</a> "."
+  </small>
+}
