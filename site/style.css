@@ -3,9 +3,13 @@
 /* The colors are those of ink on an exam paper. */
 @palette { color: #27478c; gray: warm }
 
-:root { --font-heading: "Iowan Old Style", Charter, "Palatino Linotype", Georgia, serif }
+:root {
+  --font-heading: "Iowan Old Style", Charter, "Palatino Linotype", Georgia, serif;
+  --tint: color-mix(in srgb, var(--primary-text) 9%, var(--background));
+}
 
 .as-typed { white-space: pre-line; overflow-wrap: anywhere }
+.question-number { flex: none; min-width: 1.5rem; color: var(--primary-text); font: 700 1.15rem var(--font-heading) }
 .top { align-items: start }
 .with-sidebar { display: grid; gap: 2rem; grid-template-columns: minmax(0, 1fr); align-items: start }
 

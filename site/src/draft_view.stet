@@ -6,11 +6,32 @@ import widgets/dialog
 import ../../src/papers { Summary }
 import ../../src/questions { Question }
 import ../../src/panel { Judge }
+import ../../src/rounds
 import ./panel_card { PanelCard }
 import ./paper_forms { DetailsDialog }
+import ./parts { Banner }
 import ./question_list { QuestionList }
 
 pub view DraftView(paper: Summary, listed: List<Question>, judges: List<Judge>) {
+  live decision = calls.deciding_on(listed)
+  live is_ready = not listed.is_empty() and not judges.is_empty()
+
+  action open() {
+    skip if running
+
+    detail =
+      "The panel will see the paper, and its details, questions and points can't be changed again."
+    if await dialog.confirm("Open round one?", detail: detail, accept: "Open the round") {
+      await Server.rounds.open_first(paper.id, @decision.seen)
+    }
+  }
+
+  <Banner
+    title={if @is_ready { "Ready when you are" } else { "List the questions, and choose a panel" }}
+    detail="Only you can see this paper until you open round one."
+  >
+    <button class="primary" disabled={not @is_ready} on.click={open()}>"Open round one"</button>
+  </Banner>
   <div class="with-sidebar">
     <QuestionList paper_id={paper.id} saved={listed}/>
     <aside class="stack">

@@ -17,7 +17,17 @@ pub view PanelCard(paper: Summary, judges: List<Judge>) {
       for judge in judges {
         <li>
           <Avatar name={judge.name}/>
-          <div><b>{judge.name}</b></div>
+          <div>
+            <b>{judge.name}</b>
+            if paper.stage is :first_round {
+              <progress
+                aria-hidden="true"
+                max={paper.question_count}
+                value={judge.estimated}
+              ></progress>
+              <small>"{judge.estimated} of {paper.question_count} estimated"</small>
+            }
+          </div>
           if @may_change and judge.estimated == 0 {
             <button
               class="ghost icon small"

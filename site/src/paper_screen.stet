@@ -2,6 +2,7 @@
 import ../../src/papers
 import ../../src/questions
 import ../../src/panel
+import ./chair_view { FirstRoundProgress }
 import ./draft_view { DraftView }
 import ./layout { Shell }
 import ./stages { Steps }
@@ -19,5 +20,13 @@ view PaperScreen(id: Text) at "/papers/{id}" in Shell {
     </hgroup>
   </header>
   <Steps current={@paper.stage}/>
-  <DraftView paper={@paper} listed={@listed} judges={@judges}/>
+  match @paper.stage {
+    :draft => <DraftView paper={@paper} listed={@listed} judges={@judges}/>
+    :first_round if @paper.is_chair => <FirstRoundProgress
+      paper={@paper}
+      listed={@listed}
+      judges={@judges}
+    />
+    else => {}
+  }
 }

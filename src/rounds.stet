@@ -1,0 +1,28 @@
+// The chair moves a paper through its stages. Each step is a mutation of its own, so pressing a
+// button on a screen that's behind can't close the next round as well.
+import calls { Seen }
+import server/backend { Tx, User }
+import ./access { Viewer }
+import ./questions { Question }
+import ./rows { Paper, Stage }
+import ./state { State }
+
+// This fixes the questions for good, so it's refused if they aren't the ones that the chair saw.
+export mutation open_first(
+  user: User,
+  edit db: State,
+  edit tx: Tx,
+  paper_id: Text,
+  seen: Seen<List<Question>>,
+) {
+  chair = access.chair(db, user, paper_id, [:draft])
+  listed = questions.in_order(db, chair)
+  seen.check_unchanged(listed)
+  if listed.is_empty() { fail calls.invalid("Add a question first.") }
+  if db.seats.count_under(paper_id) == 0 { fail calls.invalid("Put a judge on the panel first.") }
+  advance(edit db, chair, :first_round, tx.now)
+}
+
+fn advance(edit db: State, chair: Viewer, stage: Stage, now: Moment) {
+  db.papers.put(chair.paper_id, Paper { ..chair.paper, stage, since: now })
+}

@@ -1,0 +1,48 @@
+import test_tabs { css }
+import server/scenarios { TestClient, becomes_true }
+import ./main { play }
+import ./panel
+import ./papers
+import ./people { invited }
+import ./questions { new_draft }
+import ./rows { Details }
+
+with scenarios
+
+pub fn open_round_one(chair: TestClient, id: Str) {
+  chair.send(Server.rounds.open_first(id, Seen.of(chair.send(Server.questions.list(id)))))
+}
+
+test "a paper reaches its judges when the chair opens round one" with test_tabs {
+  play(() => {
+    ((chair, _), (ann, ann_id)) = (invited("Chair", :chair), invited("Ann"))
+    id = new_draft(chair)
+    (desk, home) = (chair.open_tab("/papers/{id}"), ann.open_tab("/"))
+    expect desk.is_disabled("Open round one")
+    chair.send(Server.panel.add(id, ann_id))
+    desk.reload()
+    expect home.is_visible("You have no papers yet.")
+
+    desk.click("Open round one")
+    desk.click("Open the round")
+    expect desk.is_visible("Judges finished: 0 of 1")
+    expect desk.texts(css("[aria-current=step] b")) == ["Round one"]
+    expect becomes_true(5s, () => home.texts(css("li h3")) == ["Biology"])
+  })
+}
+
+test "round one needs a judge, and the questions that the chair saw" {
+  play(() => {
+    ((chair, _), (_, ann_id)) = (invited("Chair", :chair), invited("Ann"))
+    blank = chair.send(Server.papers.create(Details { title: "Blank", profile: "" }))
+    expect open_round_one(chair, blank) fails e and e.message == "Add a question first."
+
+    id = new_draft(chair)
+    expect open_round_one(chair, id) fails e and e.message == "Put a judge on the panel first."
+    chair.send(Server.panel.add(id, ann_id))
+    seen = chair.send(Server.questions.list(id))
+    chair.send(Server.questions.remove(id, Seen.of(seen[0])))
+    expect chair.send(Server.rounds.open_first(id, Seen.of(seen))) fails e
+      and e.code == "changed_elsewhere"
+  })
+}
