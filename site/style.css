@@ -13,7 +13,15 @@
 .top { align-items: start }
 .with-sidebar { display: grid; gap: 2rem; grid-template-columns: minmax(0, 1fr); align-items: start }
 
+/* Each question has a card, with its wording on one side and its estimates on the other. */
+.cards { display: grid; gap: .75rem; padding: 0; list-style: none }
+.cards > li { display: grid; grid-template-columns: minmax(0, 1fr); gap: .6rem 2rem; align-items: start; margin: 0 }
+
+.bottom-bar { position: sticky; bottom: 4.5rem; display: flex; flex-wrap: wrap; gap: .5rem .75rem; align-items: center; padding: .7rem 1.25rem; border: 1px solid var(--border); border-radius: var(--radius); background: var(--card); box-shadow: 0 4px 20px #0002 }
+
 @media (min-width: 60rem) {
+  .cards > li { grid-template-columns: minmax(0, 1fr) 26rem }
+  .bottom-bar { bottom: 1rem }
   .with-sidebar { grid-template-columns: minmax(0, 1fr) 21rem }
 }
 

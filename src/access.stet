@@ -4,8 +4,8 @@ import calls
 import server/backend { User }
 import server/private_rows
 import ./roles { Role }
-import ./rows { Paper, Question, Seat, Stage }
-import ./state { SeatKey, State }
+import ./rows { Estimate, Paper, Question, Seat, Stage }
+import ./state { EstimateKey, SeatKey, State }
 
 // Someone who may see a paper. Only this module can make one, so a query can't skip the test.
 pub check Viewer {
@@ -53,6 +53,17 @@ pub fn chair(db: State, user: User, paper_id: Str, stages: [Stage]) -> Viewer {
   found
 }
 
+// Refuses anyone but the paper's judges, and them too unless this round is open.
+pub fn judge(db: State, user: User, paper_id: Str, round: Stage) -> Viewer {
+  found = viewer(db, user, paper_id)
+  if found.is_chair() {
+    fail calls.forbidden("Only the judges on this panel can do that.")
+  }
+
+  if found.paper.stage != round { fail calls.invalid(wrong_time(found.paper.stage)) }
+  found
+}
+
 table wrong_time(stage: Stage) -> Str {
   :draft        => "That wasn't saved, because round one hasn't opened yet."
   :first_round  => "That wasn't saved, because round one is under way."
@@ -81,4 +92,26 @@ pub fn questions(db: State, by: Viewer) -> List<(Text, Question)> {
     db.questions.keys_in(:under(by.paper_id)).map(((_, id)) => (copy id, question(db, by, id)))
   found.sort_by(((_, saved)) => saved.position)
   found
+}
+
+// ## Estimates
+
+// Where a judge's own estimate for a question is saved.
+pub fn own_key(db: State, by: Viewer, question_id: Str) -> EstimateKey {
+  if not db.questions.has((by.paper_id, question_id)) {
+    fail calls.not_found("That question isn't on this paper.")
+  }
+
+  (by.paper_id, question_id, by.user_id)
+}
+
+// Returns none if there's no such estimate, or if it's still hidden from the viewer.
+pub fn first_estimate(db: State, by: Viewer, question_id: Str, judge_id: Str) -> Estimate? {
+  claim if result is not none and judge_id != by.user_id {
+    by.paper.stage is :second_round | :finished
+  }
+
+  if judge_id != by.user_id and not by.paper.stage.is_past_round_one() { return none }
+  stored = try db.estimates.get((by.paper_id, question_id, judge_id))
+  stored.read(private_rows.read_as(judge_id))
 }

@@ -25,7 +25,8 @@ test "each route for accounts keeps users apart" with scenarios {
   access_test.run(play, set_up_users, [
     :shared("/_calls/account/join"),
     :shared("/_calls/reset/*"),
-    :untested("/_calls/papers/* /_calls/questions/* /_calls/panel/* /_calls/rounds/*"),
+    :untested("/_calls/papers/* /_calls/questions/* /_calls/panel/*"),
+    :untested("/_calls/rounds/* /_calls/estimates/*"),
   ])
 }
 

@@ -10,6 +10,8 @@ pub data Details { title: Title, profile: Profile }
 
 pub type Stage = draft | first_round | second_round | finished
 
+pub fn Stage.is_past_round_one(self) -> Bool { self is :second_round | :finished }
+
 // `since` is when the paper reached its stage.
 pub data Paper { chair_id: Text, details: Details, stage: Stage, since: Moment }
 

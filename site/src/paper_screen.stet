@@ -2,8 +2,10 @@
 import ../../src/papers
 import ../../src/questions
 import ../../src/panel
+import ../../src/estimates
 import ./chair_view { FirstRoundProgress }
 import ./draft_view { DraftView }
+import ./estimate_sheet { EstimateSheet }
 import ./layout { Shell }
 import ./stages { Steps }
 
@@ -11,6 +13,7 @@ view PaperScreen(id: Text) at "/papers/{id}" in Shell {
   live paper = await Server.papers.get(id)
   live listed = await Server.questions.list(id)
   live judges = await Server.panel.list(id)
+  live entries = await Server.estimates.mine(id)
 
   <title>{@paper.details.title}</title>
   <header>
@@ -27,6 +30,7 @@ view PaperScreen(id: Text) at "/papers/{id}" in Shell {
       listed={@listed}
       judges={@judges}
     />
+    :first_round => <EstimateSheet paper={@paper} entries={@entries}/>
     else => {}
   }
 }

@@ -1,0 +1,54 @@
+// A judge's own estimates. Nothing here depends on anyone else's, so no reply or refusal can give
+// them away.
+import calls { Edit }
+import server/backend { User }
+import server/private_rows { Private }
+import ./access
+import ./questions
+import ./rows { Count, Estimate, Reason, Wording }
+import ./state { State }
+
+// An estimate as the page has it.
+pub data Answer { count: Count, reason: Reason }
+
+pub fn Answer.new(saved: Estimate) -> Answer { Answer { count: saved.count, reason: saved.reason } }
+
+// A question, and what the user has said about it.
+pub data Entry { key question_id: Text, wording: Wording, first: Answer? }
+
+export query mine(user: User, db: State, paper_id: Text) -> List<Entry> {
+  viewer = access.viewer(db, user, paper_id)
+  questions.in_order(db, viewer).map(question => Entry {
+    question_id: question.id,
+    wording: question.wording,
+    first: access.first_estimate(db, viewer, question.id, user.id).map(it => Answer(it)),
+  })
+}
+
+// Gives or corrects a first estimate. With no count, it clears the estimate and its reason.
+export mutation set(user: User, edit db: State, question_id: Text, paper_id: Text, count: Count?) {
+  judge = access.judge(db, user, paper_id, :first_round)
+  key = access.own_key(db, judge, question_id)
+  if count is some(given) {
+    reason = access.first_estimate(db, judge, question_id, user.id)?.reason else ""
+    db.estimates.put(key, Private(user.id, Estimate { count: given, reason }))
+  } else {
+    db.estimates.remove(key)
+  }
+}
+
+export mutation explain(
+  user: User,
+  edit db: State,
+  question_id: Text,
+  paper_id: Text,
+  change: Edit<Reason>,
+) -> Reason {
+  judge = access.judge(db, user, paper_id, :first_round)
+  key = access.own_key(db, judge, question_id)
+  saved = access.first_estimate(db, judge, question_id, user.id)
+    else fail calls.invalid("Give an estimate before its reason.")
+  reason = change.over(saved.reason)
+  db.estimates.put(key, Private(user.id, Estimate { ..saved, reason }))
+  reason
+}

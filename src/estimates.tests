@@ -1,0 +1,93 @@
+import test_tabs { css }
+import server/scenarios { becomes_true, wait }
+import ./board { Board, in_round_one }
+import ./main { play }
+import ./panel
+
+with scenarios
+
+fn anns_counts(board: Board) -> List<Count?> {
+  board.ann.send(Server.estimates.mine(board.id)).map(entry => entry.first?.count)
+}
+
+test "a judge types, slides, corrects and clears estimates" with test_tabs {
+  play(() => {
+    board = in_round_one()
+    tab = board.open(board.ann)
+    expect tab.is_visible("Knows the basics.")
+    expect tab.texts(css(".question-heading .badge")) == ["2 points", "3 points", "10 points"]
+    tab.type("Estimate for question 1", "0")
+    tab.press("enter")
+    expect tab.is_focused("Estimate for question 2")
+    tab.type("Slider for question 2", "65")
+    expect tab.value("Estimate for question 2") == "65" and tab.is_visible("2 of 3 saved")
+    tab.type("Estimate for question 3", "100")
+    tab.press("enter")
+    expect tab.is_visible("You've finished this round.")
+
+    tab.type("Estimate for question 2", "")
+    tab.press("enter")
+    tab.type("Slider for question 3", "40")
+    expect anns_counts(board) == [some(0), none, some(40)]
+    tab.click("Go to question 2")
+    expect tab.is_focused("Estimate for question 2")
+  })
+}
+
+test "an estimate that isn't from 0 to 100 is explained, and not saved" with test_tabs {
+  play(() => {
+    board = in_round_one()
+    board.estimate(board.ann, [40])
+    tab = board.open(board.ann)
+    tab.type("Estimate for question 1", each("101", "-1", "4.5", "many"))
+    tab.press("enter")
+    expect tab.screen().contains("Enter a whole number from 0 to 100.")
+    expect anns_counts(board) == [some(40), none, none]
+  })
+}
+
+test "a reason stays when its estimate is corrected" with test_tabs {
+  play(() => {
+    board = in_round_one()
+    board.estimate(board.ann, [40])
+    tab = board.open(board.ann)
+    tab.click("Add a reason for question 1")
+    tab.type("Your reason", "It's taught late.")
+    tab.click("Save reason")
+    tab.type("Slider for question 1", "45")
+    tab.reload()
+    expect tab.is_visible("It's taught late.") and tab.value("Estimate for question 1") == "45"
+
+    expect tab.is_disabled("Add a reason for question 2")
+    explaining = Server.estimates.explain(board.question_ids[1], board.id, Edit.of("", "Hard."))
+    expect board.ann.send(explaining) fails e and e.message == "Give an estimate before its reason."
+  })
+}
+
+test "an estimate isn't called saved while the server is out of reach" with test_tabs {
+  play(() => {
+    board = in_round_one()
+    tab = board.open(board.ann)
+    tab.set_network(:offline)
+    tab.type("Slider for question 1", "45")
+    expect tab.is_visible("0 of 3 saved") and tab.count(css(".saved svg")) == 0
+    wait(1m)
+    expect tab.screen().contains("The server can't be reached")
+  })
+}
+
+test "the chair watches how far each judge has got" with test_tabs {
+  play(() => {
+    board = in_round_one()
+    tab = board.open(board.chair)
+    board.estimate(board.bo, [10, 20, 30])
+    board.estimate(board.cy, [10, 20])
+    progress = [0, 3, 2, 0].map(count => "{count} of 3 estimated")
+    expect becomes_true(5s, () => tab.texts(css(".panel small")) == progress)
+    expect tab.is_visible("Judges finished: 1 of 4")
+
+    expect tab.is_visible("Take Ann off the panel") and not tab.is_visible("Take Cy off the panel")
+    expect board.chair.send(Server.panel.remove(board.id, board.judge_ids[2])) fails e
+      and e.message.contains("they stay on the panel")
+  })
+}
