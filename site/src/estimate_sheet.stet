@@ -16,10 +16,10 @@ pub view EstimateSheet(paper: Summary, entries: List<Entry>) {
   <Profile text={paper.details.profile}/>
   <ol class="cards">
     for i, entry in entries {
-      <li class="card"><EstimateRow paper_id={paper.id} entry={entry} number={i + 1}/></li>
+      <li class="card"><EstimateRow paper={paper} entry={entry} number={i + 1}/></li>
     }
   </ol>
-  <div class="bottom-bar">
+  <div class="bottom-bar" id="progress" tabindex="-1">
     <progress aria-hidden="true" max={entries.size} value={@given}></progress>
     <b role="status">"{@given} of {entries.size} saved"</b>
     if entries.find_where(entry => entry.first is none) is some(gap) {
@@ -32,7 +32,7 @@ pub view EstimateSheet(paper: Summary, entries: List<Entry>) {
   </div>
 }
 
-view EstimateRow(paper_id: Text, entry: Entry, number: Int) {
+view EstimateRow(paper: Summary, entry: Entry, number: Int) {
   var dragged: Count? = none
   var refused: Text? = none
   live saving = Server.estimates.set.pending_for(entry.question_id)
@@ -41,7 +41,7 @@ view EstimateRow(paper_id: Text, entry: Entry, number: Int) {
 
   fn save(count: Count?) {
     (@dragged, @refused) = (none, none)
-    Server.estimates.set(entry.question_id, paper_id, count)
+    Server.estimates.set(entry.question_id, paper.id, count)
   }
 
   fn save_typed(typed: Str) {
@@ -74,7 +74,9 @@ view EstimateRow(paper_id: Text, entry: Entry, number: Int) {
       aria-label="Estimate for question {number}"
       value={if @shown is some(count) { "{count}" } else { "" }}
       on.change={save_typed(value)}
-      on.keydown.enter={Window.focus("estimate-{number + 1}")}
+      on.keydown.enter={Window.focus(
+        if number < paper.question_count { "estimate-{number + 1}" } else { "progress" }
+      )}
     />
     <span class="muted">"of 100"</span>
     <span class="saved success">
@@ -88,7 +90,7 @@ view EstimateRow(paper_id: Text, entry: Entry, number: Int) {
       </small>
     }
   </div>
-  <ReasonLine paper_id={paper_id} entry={entry} number={number}/>
+  <ReasonLine paper_id={paper.id} entry={entry} number={number}/>
 }
 
 view ReasonLine(paper_id: Text, entry: Entry, number: Int) {
