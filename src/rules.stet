@@ -38,11 +38,14 @@ pub State is saved_state.Stored {
 
     is_fair_panel = seats.all_changes(before.seats, ((paper_id, judge_id), old_seat, new_seat) => {
       if old_seat is not none and new_seat is not none { return judge_id == tx.user_id }
+      has_begun = before.estimates.count_by(it => it.seat, (paper_id, judge_id)) > 0
       before.is_chair(paper_id, tx.user_id)
-        and judge_id != tx.user_id
         and (before.is_at(paper_id, :draft) or before.is_at(paper_id, :first_round))
-        and (old_seat is none
-          or before.estimates.count_by(it => it.seat, (paper_id, judge_id)) == 0)
+        and if old_seat is none {
+          judge_id != tx.user_id
+        } else {
+          not (has_begun and papers.has(paper_id))
+        }
     })
 
     kept_panel = tx.keeps_rule("the chair chooses the panel, but drops no estimate", is_fair_panel)
