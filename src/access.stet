@@ -3,6 +3,7 @@
 import calls
 import server/backend { User }
 import server/private_rows
+import ./account
 import ./roles { Role }
 import ./rows { Estimate, Paper, Question, Seat, Stage }
 import ./state { EstimateKey, SeatKey, State }
@@ -76,6 +77,10 @@ pub fn seats(db: State, by: Viewer) -> List<(SeatKey, Seat)> {
   if by.is_chair() { db.seats.all().under(by.paper_id).to_list() } else { [] }
 }
 
+pub fn judges_name(db: State, by: Viewer, judge_id: Str) -> Text? {
+  if by.is_chair() { account.name_of(db, judge_id) } else { none }
+}
+
 // ## Questions
 
 pub fn question(db: State, by: Viewer, id: Str) -> Question {
@@ -113,5 +118,15 @@ pub fn first_estimate(db: State, by: Viewer, question_id: Str, judge_id: Str) ->
 
   if judge_id != by.user_id and not by.paper.stage.is_past_round_one() { return none }
   stored = try db.estimates.get((by.paper_id, question_id, judge_id))
+  stored.read(private_rows.read_as(judge_id))
+}
+
+// Returns none until round two has closed, even to its own judge, so that the whole panel is shown
+// the same spread while they revise.
+pub fn revision(db: State, by: Viewer, question_id: Str, judge_id: Str) -> Estimate? {
+  claim if result is not none { by.paper.stage is :finished }
+
+  if by.paper.stage != :finished { return none }
+  stored = try db.revisions.get((by.paper_id, question_id, judge_id))
   stored.read(private_rows.read_as(judge_id))
 }

@@ -26,7 +26,7 @@ test "each route for accounts keeps users apart" with scenarios {
     :shared("/_calls/account/join"),
     :shared("/_calls/reset/*"),
     :untested("/_calls/papers/* /_calls/questions/* /_calls/panel/*"),
-    :untested("/_calls/rounds/* /_calls/estimates/*"),
+    :untested("/_calls/rounds/* /_calls/estimates/* /_calls/report/*"),
   ])
 }
 

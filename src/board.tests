@@ -5,6 +5,7 @@ import ./estimates
 import ./panel
 import ./people { invited }
 import ./questions { new_draft }
+import ./report { Report }
 import ./rounds { open_round_one }
 import ./rows { Count }
 
@@ -36,6 +37,22 @@ pub fn in_round_one() -> Board {
     judge_ids: judges.map(judge => judge.1),
     id,
   }
+}
+
+// The middle estimates are 62.5, 52.5 and 42.5, which are worth 1.25 + 1.575 + 4.25 = 7.075 points.
+// So the pass mark is 8, where the nearest point would be 7, and rounding each question up, 9.
+pub fn in_round_two() -> Board {
+  board = in_round_one()
+  board.estimate(board.ann, [60, 90, 40])
+  board.estimate(board.bo, [65, 20, 45])
+  board.estimate(board.cy, [60, 75, 10])
+  board.estimate(board.di, [70, 30, 50])
+  board.chair.send(Server.rounds.close_first(board.id, accepted_gaps: 0))
+  board
+}
+
+pub fn Board.report(self, person: TestClient) -> Report {
+  person.send(Server.report.get(@id)) else panic("round one is still open")
 }
 
 pub fn Board.open(self, person: TestClient) -> BrowserTab { person.open_tab("/papers/{@id}") }

@@ -19,7 +19,11 @@ import ./state { database }
 
 // Only these functions can look inside a private row. This doesn't cover the copies that they
 // return.
-claim never uses private_rows.read_as except [access.question, access.first_estimate]
+claim never uses private_rows.read_as except [
+  access.question,
+  access.first_estimate,
+  access.revision,
+]
 
 fn main() {
   system.private_file_modes()  // so that this machine's other users can't read what it saves

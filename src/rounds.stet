@@ -23,6 +23,29 @@ export mutation open_first(
   advance(edit db, chair, :first_round, tx.now)
 }
 
+// `accepted_gaps` is how many missing estimates the chair was warned of.
+export mutation close_first(
+  user: User,
+  edit db: State,
+  edit tx: Tx,
+  paper_id: Text,
+  accepted_gaps: Int,
+) {
+  chair = access.chair(db, user, paper_id, [:first_round])
+  if not state.is_fully_estimated(db.questions, db.estimates, paper_id) {
+    fail calls.invalid("Round one can't close until every question has at least one estimate.")
+  }
+
+  wanted = db.questions.count_under(paper_id) * db.seats.count_under(paper_id)
+  if wanted - db.estimates.count_under(paper_id) > accepted_gaps {
+    fail calls.invalid(
+      "More estimates are missing than you were shown, so the round is still open."
+    )
+  }
+
+  advance(edit db, chair, :second_round, tx.now)
+}
+
 fn advance(edit db: State, chair: Viewer, stage: Stage, now: Moment) {
   db.papers.put(chair.paper_id, Paper { ..chair.paper, stage, since: now })
 }

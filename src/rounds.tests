@@ -1,5 +1,7 @@
 import test_tabs { css }
 import server/scenarios { TestClient, becomes_true }
+import ./board { in_round_one }
+import ./estimates
 import ./main { play }
 import ./panel
 import ./papers
@@ -44,5 +46,36 @@ test "round one needs a judge, and the questions that the chair saw" {
     chair.send(Server.questions.remove(id, Seen.of(seen[0])))
     expect chair.send(Server.rounds.open_first(id, Seen.of(seen))) fails e
       and e.code == "changed_elsewhere"
+  })
+}
+
+test "the chair is warned of missing estimates, and can't leave a question with none"
+    with test_tabs {
+  play(() => {
+    board = in_round_one()
+    board.estimate(board.ann, [10, 20])
+    tab = board.open(board.chair)
+    tab.click("Close round one")
+    tab.click("Close the round")
+    expect tab.screen().contains("until every question has at least one estimate")
+
+    board.estimate(board.bo, [10, 20, 30])
+    tab.reload()
+    tab.click("Close round one")
+    expect tab.screen()
+      .contains("This leaves out 7 estimates that Ann, Cy, and Di can't give later.")
+    tab.click("Close the round")
+    expect tab.texts(css("[aria-current=step] b")) == ["Round two"]
+  })
+}
+
+test "round one stays open if an estimate was cleared after the chair looked" {
+  play(() => {
+    board = in_round_one()
+    board.estimate(board.ann, [10, 20, 30])
+    board.estimate(board.bo, [10, 20, 30])
+    board.bo.send(Server.estimates.set(board.question_ids[0], board.id, none))
+    expect board.chair.send(Server.rounds.close_first(board.id, accepted_gaps: 6)) fails e
+      and e.message.contains("the round is still open")
   })
 }

@@ -5,6 +5,7 @@ import ./account
 import ./account_mail
 import ./papers
 import ./people
+import ./report
 import ./estimates
 import ./rounds
 import ./panel
@@ -28,6 +29,7 @@ pub fn add(edit router: backend.Router) {
   panel.add_routes(edit router)
   rounds.add_routes(edit router)
   estimates.add_routes(edit router)
+  report.add_routes(edit router)
   reset.add_routes(edit router)
   backend.add_sign_out(edit router, database)
   router.background(() => account_mail.send_codes(database))

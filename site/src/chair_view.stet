@@ -1,17 +1,37 @@
 // What the chair sees while a round is open.
+import locale
+import widgets/dialog
 import ../../src/panel { Judge }
 import ../../src/papers { Summary }
 import ../../src/questions { Question }
+import ../../src/rounds
 import ./panel_card { PanelCard }
 import ./parts { Banner, Profile, QuestionHeading }
 
 pub view FirstRoundProgress(paper: Summary, listed: List<Question>, judges: List<Judge>) {
   live finished = judges.count(judge => judge.estimated == listed.size)
 
+  action close() {
+    skip if running
+
+    gaps = judges.sum(judge => listed.size - judge.estimated)
+    var detail = "The judges will see the spread, and may revise each estimate once. You can't reopen round one."
+    if gaps > 0 {
+      names = judges.filter(judge => judge.estimated < listed.size).map(judge => judge.name)
+      detail += " This leaves out {gaps.with_noun("estimate", "estimates")} that {locale.list(names)} can't give later."
+    }
+
+    if await dialog.confirm("Close round one?", detail: detail, accept: "Close the round") {
+      await Server.rounds.close_first(paper.id, gaps)
+    }
+  }
+
   <Banner
     title="Judges finished: {@finished} of {judges.size}"
     detail="The estimates are hidden, from you too, until you close the round."
-  />
+  >
+    <button class="primary" on.click={close()}>"Close round one"</button>
+  </Banner>
   <div class="with-sidebar">
     <div class="stack">
       <Profile text={paper.details.profile}/>

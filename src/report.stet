@@ -1,0 +1,108 @@
+// What the panel has said, in the rounds that have closed, and the pass mark that it comes to.
+import server/backend { User }
+import ./access { Viewer }
+import ./estimates { Answer }
+import ./questions { Question }
+import ./rows { Count, Wording }
+import ./scoring { ExactPoints, Middle, Tenths, Weighted }
+import ./state { State }
+
+// One judge's view of one question. Only the chair is given their name. `count` is the estimate
+// that stands.
+pub data Opinion { judge: Text?, is_mine: Bool, first: Answer, revised: Answer?, count: Count }
+
+pub data Finding {
+  key id: Text,
+  number: Int,
+  wording: Wording,
+  opinions: List<Opinion>,
+  lowest: Count,
+  highest: Count,
+  first_middle: Middle,
+  middle: Middle,
+  expected: ExactPoints,
+  disagreement: Tenths,
+}
+
+pub data Report {
+  findings: List<Finding>,
+  most_disputed: List<Finding>,
+  total_points: Int,
+  exact_total: ExactPoints,
+  pass_mark: Int,
+  first_pass_mark: Int,
+}
+
+// This is none until round one has closed.
+export query get(user: User, db: State, paper_id: Text) -> Report? {
+  viewer = access.viewer(db, user, paper_id)
+  if not viewer.paper.stage.is_past_round_one() { return none }
+
+  listed = questions.in_order(db, viewer)
+  add_up(
+    List.filled_by(listed.size, i => finding(listed[i], i + 1, opinions(db, viewer, listed[i].id)))
+  )
+}
+
+// These are in the order of what was said, since the order that they're saved in would tell a
+// reader which are one judge's.
+fn opinions(db: State, viewer: Viewer, question_id: Str) -> List<Opinion> {
+  var found = db.estimates.keys_in(:under((viewer.paper_id, question_id)))
+    .filter_map(key => { opinion(db, viewer, question_id, judge_id: key.2) })
+
+  found.sort_by(it => (it.count, it.first.count, it.first.reason[..]))
+  found
+}
+
+fn opinion(db: State, viewer: Viewer, question_id: Str, judge_id: Str) -> Opinion? {
+  first = try access.first_estimate(db, viewer, question_id, judge_id)
+  revised = access.revision(db, viewer, question_id, judge_id)
+  Opinion {
+    judge: access.judges_name(db, viewer, judge_id),
+    is_mine: judge_id == viewer.user_id,
+    first: Answer(first),
+    revised: revised.map(it => Answer(it)),
+    count: scoring.standing(first.count, revised?.count),
+  }
+}
+
+// Round one can't close while a question has no estimate, so there's always an opinion.
+fn finding(question: Question, number: Int, take given: List<Opinion>) -> Finding {
+  counts = given.map(it => it.count)
+  middle = scoring.middle(counts)
+  Finding {
+    id: question.id,
+    number,
+    wording: question.wording,
+    lowest: counts[0],
+    highest: counts[counts.size - 1],
+    first_middle: scoring.middle(given.map(it => it.first.count)),
+    middle,
+    expected: Weighted { points: question.wording.points, middle }.expected(),
+    disagreement: scoring.disagreement(counts),
+    opinions: given,
+  }
+}
+
+fn add_up(take findings: List<Finding>) -> Report {
+  latest = findings.map(it => Weighted { points: it.wording.points, middle: it.middle })
+  first = findings.map(it => Weighted { points: it.wording.points, middle: it.first_middle })
+  Report {
+    most_disputed: most_disputed(findings),
+    total_points: findings.sum(it => it.wording.points),
+    exact_total: scoring.exact_total(latest),
+    pass_mark: scoring.pass_mark(latest),
+    first_pass_mark: scoring.pass_mark(first),
+    findings,
+  }
+}
+
+const disputed_count = 3
+
+// Of two questions with the same disagreement, the one that's worth more matters more.
+fn most_disputed(findings: [Finding]) -> List<Finding> {
+  var disputed = findings.filter(it => it.lowest < it.highest)
+  disputed.sort_by(it => (-it.disagreement.units, -it.wording.points))
+  disputed.truncate(disputed_count)
+  disputed
+}

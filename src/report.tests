@@ -1,0 +1,60 @@
+import server/scenarios
+import ./board { in_round_one, in_round_two }
+import ./main { play }
+import ./rounds
+
+with scenarios
+
+test "there's no report until round one has closed" {
+  play(() => {
+    board = in_round_one()
+    board.estimate(board.ann, [10, 20, 30])
+    expect board.chair.send(Server.report.get(board.id)) is none
+    expect board.bo.send(Server.report.get(board.id)) is none
+  })
+}
+
+test "a judge is sent the estimates from low to high, and only the chair gets the names" {
+  play(() => {
+    board = in_round_two()
+    for_bo = copy board.report(board.bo).findings[1].opinions
+    expect for_bo.map(it => it.count) == [20, 30, 75, 90]
+    expect for_bo.map(it => it.is_mine) == [true, false, false, false]
+    expect for_bo.all(it => it.judge is none)
+    names = board.report(board.chair).findings[1].opinions.filter_map(it => it.judge)
+    expect names == ["Bo", "Di", "Cy", "Ann"]
+  })
+}
+
+test "a missing estimate is left out, and doesn't count as zero" {
+  play(() => {
+    board = in_round_one()
+    board.estimate(board.ann, [50, 100, 60])
+    board.estimate(board.bo, [100])
+    board.chair.send(Server.rounds.close_first(board.id, accepted_gaps: 8))
+    report = board.report(board.chair)
+    expect report.findings.map(it => it.middle) == [75, 100, 60]
+    expect report.exact_total == 10.5 and report.pass_mark == 11
+    expect report.most_disputed.map(it => it.number) == [1]
+  })
+}
+
+test "three questions are named as most disputed, and a tie goes to the one that's worth more" {
+  findings = [(1, 10), (1, 30), (5, 30), (1, 80), (9, 0)].map(((points, highest)) => {
+    given = [0, highest].map(count => Opinion {
+      judge: none,
+      is_mine: false,
+      first: Answer { count, reason: "" },
+      revised: none,
+      count,
+    })
+
+    finding(
+      Question { id: "{highest} for {points}", wording: Wording { text: "Why?", points } },
+      1,
+      given,
+    )
+  })
+
+  expect most_disputed(findings).map(it => it.id) == ["80 for 1", "30 for 5", "30 for 1"]
+}
