@@ -5,11 +5,13 @@
 
 :root {
   --font-heading: "Iowan Old Style", Charter, "Palatino Linotype", Georgia, serif;
+  --mine: #f5a623;
   --tint: color-mix(in srgb, var(--primary-text) 9%, var(--background));
 }
 
 .as-typed { white-space: pre-line; overflow-wrap: anywhere }
 .question-number { flex: none; min-width: 1.5rem; color: var(--primary-text); font: 700 1.15rem var(--font-heading) }
+.apart { justify-content: space-between }
 .top { align-items: start }
 .with-sidebar { display: grid; gap: 2rem; grid-template-columns: minmax(0, 1fr); align-items: start }
 

@@ -14,12 +14,13 @@ pub data Answer { count: Count, reason: Reason }
 pub fn Answer.new(saved: Estimate) -> Answer { Answer { count: saved.count, reason: saved.reason } }
 
 // A question, and what the user has said about it.
-pub data Entry { key question_id: Text, wording: Wording, first: Answer? }
+pub data Entry { key question_id: Text, number: Int, wording: Wording, first: Answer? }
 
 export query mine(user: User, db: State, paper_id: Text) -> List<Entry> {
   viewer = access.viewer(db, user, paper_id)
   questions.in_order(db, viewer).map(question => Entry {
     question_id: question.id,
+    number: question.number,
     wording: question.wording,
     first: access.first_estimate(db, viewer, question.id, user.id).map(it => Answer(it)),
   })

@@ -6,11 +6,15 @@ import ./access { Viewer }
 import ./rows { Wording }
 import ./state { State }
 
-pub data Question { key id: Text, wording: Wording }
+pub data Question { key id: Text, number: Int, wording: Wording }
 
-// A question's number is its place in this list.
 pub fn in_order(db: State, viewer: Viewer) -> List<Question> {
-  access.questions(db, viewer).map(((id, saved)) => Question { id, wording: saved.wording })
+  saved = access.questions(db, viewer)
+  List.filled_by(saved.size, i => Question {
+    id: saved[i].0,
+    number: i + 1,
+    wording: saved[i].1.wording,
+  })
 }
 
 export query list(user: User, db: State, paper_id: Text) -> List<Question> {
@@ -49,7 +53,7 @@ export mutation update(
 export mutation remove(user: User, edit db: State, paper_id: Text, seen: Seen<Question>) {
   id = seen.value.id
   saved = access.question(db, access.chair(db, user, paper_id, [:draft]), id)
-  seen.check_unchanged(Question { id, wording: saved.wording })
+  seen.check_unchanged(Question { ..seen.value, wording: saved.wording })
   db.questions.remove((paper_id, id))
 }
 

@@ -38,10 +38,7 @@ export query get(user: User, db: State, paper_id: Text) -> Report? {
   viewer = access.viewer(db, user, paper_id)
   if not viewer.paper.stage.is_past_round_one() { return none }
 
-  listed = questions.in_order(db, viewer)
-  add_up(
-    List.filled_by(listed.size, i => finding(listed[i], i + 1, opinions(db, viewer, listed[i].id)))
-  )
+  add_up(questions.in_order(db, viewer).map(it => finding(it, opinions(db, viewer, it.id))))
 }
 
 // These are in the order of what was said, since the order that they're saved in would tell a
@@ -67,12 +64,12 @@ fn opinion(db: State, viewer: Viewer, question_id: Str, judge_id: Str) -> Opinio
 }
 
 // Round one can't close while a question has no estimate, so there's always an opinion.
-fn finding(question: Question, number: Int, take given: List<Opinion>) -> Finding {
+fn finding(question: Question, take given: List<Opinion>) -> Finding {
   counts = given.map(it => it.count)
   middle = scoring.middle(counts)
   Finding {
     id: question.id,
-    number,
+    number: question.number,
     wording: question.wording,
     lowest: counts[0],
     highest: counts[counts.size - 1],

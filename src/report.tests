@@ -1,3 +1,5 @@
+import calls { Edit }
+import test_tabs { css }
 import server/scenarios
 import ./board { in_round_one, in_round_two }
 import ./main { play }
@@ -50,11 +52,56 @@ test "three questions are named as most disputed, and a tie goes to the one that
     })
 
     finding(
-      Question { id: "{highest} for {points}", wording: Wording { text: "Why?", points } },
-      1,
+      Question {
+        id: "{highest} for {points}",
+        number: 1,
+        wording: Wording { text: "Why?", points },
+      },
       given,
     )
   })
 
   expect most_disputed(findings).map(it => it.id) == ["80 for 1", "30 for 5", "30 for 1"]
+}
+
+// ## Through the page
+
+test "a judge sees each question's spread, and their own place in it" with test_tabs {
+  play(() => {
+    board = in_round_two()
+    tab = board.open(board.cy)
+    expect tab.is_visible("Round one puts the pass mark at 8 of 15")
+    expect tab.texts(css(".figures span")) == [
+      "Middle 62.5", "Range 60–70", "Disagreement 3.8",
+      "Middle 52.5", "Range 20–90", "Disagreement 28.8",
+      "Middle 42.5", "Range 10–50", "Disagreement 11.3",
+    ]
+
+    plot = ".cards > li:nth-child(2) .spread"
+    dots = [1, 2, 3, 4].map(i => tab.attribute(css("{plot} circle:nth-of-type({i})"), "cx") else "")
+    expect dots == ["20%", "30%", "75%", "90%"]
+    expect tab.attribute(css("{plot} .mine"), "cx") == "75%"
+    expect tab.attribute(css("{plot} .middle"), "x1") == "52.5%"
+
+    tab.click("Most disputed")
+    expect tab.texts(css(".question-number")) == ["2", "3", "1"]
+    tab.click("Furthest from you")
+    expect tab.texts(css(".question-number")) == ["3", "2", "1"]
+  })
+}
+
+test "a reason reaches the panel once the round closes, without its judge's name" with test_tabs {
+  play(() => {
+    board = in_round_one()
+    board.estimate(board.ann, [10, 20, 30])
+    reason: Edit<rows.Reason> = Edit.of("", "It's taught late.")
+    _ = board.ann.send(Server.estimates.explain(board.question_ids[1], board.id, reason))
+    tab = board.open(board.bo)
+    expect not tab.received_text().contains("taught late")
+
+    board.chair.send(Server.rounds.close_first(board.id, accepted_gaps: 9))
+    expect scenarios.becomes_true(5s, () => tab.is_visible("It's taught late."))
+    expect tab.is_visible("A judge said 20")
+    expect not tab.received_text().contains(board.judge_ids[0])
+  })
 }

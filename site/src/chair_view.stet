@@ -36,8 +36,8 @@ pub view FirstRoundProgress(paper: Summary, listed: List<Question>, judges: List
     <div class="stack">
       <Profile text={paper.details.profile}/>
       <ul class="list">
-        for i, question in listed {
-          <li><QuestionHeading number={i + 1} wording={question.wording}/></li>
+        for question in listed {
+          <li><QuestionHeading number={question.number} wording={question.wording}/></li>
         }
       </ul>
     </div>

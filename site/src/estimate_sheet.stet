@@ -15,8 +15,8 @@ pub view EstimateSheet(paper: Summary, entries: List<Entry>) {
   />
   <Profile text={paper.details.profile}/>
   <ol class="cards">
-    for i, entry in entries {
-      <li class="card"><EstimateRow paper={paper} entry={entry} number={i + 1}/></li>
+    for entry in entries {
+      <li class="card"><EstimateRow paper={paper} entry={entry}/></li>
     }
   </ol>
   <div class="bottom-bar" id="progress" tabindex="-1">
@@ -32,7 +32,7 @@ pub view EstimateSheet(paper: Summary, entries: List<Entry>) {
   </div>
 }
 
-view EstimateRow(paper: Summary, entry: Entry, number: Int) {
+view EstimateRow(paper: Summary, entry: Entry) {
   var dragged: Count? = none
   var refused: Text? = none
   live saving = Server.estimates.set.pending_for(entry.question_id)
@@ -53,7 +53,7 @@ view EstimateRow(paper: Summary, entry: Entry, number: Int) {
     }
   }
 
-  <QuestionHeading number={number} wording={entry.wording}/>
+  <QuestionHeading number={entry.number} wording={entry.wording}/>
   <div class="estimate">
     // The keyboard has the field, so Tab skips the slider.
     <input
@@ -61,21 +61,21 @@ view EstimateRow(paper: Summary, entry: Entry, number: Int) {
       min="0"
       max="100"
       tabindex="-1"
-      aria-label="Slider for question {number}"
+      aria-label="Slider for question {entry.number}"
       class.unset={@shown is none}
       value={@shown else 0}
       on.input={@dragged = value}
       on.change={save(value)}
     />
     <input
-      id="estimate-{number}"
+      id="estimate-{entry.number}"
       inputmode="numeric"
       autocomplete="off"
-      aria-label="Estimate for question {number}"
+      aria-label="Estimate for question {entry.number}"
       value={if @shown is some(count) { "{count}" } else { "" }}
       on.change={save_typed(value)}
       on.keydown.enter={Window.focus(
-        if number < paper.question_count { "estimate-{number + 1}" } else { "progress" }
+        if entry.number < paper.question_count { "estimate-{entry.number + 1}" } else { "progress" }
       )}
     />
     <span class="muted">"of 100"</span>
@@ -90,10 +90,10 @@ view EstimateRow(paper: Summary, entry: Entry, number: Int) {
       </small>
     }
   </div>
-  <ReasonLine paper_id={paper.id} entry={entry} number={number}/>
+  <ReasonLine paper_id={paper.id} entry={entry}/>
 }
 
-view ReasonLine(paper_id: Text, entry: Entry, number: Int) {
+view ReasonLine(paper_id: Text, entry: Entry) {
   live reason = entry.first?.reason else ""
   var is_editing = false
 
@@ -110,7 +110,7 @@ view ReasonLine(paper_id: Text, entry: Entry, number: Int) {
       if not @reason.is_blank() { <q class="as-typed muted">{@reason}</q> }
       <button
         class="link"
-        aria-label="{label} for question {number}"
+        aria-label="{label} for question {entry.number}"
         disabled={entry.first is none}
         on.click={@is_editing = true}
       >

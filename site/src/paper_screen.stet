@@ -3,10 +3,12 @@ import ../../src/papers
 import ../../src/questions
 import ../../src/panel
 import ../../src/estimates
+import ../../src/report
 import ./chair_view { FirstRoundProgress }
 import ./draft_view { DraftView }
 import ./estimate_sheet { EstimateSheet }
 import ./layout { Shell }
+import ./revision_sheet { RevisionSheet }
 import ./stages { Steps }
 
 view PaperScreen(id: Text) at "/papers/{id}" in Shell {
@@ -14,6 +16,7 @@ view PaperScreen(id: Text) at "/papers/{id}" in Shell {
   live listed = await Server.questions.list(id)
   live judges = await Server.panel.list(id)
   live entries = await Server.estimates.mine(id)
+  live results = await Server.report.get(id)
 
   <title>{@paper.details.title}</title>
   <header>
@@ -31,6 +34,9 @@ view PaperScreen(id: Text) at "/papers/{id}" in Shell {
       judges={@judges}
     />
     :first_round => <EstimateSheet paper={@paper} entries={@entries}/>
-    else => {}
+    else => {
+      shown = @results else return
+      <RevisionSheet paper={@paper} results={shown}/>
+    }
   }
 }

@@ -38,8 +38,7 @@ pub view QuestionList(paper_id: Text, saved: List<Question>) {
         on.move={Server.questions.move(paper_id, value.id, value.before)}
       >
         view row(question) {
-          number = (@shown.find_where(it => it.id == question.id) else return) + 1
-          <QuestionRow paper_id={paper_id} question={question} number={number}/>
+          <QuestionRow paper_id={paper_id} question={question}/>
         }
       </Sortable>
     }
@@ -52,30 +51,38 @@ fn move(edit ordered: List<Question>, id: Str, before_id: Text?) {
   ordered.insert(ordered.find_where(it => it.id == before_id) else ordered.size, moved)
 }
 
-view QuestionRow(paper_id: Text, question: Question, number: Int) {
+view QuestionRow(paper_id: Text, question: Question) {
   live decision = calls.deciding_on(question)
   var is_editing = false
 
   action remove() {
     skip if running
 
-    if await dialog.confirm("Remove question {number}?", accept: "Remove", is_destructive: true) {
+    if await dialog.confirm(
+      "Remove question {question.number}?",
+      accept: "Remove",
+      is_destructive: true,
+    ) {
       await Server.questions.remove(paper_id, @decision.seen)
     }
   }
 
   <div class="question-row">
-    <span class="question-number">"{number}"</span>
+    <span class="question-number">"{question.number}"</span>
     <p class="as-typed">{question.wording.text}</p>
     <span class="badge end">{words.points(question.wording.points)}</span>
     <button
       class="ghost icon small"
-      aria-label="Edit question {number}"
+      aria-label="Edit question {question.number}"
       on.click={@is_editing = true}
     >
       <Icon name={icons.pencil}/>
     </button>
-    <button class="ghost icon small" aria-label="Remove question {number}" on.click={remove()}>
+    <button
+      class="ghost icon small"
+      aria-label="Remove question {question.number}"
+      on.click={remove()}
+    >
       <Icon name={icons.trash_2}/>
     </button>
   </div>
