@@ -130,3 +130,12 @@ pub fn revision(db: State, by: Viewer, question_id: Str, judge_id: Str) -> Estim
   stored = try db.revisions.get((by.paper_id, question_id, judge_id))
   stored.read(private_rows.read_as(judge_id))
 }
+
+pub fn own_revision(db: State, by: Viewer, question_id: Str) -> Estimate? {
+  claim if result is not none {
+    db.revisions.get((by.paper_id, question_id, by.user_id))?.owner == by.user_id
+  }
+
+  stored = try db.revisions.get((by.paper_id, question_id, by.user_id))
+  stored.read(private_rows.read_as(by.user_id))
+}

@@ -63,3 +63,7 @@ pub fn Board.estimate(self, judge: TestClient, counts: [Count]) {
     judge.send(Server.estimates.set(@question_ids[i], @id, count))
   }
 }
+
+pub fn Board.revise(self, judge: TestClient, number: Int, count: Count, reason: Str = "") {
+  judge.send(Server.estimates.revise(@question_ids[number - 1], @id, count, reason))
+}

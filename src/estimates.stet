@@ -5,7 +5,7 @@ import server/backend { User }
 import server/private_rows { Private }
 import ./access
 import ./questions
-import ./rows { Count, Estimate, Reason, Wording }
+import ./rows { Count, Estimate, Reason, Seat, Wording }
 import ./state { State }
 
 // An estimate as the page has it.
@@ -14,7 +14,13 @@ pub data Answer { count: Count, reason: Reason }
 pub fn Answer.new(saved: Estimate) -> Answer { Answer { count: saved.count, reason: saved.reason } }
 
 // A question, and what the user has said about it.
-pub data Entry { key question_id: Text, number: Int, wording: Wording, first: Answer? }
+pub data Entry {
+  key question_id: Text,
+  number: Int,
+  wording: Wording,
+  first: Answer?,
+  revised: Answer?,
+}
 
 export query mine(user: User, db: State, paper_id: Text) -> List<Entry> {
   viewer = access.viewer(db, user, paper_id)
@@ -23,6 +29,7 @@ export query mine(user: User, db: State, paper_id: Text) -> List<Entry> {
     number: question.number,
     wording: question.wording,
     first: access.first_estimate(db, viewer, question.id, user.id).map(it => Answer(it)),
+    revised: access.own_revision(db, viewer, question.id).map(it => Answer(it)),
   })
 }
 
@@ -52,4 +59,33 @@ export mutation explain(
   reason = change.over(saved.reason)
   db.estimates.put(key, Private(user.id, Estimate { ..saved, reason }))
   reason
+}
+
+export mutation revise(
+  user: User,
+  edit db: State,
+  question_id: Text,
+  paper_id: Text,
+  count: Count,
+  reason: Reason,
+) {
+  judge = access.judge(db, user, paper_id, :second_round)
+  key = access.own_key(db, judge, question_id)
+  first = access.first_estimate(db, judge, question_id, user.id)
+    else fail calls.invalid("You gave no estimate in round one, so there's none to revise.")
+  if db.revisions.has(key) {
+    fail calls.invalid("You've already revised this estimate, and can only do so once.")
+  }
+
+  if count == first.count {
+    fail calls.invalid("That's your first estimate, which stands as it is.", field: "count")
+  }
+
+  db.revisions.insert(key, Private(user.id, Estimate { count, reason }))
+}
+
+// Tells the chair whether to wait for this judge. It doesn't stop them from revising.
+export mutation set_done(user: User, edit db: State, paper_id: Text, is_done: Bool) {
+  _ = access.judge(db, user, paper_id, :second_round)
+  db.seats.put((paper_id, user.id), Seat { is_done })
 }

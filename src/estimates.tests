@@ -1,8 +1,9 @@
 import test_tabs { css }
 import server/scenarios { becomes_true, wait }
-import ./board { Board, in_round_one }
+import ./board { Board, in_round_one, in_round_two }
 import ./main { play }
 import ./panel
+import ./rounds
 
 with scenarios
 
@@ -89,5 +90,40 @@ test "the chair watches how far each judge has got" with test_tabs {
     expect tab.is_visible("Take Ann off the panel") and not tab.is_visible("Take Cy off the panel")
     expect board.chair.send(Server.panel.remove(board.id, board.judge_ids[2])) fails e
       and e.message.contains("they stay on the panel")
+  })
+}
+
+// ## Round two
+
+test "a judge revises an estimate once, even if the reply is lost" with test_tabs {
+  play(() => {
+    board = in_round_two()
+    tab = board.open(board.cy)
+    tab.click("Revise question 3")
+    tab.type("Your revised estimate", "10")
+    tab.click("Make it final")
+    expect tab.is_visible("That's your first estimate, which stands as it is.")
+
+    tab.type("Your revised estimate", "55")
+    tab.set_network(each(:ok, :lost_reply(1), :repeat(5s)))
+    tab.click("Make it final")
+    wait(45s)
+    expect tab.texts(css(".own p")) == ["You said 60", "You said 75", "You revised 10 to 55"]
+    expect tab.is_visible("1 revised") and not tab.is_visible("Revise question 3")
+    expect not tab.screen().contains("already revised")
+    expect board.revise(board.cy, 3, 60) fails e and e.message.contains("already revised")
+  })
+}
+
+test "a judge who left a question blank can't fill it in after seeing the others" with test_tabs {
+  play(() => {
+    board = in_round_one()
+    board.estimate(board.ann, [10, 20, 30])
+    board.estimate(board.bo, [15])
+    board.chair.send(Server.rounds.close_first(board.id, accepted_gaps: 8))
+    tab = board.open(board.bo)
+    expect tab.is_visible("Revise question 1") and not tab.is_visible("Revise question 2")
+    expect board.revise(board.bo, 2, 20) fails e and e.message.contains("none to revise")
+    expect board.estimate(board.bo, [15, 20]) fails e and e.message.contains("round one has closed")
   })
 }

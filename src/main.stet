@@ -23,6 +23,7 @@ claim never uses private_rows.read_as except [
   access.question,
   access.first_estimate,
   access.revision,
+  access.own_revision,
 ]
 
 fn main() {

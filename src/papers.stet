@@ -16,6 +16,7 @@ pub data Summary {
   is_chair: Bool,
   question_count: Int,
   judge_count: Int,
+  is_my_turn: Bool,  // Whether the open round is waiting for the user, as a judge.
 }
 
 fn summarize(db: State, viewer: Viewer) -> Summary {
@@ -28,6 +29,18 @@ fn summarize(db: State, viewer: Viewer) -> Summary {
     is_chair: viewer.is_chair(),
     question_count: db.questions.count_under(viewer.paper_id),
     judge_count: db.seats.count_under(viewer.paper_id),
+    is_my_turn: is_waiting_for(db, viewer),
+  }
+}
+
+fn is_waiting_for(db: State, viewer: Viewer) -> Bool {
+  key = (viewer.paper_id, viewer.user_id)
+  seat = db.seats.get(key) else return false
+  match viewer.paper.stage {
+    :first_round =>
+      db.estimates.count_by(it => it.seat, key) < db.questions.count_under(viewer.paper_id)
+    :second_round => not seat.is_done
+    else => false
   }
 }
 

@@ -36,7 +36,7 @@ view PaperScreen(id: Text) at "/papers/{id}" in Shell {
     :first_round => <EstimateSheet paper={@paper} entries={@entries}/>
     else => {
       shown = @results else return
-      <RevisionSheet paper={@paper} results={shown}/>
+      <RevisionSheet paper={@paper} results={shown} entries={@entries}/>
     }
   }
 }

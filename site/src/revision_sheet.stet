@@ -1,9 +1,11 @@
 // Where a judge sees the spread from round one, and revises their estimates if they wish.
 import widgets/tabs
+import ../../src/estimates { Entry }
 import ../../src/report { Finding, Report }
 import ./finding_card { FindingCard }
 import ./parts { Banner, Profile }
 import ../../src/papers { Summary }
+import ./revising { Revision }
 import ./spread { Legend }
 
 table Order | label: Str {
@@ -12,7 +14,7 @@ table Order | label: Str {
   furthest  | "Furthest from you"
 }
 
-pub view RevisionSheet(paper: Summary, results: Report) {
+pub view RevisionSheet(paper: Summary, results: Report, entries: List<Entry>) {
   var order = Order.paper
 
   <Banner
@@ -35,13 +37,29 @@ pub view RevisionSheet(paper: Summary, results: Report) {
   <tabs.Panel id="order">
     <ul class="cards">
       for finding in results.findings.sorted_by(it => sort_key(it, @order)) {
+        entry = entries.first_where(it => it.question_id == finding.id) else continue
         <FindingCard
           finding={finding}
           is_disputed={results.most_disputed.any(it => it.id == finding.id)}
-        />
+        >
+          <Revision paper_id={paper.id} finding={finding} entry={entry}/>
+        </FindingCard>
       }
     </ul>
   </tabs.Panel>
+  <div class="bottom-bar">
+    <b>"{entries.count(it => it.revised is not none)} revised"</b>
+    if paper.is_my_turn {
+      <button class="primary end" on.click={await Server.estimates.set_done(paper.id, true)}>
+        "Tell the chair I'm done"
+      </button>
+    } else {
+      <span class="success end" role="status">"The chair knows that you're done."</span>
+      <button class="ghost" on.click={await Server.estimates.set_done(paper.id, false)}>
+        "I need more time"
+      </button>
+    }
+  </div>
 }
 
 fn sort_key(finding: Finding, order: Order) -> Int {

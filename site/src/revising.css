@@ -1,0 +1,1 @@
+.own q { flex-basis: 100% }
