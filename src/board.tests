@@ -51,6 +51,17 @@ pub fn in_round_two() -> Board {
   board
 }
 
+// After three revisions the middles are 62.5, 65 and 52.5, which are worth 1.25 + 1.95 + 5.25 =
+// 8.45 points. Di revises nothing.
+pub fn finished() -> Board {
+  board = in_round_two()
+  board.revise(board.bo, 2, 55, reason: "It was in the mock exam.")
+  board.revise(board.ann, 3, 100)
+  board.revise(board.cy, 3, 55)
+  board.chair.send(Server.rounds.close_second(board.id))
+  board
+}
+
 pub fn Board.report(self, person: TestClient) -> Report {
   person.send(Server.report.get(@id)) else panic("round one is still open")
 }

@@ -1,7 +1,7 @@
 import calls { Edit }
 import test_tabs { css }
 import server/scenarios
-import ./board { in_round_one, in_round_two }
+import ./board { finished, in_round_one, in_round_two }
 import ./main { play }
 import ./rounds
 
@@ -103,5 +103,35 @@ test "a reason reaches the panel once the round closes, without its judge's name
     expect scenarios.becomes_true(5s, () => tab.is_visible("It's taught late."))
     expect tab.is_visible("A judge said 20")
     expect not tab.received_text().contains(board.judge_ids[0])
+  })
+}
+
+test "the chair and the judges see the same pass mark, and its working" with test_tabs {
+  play(() => {
+    board = finished()
+    tab = board.open(if each(true, false) { board.chair } else { board.di })
+    expect tab.is_visible("The pass mark") and tab.texts(css(".mark")) == ["9 of 15 points"]
+    expect tab.texts(css(".bands span")) == ["Fail: 0–8", "Pass: 9–15"]
+    expect (tab.attribute(css(".failing"), "style") else "").contains("60")
+    expect tab.texts(css(".facts dd")) == ["60%", "8.45", "8", "3 of 12"]
+    expect tab.texts(css(".disputed .question-number")) == ["2", "3", "1"]
+    expect tab.texts(css(".findings td")).filter(it => not it.is_blank()).join(" | ")
+      == "1 | Cells | 3.8 | 2 | 62.5 | 1.250 | "
+        + "2 | Enzymes | 20.0 | 3 | 65.0 | 1.950 | "
+        + "3 | An essay on Biology | 15.0 | 10 | 52.5 | 5.250"
+    expect tab.texts(css(".sum")) == ["Total 8.450, rounded up to 9"]
+  })
+}
+
+test "a question opens to show each estimate and how it moved" with test_tabs {
+  play(() => {
+    board = finished()
+    (desk, home) = (board.open(board.chair), board.open(board.di))
+    desk.click("Enzymes")
+    expect desk.texts(css(".opinions li")) == ["Di 30", "Bo 20 → 55", "Cy 75", "Ann 90"]
+    expect desk.is_visible("It was in the mock exam.") and desk.is_visible("Bo revised to 55")
+    home.click("What was said of question 2")
+    expect home.texts(css(".opinions li"))
+      == ["You 30", "A judge 20 → 55", "A judge 75", "A judge 90"]
   })
 }

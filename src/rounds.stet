@@ -46,6 +46,11 @@ export mutation close_first(
   advance(edit db, chair, :second_round, tx.now)
 }
 
+export mutation close_second(user: User, edit db: State, edit tx: Tx, paper_id: Text) {
+  chair = access.chair(db, user, paper_id, [:second_round])
+  advance(edit db, chair, :finished, tx.now)
+}
+
 fn advance(edit db: State, chair: Viewer, stage: Stage, now: Moment) {
   db.papers.put(chair.paper_id, Paper { ..chair.paper, stage, since: now })
 }

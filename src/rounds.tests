@@ -1,6 +1,6 @@
 import test_tabs { css }
 import server/scenarios { TestClient, becomes_true }
-import ./board { in_round_one }
+import ./board { in_round_one, in_round_two }
 import ./estimates
 import ./main { play }
 import ./panel
@@ -77,5 +77,28 @@ test "round one stays open if an estimate was cleared after the chair looked" {
     board.bo.send(Server.estimates.set(board.question_ids[0], board.id, none))
     expect board.chair.send(Server.rounds.close_first(board.id, accepted_gaps: 6)) fails e
       and e.message.contains("the round is still open")
+  })
+}
+
+test "a revision counts only once the chair has closed round two" with test_tabs {
+  play(() => {
+    board = in_round_two()
+    board.revise(board.ann, 3, 0)
+    home = board.open(board.ann)
+    home.click("Tell the chair I'm done")
+    board.bo.send(Server.estimates.set_done(board.id, true))
+    board.open(board.bo).click("I need more time")
+
+    desk = board.open(board.chair)
+    expect desk.is_visible("Judges finished: 1 of 4")
+    expect desk.screen().contains("Still waiting for Bo, Cy, and Di.")
+    expect desk.is_visible("Provisional pass mark") and desk.is_visible("8 of 15 points")
+    expect home.is_visible("Round one puts the pass mark at 8 of 15")
+
+    // The third middle falls to 27.5, so the sum is 1.25 + 1.575 + 2.75 = 5.575.
+    desk.click("Close round two")
+    desk.click("Set the pass mark")
+    expect desk.is_visible("6 of 15 points")
+    expect becomes_true(5s, () => home.is_visible("6 of 15 points"))
   })
 }

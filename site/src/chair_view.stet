@@ -44,3 +44,29 @@ pub view FirstRoundProgress(paper: Summary, listed: List<Question>, judges: List
     <PanelCard paper={paper} judges={judges}/>
   </div>
 }
+
+pub view SecondRoundProgress(paper: Summary, judges: List<Judge>) {
+  live awaited = judges.filter(judge => not judge.is_done).map(judge => judge.name)
+  live waiting = if @awaited.is_empty() {
+    ""
+  } else {
+    "Still waiting for {locale.list(@awaited)}. "
+  }
+
+  action close() {
+    skip if running
+
+    detail =
+      "{@waiting}Any estimate that hasn't been revised will stand, and the pass mark will be final."
+    if await dialog.confirm("Close round two?", detail: detail, accept: "Set the pass mark") {
+      await Server.rounds.close_second(paper.id)
+    }
+  }
+
+  <Banner
+    title="Judges finished: {judges.size - @awaited.size} of {judges.size}"
+    detail="{@waiting}Revisions are hidden until you close the round, so what's below is from round one."
+  >
+    <button class="primary" on.click={close()}>"Close round two"</button>
+  </Banner>
+}

@@ -4,10 +4,11 @@ import ../../src/questions
 import ../../src/panel
 import ../../src/estimates
 import ../../src/report
-import ./chair_view { FirstRoundProgress }
+import ./chair_view { FirstRoundProgress, SecondRoundProgress }
 import ./draft_view { DraftView }
 import ./estimate_sheet { EstimateSheet }
 import ./layout { Shell }
+import ./results_view { ResultsView }
 import ./revision_sheet { RevisionSheet }
 import ./stages { Steps }
 
@@ -22,7 +23,7 @@ view PaperScreen(id: Text) at "/papers/{id}" in Shell {
   <header>
     <hgroup>
       <h1>{@paper.details.title}</h1>
-      <p>"Chaired by {@paper.chair}"</p>
+      <p>"Chaired by {@paper.chair} · {stages.latest_event(@paper)}"</p>
     </hgroup>
   </header>
   <Steps current={@paper.stage}/>
@@ -34,9 +35,13 @@ view PaperScreen(id: Text) at "/papers/{id}" in Shell {
       judges={@judges}
     />
     :first_round => <EstimateSheet paper={@paper} entries={@entries}/>
-    else => {
-      shown = @results else return
+    :second_round if @paper.is_chair => {
+      <SecondRoundProgress paper={@paper} judges={@judges}/>
+      if @results is some(shown) { <ResultsView paper={@paper} results={shown}/> }
+    }
+    :second_round => if @results is some(shown) {
       <RevisionSheet paper={@paper} results={shown} entries={@entries}/>
     }
+    :finished => if @results is some(shown) { <ResultsView paper={@paper} results={shown}/> }
   }
 }

@@ -1,5 +1,7 @@
 // Showing how far a paper has got.
 import icons { Icon }
+import locale
+import ../../src/papers { Summary }
 import ../../src/rows { Stage }
 
 table stage_name(stage: Stage) -> Str {
@@ -14,6 +16,17 @@ table stage_purpose(stage: Stage) -> Str {
   :first_round  => "Estimate alone"
   :second_round => "Compare and revise"
   :finished     => "The pass mark"
+}
+
+pub fn latest_event(paper: Summary) -> Text {
+  event = match paper.stage {
+    :draft => "Started"
+    :first_round => "Round one opened"
+    :second_round => "Round two opened"
+    :finished => "Set"
+  }
+
+  "{event} {locale.date_time(paper.since)}"
 }
 
 pub view StageBadge(stage: Stage) {

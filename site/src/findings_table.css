@@ -1,0 +1,1 @@
+button { height: auto; color: inherit; font-weight: 400; text-align: start }
