@@ -6,7 +6,7 @@
 :root {
   --font-heading: "Iowan Old Style", Charter, "Palatino Linotype", Georgia, serif;
   --mine: #f5a623;
-  --tint: color-mix(in srgb, var(--primary-text) 9%, var(--background));
+  --tint: color-mix(in srgb, var(--primary-text) 12%, var(--card));
 }
 
 .as-typed { white-space: pre-line; overflow-wrap: anywhere }
@@ -21,14 +21,18 @@
 
 .bottom-bar { position: sticky; bottom: 4.5rem; display: flex; flex-wrap: wrap; gap: .5rem .75rem; align-items: center; padding: .7rem 1.25rem; border: 1px solid var(--border); border-radius: var(--radius); background: var(--card); box-shadow: 0 4px 20px #0002 }
 
-@media (min-width: 60rem) {
+@media (width > 60rem) {
   .cards > li { grid-template-columns: minmax(0, 1fr) 26rem }
   .bottom-bar { bottom: 1rem }
   .with-sidebar { grid-template-columns: minmax(0, 1fr) 21rem }
 }
 
+@media (max-width: 60rem) {
+  .sidebar-first > :last-child { order: -1 }
+}
+
 @media print {
-  .screen-only { display: none }
+  .screen-only, .shell > header { display: none }
 }
 
 .sign-in { width: 100%; max-width: 24rem; margin-inline: auto }

@@ -32,7 +32,7 @@ pub view FirstRoundProgress(paper: Summary, listed: List<Question>, judges: List
   >
     <button class="primary" on.click={close()}>"Close round one"</button>
   </Banner>
-  <div class="with-sidebar">
+  <div class="with-sidebar sidebar-first">
     <div class="stack">
       <Profile text={paper.details.profile}/>
       <ul class="list">

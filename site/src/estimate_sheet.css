@@ -6,4 +6,4 @@
 .saved { display: flex; width: 1rem }
 .reason { display: flex; flex-wrap: wrap; grid-column: 1 / -1; gap: .25rem .75rem; align-items: baseline; margin-top: -.4rem; padding-inline-start: 2.25rem }
 .reason form { flex: 1 }
-progress { flex: 0 1 12rem; width: 4rem }
+progress { flex: 1 1 2rem; width: 2rem; max-width: 12rem }

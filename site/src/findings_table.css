@@ -1,1 +1,2 @@
-button { height: auto; color: inherit; font-weight: 400; text-align: start }
+button { height: auto; padding-block: .35rem; color: inherit; font-weight: 400; text-align: start; text-decoration-color: var(--border) }
+button:hover { color: var(--primary-text); text-decoration-color: currentColor }

@@ -24,13 +24,13 @@ fn Row.new(finding: Finding) -> Row {
 
 pub view FindingsTable(findings: List<Finding>, on.open: Text) {
   live columns = [
-    column("number", "No."),
+    column("number", "No.", width: 64),
     column("text", "Question", sortable: false, cell_class: "wrap"),
-    column("spread", "Estimates, 0 to 100", has_data: false),
-    column("disagreement", "Disagreement"),
-    column("points", "Points"),
-    column("middle", "Middle"),
-    column("expected", "Adds"),
+    column("spread", "Estimates, 0 to 100", width: 250, has_data: false),
+    column("disagreement", "Disagreement", width: 136),
+    column("points", "Points", width: 88),
+    column("middle", "Middle", width: 88),
+    column("expected", "Adds", width: 88),
   ]
   live table = data_table.table(
     findings.map(it => Row(it)),
@@ -40,7 +40,7 @@ pub view FindingsTable(findings: List<Finding>, on.open: Text) {
     is_paged: false,
   )
 
-  <data_table.Table table={@table} label="Questions" class="findings">
+  <data_table.Table table={@table} label="Questions" class="findings in-pane">
     view cell(row, field) {
       match field {
         "text" => <button class="link as-typed" on.click={on.open(row.id)}>{row.text}</button>

@@ -19,7 +19,7 @@ pub view RevisionSheet(paper: Summary, results: Report, entries: List<Entry>) {
 
   <Banner
     title="Round one puts the pass mark at {results.pass_mark} of {results.total_points}"
-    detail="Compare your estimates with the panel's. You may revise each one once, and any that you leave will stand."
+    detail="Compare your estimates with the panel's. You may revise each one once, and any that you leave will stand. A question's disagreement is how far its estimates lie from the middle, on average."
   />
   <Profile text={paper.details.profile}/>
   <div class="row apart">

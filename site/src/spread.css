@@ -1,4 +1,4 @@
-.spread { display: block; width: calc(100% - 1rem); min-width: 12rem; margin-inline: .5rem; overflow: visible }
+.spread { display: block; width: calc(100% - 1rem); min-width: 8rem; margin-inline: .5rem; overflow: visible }
 .axis { stroke: var(--input) }
 .range { stroke: var(--primary-text); stroke-width: 3; opacity: .45 }
 .middle { stroke: var(--foreground); stroke-width: 2 }

@@ -1,4 +1,4 @@
-.steps { display: grid; grid-template-columns: repeat(4, 1fr); gap: .5rem; padding: 0; list-style: none }
+.steps { display: grid; grid-template-columns: repeat(4, 1fr); gap: .5rem; padding: 0 0 .6rem; list-style: none }
 li { display: flex; gap: .6rem; align-items: center; margin: 0; padding-top: .7rem; border-top: 3px solid var(--border); color: var(--muted-foreground) }
 li.passed, li[aria-current] { border-color: var(--primary-text) }
 li[aria-current] { color: var(--foreground) }

@@ -1,0 +1,3 @@
+@media (max-width: 40rem) {
+  li > div { flex-basis: 100% }
+}
