@@ -24,7 +24,11 @@ pub data Finding {
   disagreement: Tenths,
 }
 
+// `own_mark` is the pass mark that a judge's estimates would give alone, if they gave them all.
+pub data JudgeRecord { key id: Text, name: Text, estimated: Int, revised: Int, own_mark: Int? }
+
 pub data Report {
+  judges: List<JudgeRecord>,  // This is empty for anyone but the chair.
   findings: List<Finding>,
   most_disputed: List<Finding>,
   total_points: Int,
@@ -38,7 +42,11 @@ export query get(user: User, db: State, paper_id: Text) -> Report? {
   viewer = access.viewer(db, user, paper_id)
   if not viewer.paper.stage.is_past_round_one() { return none }
 
-  add_up(questions.in_order(db, viewer).map(it => finding(it, opinions(db, viewer, it.id))))
+  listed = questions.in_order(db, viewer)
+  add_up(
+    listed.map(question => finding(question, opinions(db, viewer, question.id))),
+    access.seats(db, viewer).filter_map(((key, _)) => judge_record(db, viewer, listed, key.1)),
+  )
 }
 
 // These are in the order of what was said, since the order that they're saved in would tell a
@@ -81,7 +89,24 @@ fn finding(question: Question, take given: List<Opinion>) -> Finding {
   }
 }
 
-fn add_up(take findings: List<Finding>) -> Report {
+fn judge_record(db: State, viewer: Viewer, listed: [Question], judge_id: Str) -> JudgeRecord? {
+  var alone = List<Weighted>(), revised = 0
+  for question in listed {
+    given = opinion(db, viewer, question.id, judge_id) else continue
+    alone.push(Weighted { points: question.wording.points, middle: scoring.middle([given.count]) })
+    if given.revised is not none { revised += 1 }
+  }
+
+  JudgeRecord {
+    id: judge_id,
+    name: try access.judges_name(db, viewer, judge_id),
+    estimated: alone.size,
+    revised,
+    own_mark: if alone.size == listed.size { scoring.pass_mark(alone) } else { none },
+  }
+}
+
+fn add_up(take findings: List<Finding>, take judges: List<JudgeRecord>) -> Report {
   latest = findings.map(it => Weighted { points: it.wording.points, middle: it.middle })
   first = findings.map(it => Weighted { points: it.wording.points, middle: it.first_middle })
   Report {
@@ -91,6 +116,7 @@ fn add_up(take findings: List<Finding>) -> Report {
     pass_mark: scoring.pass_mark(latest),
     first_pass_mark: scoring.pass_mark(first),
     findings,
+    judges,
   }
 }
 

@@ -4,6 +4,7 @@ import server/scenarios
 import ./board { finished, in_round_one, in_round_two }
 import ./main { play }
 import ./rounds
+import ./panel
 
 with scenarios
 
@@ -37,6 +38,7 @@ test "a missing estimate is left out, and doesn't count as zero" {
     report = board.report(board.chair)
     expect report.findings.map(it => it.middle) == [75, 100, 60]
     expect report.exact_total == 10.5 and report.pass_mark == 11
+    expect report.judges.filter_map(it => it.own_mark) == [10]
     expect report.most_disputed.map(it => it.number) == [1]
   })
 }
@@ -133,5 +135,35 @@ test "a question opens to show each estimate and how it moved" with test_tabs {
     home.click("What was said of question 2")
     expect home.texts(css(".opinions li"))
       == ["You 30", "A judge 20 → 55", "A judge 75", "A judge 90"]
+  })
+}
+
+test "only the chair sees where each judge alone would put the pass mark" with test_tabs {
+  play(() => {
+    board = finished()
+
+    // Their sums are 13.9, 7.45, 8.95 and 7.3.
+    expect board.open(board.chair).texts(css(".judges td")).join(" ")
+      == "Ann 3 1 14 Bo 3 1 8 Cy 3 1 9 Di 3 0 8"
+    expect board.report(board.ann).judges.is_empty()
+    expect board.ann.send(Server.panel.list(board.id)).is_empty()
+  })
+}
+
+test "the working downloads as a spreadsheet" with test_tabs {
+  play(() => {
+    board = finished()
+    tab = board.open(board.chair)
+    tab.click("Download")
+    expect tab.downloads()[0].name == "Biology.csv"
+    expect tab.downloads()[0].body.starts_with("\u{feff}")
+    expect tab.downloads()[0].text().lines() == [
+      "No.,Question,Lowest,Highest,Disagreement,Points,Middle,Adds",
+      "1,Cells,60,70,3.8,2,62.5,1.250",
+      "2,Enzymes,30,90,20.0,3,65.0,1.950",
+      "3,An essay on Biology,45,100,15.0,10,52.5,5.250",
+      ",Total,,,,15,,8.450",
+      ",Pass mark,,,,,,9",
+    ]
   })
 }

@@ -7,6 +7,7 @@ import ../../src/report
 import ./chair_view { FirstRoundProgress, SecondRoundProgress }
 import ./draft_view { DraftView }
 import ./estimate_sheet { EstimateSheet }
+import ./exporting { ExportButtons }
 import ./layout { Shell }
 import ./results_view { ResultsView }
 import ./revision_sheet { RevisionSheet }
@@ -25,6 +26,9 @@ view PaperScreen(id: Text) at "/papers/{id}" in Shell {
       <h1>{@paper.details.title}</h1>
       <p>"Chaired by {@paper.chair} · {stages.latest_event(@paper)}"</p>
     </hgroup>
+    if @paper.stage is :finished and @results is some(shown) {
+      <ExportButtons title={@paper.details.title} results={shown}/>
+    }
   </header>
   <Steps current={@paper.stage}/>
   match @paper.stage {

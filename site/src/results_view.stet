@@ -5,6 +5,7 @@ import ../../src/report { Finding, Report }
 import ./finding_card { Figures }
 import ./finding_dialog { FindingDialog }
 import ./findings_table { FindingsTable }
+import ./judges_table { JudgesTable }
 import ./parts { Profile, QuestionHeading }
 import ./spread { Legend, Spread }
 import ./words
@@ -39,6 +40,9 @@ pub view ResultsView(paper: Summary, results: Report) {
       "Total " <b>"{results.exact_total}"</b> ", rounded up to " <b>"{results.pass_mark}"</b>
     </p>
   </section>
+  if paper.is_chair {
+    <JudgesTable judges={results.judges} is_final={paper.stage is :finished}/>
+  }
   if results.findings.first_where(it => it.id == @opened_id) is some(finding) {
     <FindingDialog finding={finding} on.close={@opened_id = none}/>
   }
