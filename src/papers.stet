@@ -3,6 +3,7 @@ import calls { Edit, Seen }
 import server/backend { Staff, Tx, User }
 import ./access { Viewer }
 import ./account
+import ./report
 import ./rows { Details, Paper, Stage }
 import ./state { State }
 
@@ -44,8 +45,20 @@ fn is_waiting_for(db: State, viewer: Viewer) -> Bool {
   }
 }
 
-export query list(user: User, db: State) -> List<Summary> {
-  access.paper_ids(db, user).map(id => summarize(db, access.viewer(db, user, id)))
+pub data Outcome { pass_mark: Int, total_points: Int }
+pub data Listing { paper: Summary, outcome: Outcome? }
+
+export query list(user: User, db: State) -> List<Listing> {
+  access.paper_ids(db, user).map(id => {
+    viewer = access.viewer(db, user, id)
+    Listing { paper: summarize(db, viewer), outcome: outcome(db, viewer) }
+  })
+}
+
+fn outcome(db: State, viewer: Viewer) -> Outcome? {
+  if viewer.paper.stage != :finished { return none }
+  results = try report.seen_by(db, viewer)
+  Outcome { pass_mark: results.pass_mark, total_points: results.total_points }
 }
 
 export query get(user: User, db: State, paper_id: Text) -> Summary {

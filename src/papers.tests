@@ -1,5 +1,8 @@
 import test_tabs { css }
 import server/scenarios
+import ./board { in_round_one }
+import ./estimates
+import ./rounds
 import ./main { play }
 import ./people { invited }
 
@@ -50,4 +53,25 @@ test "a chair edits a draft's details, and then deletes it" with test_tabs {
     tab.click("Delete")
     expect tab.address() == "/" and tab.is_visible("You have no papers yet.")
   })
+}
+
+test "a judge's list says when a paper is waiting for them, and at last its pass mark"
+    with test_tabs {
+  play(() => {
+    board = in_round_one()
+    board.estimate(board.ann, [50, 100])
+    expect headlines(board.ann) == ["Waiting for you", "Round one"]
+    board.estimate(board.ann, [50, 100, 61])
+    expect headlines(board.ann) == ["Under way", "Round one"]
+    board.chair.send(Server.rounds.close_first(board.id, accepted_gaps: 9))
+    expect headlines(board.ann) == ["Waiting for you", "Round two"]
+    board.ann.send(Server.estimates.set_done(board.id, true))
+    expect headlines(board.ann) == ["Under way", "Round two"]
+    board.chair.send(Server.rounds.close_second(board.id))
+    expect headlines(board.ann) == ["Closed", "Finished", "Pass mark 11 of 15 points"]
+  })
+}
+
+fn headlines(person: scenarios.TestClient) -> List<Text> {
+  person.open_tab("/").texts(css("h2, .badge, .outcome"))
 }

@@ -37,9 +37,12 @@ pub data Report {
   first_pass_mark: Int,
 }
 
-// This is none until round one has closed.
 export query get(user: User, db: State, paper_id: Text) -> Report? {
-  viewer = access.viewer(db, user, paper_id)
+  seen_by(db, access.viewer(db, user, paper_id))
+}
+
+// Returns none until round one has closed.
+pub fn seen_by(db: State, viewer: Viewer) -> Report? {
   if not viewer.paper.stage.is_past_round_one() { return none }
 
   listed = questions.in_order(db, viewer)

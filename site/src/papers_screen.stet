@@ -1,10 +1,22 @@
 // The first screen lists the papers that someone chairs or judges.
 import icons { Icon }
 import ../../src/account
-import ../../src/papers { Summary }
+import ../../src/papers { Outcome, Summary }
 import ./layout { Shell }
 import ./paper_forms { NewPaperDialog }
 import ./stages { StageBadge }
+import ./words
+
+table Group | heading: Str {
+  my_turn   | "Waiting for you"
+  under_way | "Under way"
+  closed    | "Closed"
+}
+
+fn group_of(paper: Summary) -> Group {
+  if paper.is_my_turn { return :my_turn }
+  if paper.stage is :finished { :closed } else { :under_way }
+}
 
 view PapersScreen() at "/" in Shell {
   live listed = await Server.papers.list()
@@ -21,13 +33,20 @@ view PapersScreen() at "/" in Shell {
     }
   </header>
   if @listed.is_empty() { <NoPapers is_chair={@is_chair}/> }
-  <ul class="papers">
-    for paper in @listed { <li><PaperCard paper={paper}/></li> }
-  </ul>
+  for group in Group.all key group {
+    in_group = @listed.filter(it => group_of(it.paper) == group)
+    if in_group.is_empty() { continue }
+    <h2>{group.heading}</h2>
+    <ul class="papers">
+      for listing in in_group key listing.paper.id {
+        <li><PaperCard paper={listing.paper} outcome={listing.outcome}/></li>
+      }
+    </ul>
+  }
   if @is_adding { <NewPaperDialog on.close={@is_adding = false}/> }
 }
 
-view PaperCard(paper: Summary) {
+view PaperCard(paper: Summary, outcome: Outcome?) {
   <a class="card" href="/papers/{paper.id}">
     <div class="row">
       <StageBadge stage={paper.stage}/>
@@ -36,10 +55,16 @@ view PaperCard(paper: Summary) {
       </small>
     </div>
     <h3>{paper.details.title}</h3>
+    if outcome is some(mark) {
+      <p class="outcome">
+        "Pass mark " <b>"{mark.pass_mark}"</b> " of {words.points(mark.total_points)}"
+      </p>
+    }
     <p class="muted">
       "{paper.question_count.with_noun("question", "questions")} · "
       {paper.judge_count.with_noun("judge", "judges")}
     </p>
+    <small class="muted">{stages.latest_event(paper)}</small>
   </a>
 }
 
