@@ -20,7 +20,7 @@ Each has the answer that the app gives today.
 1. Nobody sees another person's estimate, or their revision, until the chair closes its round.
 2. Only a paper's chair and its panel see its questions.
 3. Only a paper's chair changes the paper, its questions or its panel, and they're never on that panel.
-4. A paper only moves forward. No round is skipped or reopened, and only a draft can be deleted.
+4. A paper only moves forward. No round is skipped or reopened, and only a draft can be deleted. A paper can be withdrawn in round one, but never once its estimates have been seen.
 5. The questions and their points can't change once round one has opened.
 6. The panel can't change once round one has closed, and a judge who has given an estimate can't be taken off it.
 7. A first estimate is given or changed only by its judge, and only in round one.
@@ -32,3 +32,12 @@ Each has the answer that the app gives today.
 
 ## Other rules
 - A question is worth a whole number of points, from 1 to 1,000. An estimate is a whole number from 0 to 100.
+- An estimate may have a reason of up to 500 characters, which is hidden for as long as the estimate is. Clearing an estimate clears its reason.
+- Round one opens only with at least one question and one judge. A paper's title and its description of the candidate are fixed then too.
+- A revision has to differ from the first estimate. Throughout round two, the spread and the provisional pass mark are round one's.
+- A judge who tells the chair that they're done can still revise, and the chair may close round two without waiting for anyone.
+- Up to three questions are named as the most disputed. Disagreement is compared to one decimal place, and a tie goes to the question that's worth more, and then to the earlier one.
+- A withdrawn paper has no pass mark, and its estimates stay hidden for good.
+- A copy of a paper has its details, its questions and the judges whose accounts aren't disabled, but no estimates.
+- An invitation can't be deleted while that person is on a panel. A judge whose account is disabled stays on their panels, and their estimates still count.
+- Nobody is mailed when a round opens or closes. A screen that's open changes by itself.

@@ -70,6 +70,7 @@ table wrong_time(stage: Stage) -> Str {
   :first_round  => "That wasn't saved, because round one is under way."
   :second_round => "That wasn't saved, because round one has closed."
   :finished     => "That wasn't saved, because both rounds have closed."
+  :withdrawn    => "That wasn't saved, because the chair has withdrawn this paper."
 }
 
 // Only the chair is told who is on the panel, and how far each of them has got.

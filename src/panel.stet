@@ -21,16 +21,19 @@ export query list(user: User, db: State, paper_id: Text) -> List<Judge> {
   judges.sorted_by(judge => judge.name[..])
 }
 
+// Returns why a chair may not put this person on their panel, or none if they may.
+pub fn refusal(tx: Tx, judge_id: Str) -> Text? {
+  if judge_id == tx.user_id { return "You can't judge a paper that you chair." }
+  if tx.members.get(judge_id)?.disabled != false {
+    return "That person's account has been disabled or removed."
+  }
+
+  none
+}
+
 export mutation add(user: User, edit db: State, edit tx: Tx, paper_id: Text, judge_id: Text) {
   _ = access.chair(db, user, paper_id, [:draft, :first_round])
-  if judge_id == user.id {
-    fail calls.invalid("You can't judge a paper that you chair.")
-  }
-
-  if tx.members.get(judge_id)?.disabled != false {
-    fail calls.invalid("That person's account has been disabled or removed.")
-  }
-
+  if refusal(tx, judge_id) is some(reason) { fail calls.invalid(reason) }
   if not db.seats.has((paper_id, judge_id)) { db.seats.insert((paper_id, judge_id), Seat {}) }
 }
 

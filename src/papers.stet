@@ -1,10 +1,12 @@
 // The papers that someone chairs or judges.
 import calls { Edit, Seen }
 import server/backend { Staff, Tx, User }
+import server/private_rows { Private }
 import ./access { Viewer }
 import ./account
+import ./panel
 import ./report
-import ./rows { Details, Paper, Stage }
+import ./rows { Details, Paper, Seat, Stage }
 import ./state { State }
 
 // A paper as one user sees it.
@@ -69,6 +71,22 @@ export query get(user: User, db: State, paper_id: Text) -> Summary {
 export mutation create(_: Staff, edit db: State, edit tx: Tx, details: Details) -> Text {
   id = tx.new_id()
   db.papers.insert(id, Paper { chair_id: tx.user_id, details, stage: :draft, since: tx.now })
+  id
+}
+
+// Starts a draft with another paper's details, questions and panel, and returns its id.
+export mutation duplicate(user: User, edit db: State, edit tx: Tx, paper_id: Text) -> Text {
+  chair = access.chair(db, user, paper_id, Stage.all)
+  id = tx.new_id()
+  db.papers.insert(id, Paper { ..chair.paper, stage: :draft, since: tx.now })
+  for (_, question) in access.questions(db, chair) {
+    db.questions.insert((id, tx.new_id()), Private(id, question))
+  }
+
+  for ((_, judge_id), _) in access.seats(db, chair) {
+    if panel.refusal(tx, judge_id) is none { db.seats.insert((id, judge_id), Seat {}) }
+  }
+
   id
 }
 

@@ -51,6 +51,12 @@ export mutation close_second(user: User, edit db: State, edit tx: Tx, paper_id: 
   advance(edit db, chair, :finished, tx.now)
 }
 
+// This is only allowed in round one, so a chair can't throw out estimates that they've seen.
+export mutation withdraw(user: User, edit db: State, edit tx: Tx, paper_id: Text) {
+  chair = access.chair(db, user, paper_id, [:first_round])
+  advance(edit db, chair, :withdrawn, tx.now)
+}
+
 fn advance(edit db: State, chair: Viewer, stage: Stage, now: Moment) {
   db.papers.put(chair.paper_id, Paper { ..chair.paper, stage, since: now })
 }

@@ -8,6 +8,7 @@ import ./papers
 import ./people { invited }
 import ./questions { new_draft }
 import ./rows { Details }
+import ./report
 
 with scenarios
 
@@ -100,5 +101,26 @@ test "a revision counts only once the chair has closed round two" with test_tabs
     desk.click("Set the pass mark")
     expect desk.is_visible("6 of 15 points")
     expect becomes_true(5s, () => home.is_visible("6 of 15 points"))
+  })
+}
+
+test "a chair withdraws a paper, and starts again from a copy" with test_tabs {
+  play(() => {
+    board = in_round_one()
+    board.estimate(board.ann, [10, 20, 30])
+    board.chair.send(Server.people.set_disabled(board.judge_ids[1], true))
+    (desk, home) = (board.open(board.chair), board.open(board.ann))
+    desk.click("Withdraw")
+    desk.click("Withdraw it")
+    expect becomes_true(5s, () => home.is_visible("This paper has been withdrawn"))
+    expect board.estimate(board.ann, [15]) fails e and e.message.contains("has withdrawn")
+    expect board.chair.send(Server.report.get(board.id)) is none
+
+    desk.click("Copy to a new draft")
+    expect desk.texts(css(".question-row p")) == ["Cells", "Enzymes", "An essay on Biology"]
+    expect desk.texts(css(".panel b")) == ["Ann", "Cy", "Di"]
+    desk.click("Open round one")
+    desk.click("Open the round")
+    expect desk.is_visible("Judges finished: 0 of 3")
   })
 }

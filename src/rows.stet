@@ -8,7 +8,8 @@ pub type Profile = Text where it.char_count() <= 2_000, "Keep this to 2,000 char
 
 pub data Details { title: Title, profile: Profile }
 
-pub type Stage = draft | first_round | second_round | finished
+// A paper with a mistake in it can be withdrawn in round one, and its estimates then stay hidden.
+pub type Stage = draft | first_round | second_round | finished | withdrawn
 
 pub fn Stage.is_past_round_one(self) -> Bool { self is :second_round | :finished }
 

@@ -30,7 +30,8 @@ pub State is saved_state.Stored {
     proved require kept_stages
 
     only_in_draft = questions.all_changes(before.questions, ((paper_id, _), _, _) => {
-      before.is_chair(paper_id, tx.user_id) and before.is_at(paper_id, :draft)
+      paper = paper_at_start(before, after, paper_id) else return false
+      paper.chair_id == tx.user_id and paper.stage == :draft
     })
 
     kept_questions = tx.keeps_rule("only the chair changes questions, in a draft", only_in_draft)
@@ -39,8 +40,9 @@ pub State is saved_state.Stored {
     is_fair_panel = seats.all_changes(before.seats, ((paper_id, judge_id), old_seat, new_seat) => {
       if old_seat is not none and new_seat is not none { return judge_id == tx.user_id }
       has_begun = before.estimates.count_by(it => it.seat, (paper_id, judge_id)) > 0
-      before.is_chair(paper_id, tx.user_id)
-        and (before.is_at(paper_id, :draft) or before.is_at(paper_id, :first_round))
+      paper = paper_at_start(before, after, paper_id) else return false
+      paper.chair_id == tx.user_id
+        and paper.stage is :draft | :first_round
         and if old_seat is none {
           judge_id != tx.user_id
         } else {
@@ -81,22 +83,22 @@ table is_step(from: Stage?, to: Stage?) -> Bool {
   some(:draft)        | none                => true
   some(:draft)        | some(:first_round)  => true
   some(:first_round)  | some(:second_round) => true
+  some(:first_round)  | some(:withdrawn)    => true
   some(:second_round) | some(:finished)     => true
   _                   | _                   => false
 }
 
-fn State.is_chair(self, paper_id: Str, user_id: Str) -> Bool {
-  @papers.get(paper_id) is some(paper) and paper.chair_id == user_id
+// A paper as the change found it, or else as the change created it.
+fn paper_at_start(before: State, after: State, id: Str) -> Paper? {
+  if before.papers.has(id) { before.papers.get(id) } else { after.papers.get(id) }
 }
-
-fn State.is_at(self, paper_id: Str, stage: Stage) -> Bool { @papers.get(paper_id)?.stage == stage }
 
 fn State.may_judge(self, user_id: Str, key: EstimateKey, round: Stage) -> Bool {
   (paper_id, question_id, judge_id) = key
   judge_id == user_id
     and @seats.has((paper_id, judge_id))
     and @questions.has((paper_id, question_id))
-    and @is_at(paper_id, round)
+    and @papers.get(paper_id)?.stage == round
 }
 
 // Whether each of a paper's questions has at least one first estimate.

@@ -65,6 +65,7 @@ test "a paper only moves forward" {
   expect stages_before(:first_round) == [:draft]
   expect stages_before(:second_round) == [:first_round]
   expect stages_before(:finished) == [:second_round]
+  expect stages_before(:withdrawn) == [:first_round]
 }
 
 fn stages_before(next: Stage) -> List<Stage> {

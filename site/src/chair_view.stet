@@ -1,5 +1,6 @@
 // What the chair sees while a round is open.
 import locale
+import router
 import widgets/dialog
 import ../../src/panel { Judge }
 import ../../src/papers { Summary }
@@ -26,10 +27,25 @@ pub view FirstRoundProgress(paper: Summary, listed: List<Question>, judges: List
     }
   }
 
+  action withdraw() {
+    skip if running
+
+    detail = "This ends the round for good, and its estimates will never be shown. You can then copy the paper to a new draft, and correct it there."
+    if await dialog.confirm(
+      "Withdraw this paper?",
+      detail: detail,
+      accept: "Withdraw it",
+      is_destructive: true,
+    ) {
+      await Server.rounds.withdraw(paper.id)
+    }
+  }
+
   <Banner
     title="Judges finished: {@finished} of {judges.size}"
     detail="The estimates are hidden, from you too, until you close the round."
   >
+    <button class="ghost" on.click={withdraw()}>"Withdraw"</button>
     <button class="primary" on.click={close()}>"Close round one"</button>
   </Banner>
   <div class="with-sidebar sidebar-first">
@@ -69,4 +85,16 @@ pub view SecondRoundProgress(paper: Summary, judges: List<Judge>) {
   >
     <button class="primary" on.click={close()}>"Close round two"</button>
   </Banner>
+}
+
+pub view CopyButton(paper_id: Text) {
+  <button
+    class="screen-only"
+    on.click={
+      id = await Server.papers.duplicate(paper_id)
+      router.push("/papers/{id}")
+    }
+  >
+    "Copy to a new draft"
+  </button>
 }

@@ -4,11 +4,12 @@ import ../../src/questions
 import ../../src/panel
 import ../../src/estimates
 import ../../src/report
-import ./chair_view { FirstRoundProgress, SecondRoundProgress }
+import ./chair_view { CopyButton, FirstRoundProgress, SecondRoundProgress }
 import ./draft_view { DraftView }
 import ./estimate_sheet { EstimateSheet }
 import ./exporting { ExportButtons }
 import ./layout { Shell }
+import ./parts { Banner }
 import ./results_view { ResultsView }
 import ./revision_sheet { RevisionSheet }
 import ./stages { Steps }
@@ -26,11 +27,12 @@ view PaperScreen(id: Text) at "/papers/{id}" in Shell {
       <h1>{@paper.details.title}</h1>
       <p>"Chaired by {@paper.chair} · {stages.latest_event(@paper)}"</p>
     </hgroup>
+    if @paper.is_chair and @paper.stage is :finished | :withdrawn { <CopyButton paper_id={id}/> }
     if @paper.stage is :finished and @results is some(shown) {
       <ExportButtons title={@paper.details.title} results={shown}/>
     }
   </header>
-  <Steps current={@paper.stage}/>
+  if @paper.stage != :withdrawn { <Steps current={@paper.stage}/> }
   match @paper.stage {
     :draft => <DraftView paper={@paper} listed={@listed} judges={@judges}/>
     :first_round if @paper.is_chair => <FirstRoundProgress
@@ -39,6 +41,10 @@ view PaperScreen(id: Text) at "/papers/{id}" in Shell {
       judges={@judges}
     />
     :first_round => <EstimateSheet paper={@paper} entries={@entries}/>
+    :withdrawn => <Banner
+      title="This paper has been withdrawn"
+      detail="It has no pass mark, and its estimates will never be shown."
+    />
     :second_round if @paper.is_chair => {
       <SecondRoundProgress paper={@paper} judges={@judges}/>
       if @results is some(shown) { <ResultsView paper={@paper} results={shown}/> }

@@ -15,7 +15,7 @@ table Group | heading: Str {
 
 fn group_of(paper: Summary) -> Group {
   if paper.is_my_turn { return :my_turn }
-  if paper.stage is :finished { :closed } else { :under_way }
+  if paper.stage is :finished | :withdrawn { :closed } else { :under_way }
 }
 
 view PapersScreen() at "/" in Shell {

@@ -9,13 +9,14 @@ table stage_name(stage: Stage) -> Str {
   :first_round  => "Round one"
   :second_round => "Round two"
   :finished     => "Finished"
+  :withdrawn    => "Withdrawn"
 }
 
 table stage_purpose(stage: Stage) -> Str {
   :draft        => "Questions and panel"
   :first_round  => "Estimate alone"
   :second_round => "Compare and revise"
-  :finished     => "The pass mark"
+  else          => "The pass mark"
 }
 
 pub fn latest_event(paper: Summary) -> Text {
@@ -24,6 +25,7 @@ pub fn latest_event(paper: Summary) -> Text {
     :first_round => "Round one opened"
     :second_round => "Round two opened"
     :finished => "Set"
+    :withdrawn => "Withdrawn"
   }
 
   "{event} {locale.date_time(paper.since)}"
@@ -41,7 +43,7 @@ pub view StageBadge(stage: Stage) {
 
 pub view Steps(current: Stage) {
   <ol class="steps" aria-label="Stages">
-    for i, stage in Stage.all key stage {
+    for i, stage in Stage.all.filter(it => it != :withdrawn) key stage {
       <li class.passed={i < Int(current)} aria-current={if stage == current { "step" }}>
         <span class="step-mark">
           if i < Int(current) { <Icon name={icons.check}/> } else { "{i + 1}" }
