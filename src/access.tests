@@ -1,8 +1,12 @@
 import calls { Edit }
 import server/access_test { Customer }
-import server/scenarios { anonymous }
+import server/scenarios { TestClient, anonymous }
 import server/two_worlds
 import ./account { joined, signed_in }
+import ./board { in_round_one, in_round_two }
+import ./estimates
+import ./rounds { open_round_one }
+import ./rows { Stage }
 import ./main { play }
 import ./people { invited }
 import ./questions { new_draft }
@@ -30,8 +34,67 @@ test "each route for accounts keeps users apart" with scenarios {
   ])
 }
 
-// This plays a scene twice, changing only a secret, and fails if any route then sends an outsider
-// something different.
+// Each of these plays a scene twice, changing only a secret, and fails if any route then sends an
+// outsider something different.
+test "nobody can tell what a judge has estimated while round one is open" with scenarios {
+  set_time_limit(5m)
+  two_worlds.run(
+    play,
+    worlds => {
+      board = in_round_one()
+      board.estimate(board.bo, [50, 50, 50])
+      question_id = board.question_ids[0]
+      _ = worlds.secretly_either(
+        owner: board.ann,
+        outsiders: [board.bo, board.chair],
+        () => board.ann.post_call(Server.estimates.set(question_id, board.id, 10)),
+        () => board.ann.post_call(Server.estimates.set(question_id, board.id, 90)),
+      )
+    },
+    except: ["POST /_calls/rounds/close_first"],
+  )
+}
+
+test "nobody can tell that a judge has revised while round two is open" with scenarios {
+  set_time_limit(5m)
+  two_worlds.run(
+    play,
+    worlds => {
+      board = in_round_two()
+      revising = Server.estimates.revise(board.question_ids[2], board.id, 100, "I misread it.")
+      _ = worlds.secretly(
+        owner: board.ann,
+        outsiders: [board.bo, board.chair],
+        () => board.ann.post_call(revising),
+      )
+      board.revise(board.bo, 3, 55)
+    },
+    except: ["POST /_calls/rounds/close_second"],
+  )
+}
+
+test "a judge can't tell which of the others said what" with scenarios {
+  set_time_limit(5m)
+  two_worlds.run(play, worlds => {
+    board = in_round_one()
+    board.estimate(board.bo, [50, 50, 50])
+    high = Server.estimates.set(board.question_ids[0], board.id, 90)
+    _ = worlds.secretly_either(
+      owner: board.chair,
+      outsiders: [board.bo],
+      () => {
+        board.estimate(board.ann, [10])
+        board.cy.post_call(high)
+      },
+      () => {
+        board.estimate(board.cy, [10])
+        board.ann.post_call(high)
+      },
+    )
+    board.chair.send(Server.rounds.close_first(board.id, accepted_gaps: 7))
+  })
+}
+
 test "only a chair can tell what a member's email address is" with scenarios {
   set_time_limit(5m)
   two_worlds.run(play, worlds => {
@@ -67,13 +130,39 @@ fn set_up_users(name: Str) -> Customer {
   }
 }
 
+// A chair and a judge, with a paper at each stage. A second judge is to be taken off a panel.
 fn set_up_panel(name: Str) -> Customer {
   ((chair, _), (judge, judge_id)) = (invited("chair-{name}", :chair), invited("judge-{name}"))
-  id = new_draft(chair, title: name)
+  (leaver, leaver_id) = invited("left-{name}")
+  ids = Stage.all.map(stage => paper_at(stage, name, chair, judge, judge_id))
+  open_id = ids[Int(Stage.first_round)]
+  chair.send(Server.panel.add(open_id, leaver_id))
+  Customer {
+    leavers: [(leaver, chair.new_call(Server.panel.remove(open_id, leaver_id)))],
+    refused: [(copy judge, "/_calls/rounds/* /_calls/questions/* except /_calls/questions/list")],
+    people: [chair, judge],
+  }
+}
+
+fn paper_at(stage: Stage, title: Str, chair: TestClient, judge: TestClient, judge_id: Str) -> Text {
+  id = new_draft(chair, title: title)
   listed = chair.send(Server.questions.list(id))
-  change = Edit.of(listed[0].wording, listed[2].wording)
-  _ = chair.send(Server.questions.update(id, listed[0].id, change))
-  chair.send(Server.questions.move(id, listed[1].id, listed[0].id))
   chair.send(Server.panel.add(id, judge_id))
-  Customer { people: [chair, judge] }
+  if stage is :draft {
+    change = Edit.of(listed[0].wording, listed[2].wording)
+    _ = chair.send(Server.questions.update(id, listed[0].id, change))
+    chair.send(Server.questions.move(id, listed[1].id, listed[0].id))
+    return id
+  }
+
+  open_round_one(chair, id)
+  for question in listed { judge.send(Server.estimates.set(question.id, id, 40)) }
+  _ = judge.send(Server.estimates.explain(listed[0].id, id, Edit.of("", "{title} is hard.")))
+  if stage is :withdrawn { chair.send(Server.rounds.withdraw(id)) }
+  if not stage.is_past_round_one() { return id }
+
+  chair.send(Server.rounds.close_first(id, accepted_gaps: 0))
+  judge.send(Server.estimates.revise(listed[0].id, id, 50, "{title} is easier."))
+  if stage is :finished { chair.send(Server.rounds.close_second(id)) }
+  id
 }
