@@ -3,6 +3,7 @@ import test_tabs { css }
 import server/scenarios
 import ./board { finished, in_round_one, in_round_two }
 import ./main { play }
+import ./people { invited }
 import ./rounds
 import ./panel
 
@@ -64,6 +65,49 @@ test "three questions are named as most disputed, and a tie goes to the one that
   })
 
   expect most_disputed(findings).map(it => it.id) == ["80 for 1", "30 for 5", "30 for 1"]
+}
+
+data Said { first: Count, revised: Count? }
+
+test "the pass mark matches a plain model, whatever is estimated, skipped or revised" (
+  anns: [Said; 3],
+  others: [Said?; 9],
+) {
+  set_time_limit(5m)
+  play(() => {
+    board = in_round_one()
+    judges = [board.ann, board.bo, board.cy, board.di]
+
+    // Each judge has three of these in a row. Ann skips none, so that round one can close.
+    said = anns.map(it => some(it)) + others.map(it => it)
+    for i, entry in said {
+      judges[i / 3].send(Server.estimates.set(board.question_ids[i % 3], board.id, entry?.first))
+    }
+
+    board.chair.send(Server.rounds.close_first(board.id, accepted_gaps: 9))
+    var by_question = List.filled(3, List<Int>())
+    for i, entry in said {
+      Said { first, revised } = entry else continue
+      if revised is some(count) and count != first { board.revise(judges[i / 3], i % 3 + 1, count) }
+      by_question[i % 3].push(revised else first)
+    }
+
+    board.chair.send(Server.rounds.close_second(board.id))
+    expect board.report(board.chair).pass_mark == model_pass_mark([2, 3, 10], by_question)
+  })
+}
+
+// Crosses out the highest and lowest estimates until one or two are left, and counts up to the sum.
+fn model_pass_mark(points: [Int], by_question: [List<Int>]) -> Int {
+  var two_hundredths = 0, mark = 0
+  for i, counts in by_question {
+    var left = counts.sorted()
+    while left.size > 2 { _ = (left.remove(0), left.pop()) }
+    two_hundredths += points[i] * (left[0] + left[left.size - 1])
+  }
+
+  while mark * 200 < two_hundredths { mark += 1 }
+  mark
 }
 
 // ## Through the page
@@ -165,5 +209,31 @@ test "the working downloads as a spreadsheet" with test_tabs {
       ",Total,,,,15,,8.450",
       ",Pass mark,,,,,,9",
     ]
+  })
+}
+
+test "a paper of 120 questions is rounded once, and its last row can be reached" with test_tabs {
+  set_time_limit(5m)
+  play(() => {
+    ((chair, _), (ann, ann_id)) = (invited("Chair", :chair), invited("Ann"))
+    id = questions.new_draft(chair)
+    chair.send(Server.questions.add(id, List.filled_by(117, i => Wording {
+      text: "Item {i + 4}",
+      points: 1,
+    })))
+
+    chair.send(Server.panel.add(id, ann_id))
+    rounds.open_round_one(chair, id)
+    for question in ann.send(Server.questions.list(id)) {
+      ann.send(Server.estimates.set(question.id, id, 1))
+    }
+
+    chair.send(Server.rounds.close_first(id, accepted_gaps: 0))
+
+    tab = chair.open_tab("/papers/{id}")
+    expect tab.is_visible("2 of 132 points")
+      and tab.is_visible("The estimates agree on every question.")
+    tab.scroll_by(css(".pass-mark"), 0.0, 20_000.0)
+    expect scenarios.becomes_true(2s, () => tab.is_visible("Item 120"))
   })
 }
