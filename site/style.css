@@ -9,6 +9,7 @@
   --tint: color-mix(in srgb, var(--primary-text) 12%, var(--card));
 }
 
+.flow > section { border-top: 1px solid var(--border) }
 .as-typed { white-space: pre-line; overflow-wrap: anywhere }
 .question-number { flex: none; min-width: 1.5rem; color: var(--primary-text); font: 700 1.15rem var(--font-heading) }
 .apart { justify-content: space-between }
@@ -32,6 +33,7 @@
 }
 
 @media print {
+  .findings { zoom: .85 }
   .screen-only, .shell > header { display: none }
 }
 

@@ -27,11 +27,12 @@ pub view JudgesTable(judges: List<JudgeRecord>, is_final: Bool) {
     is_paged: false,
   )
 
-  <section>
+  // A printout gets handed round, so it leaves out the judges' names.
+  <section class="screen-only">
     <hgroup>
       <h2>"The judges"</h2>
       <p>
-        "A judge's own mark is where their estimates alone would put the pass mark, if they gave them all. Only you see this."
+        "A judge's own mark is where their estimates alone would put the pass mark, if they gave them all. Only you see this, and it isn't printed."
       </p>
     </hgroup>
     <data_table.Table table={@table} label="Judges" class="judges"/>

@@ -12,8 +12,6 @@
 dt { color: var(--muted-foreground); font-size: .85rem; font-weight: 400 }
 dd { margin: 0; font-size: 1.25rem; font-weight: 600 }
 
-section { border-top: 1px solid var(--border) }
-
 .disputed { display: grid; grid-template-columns: repeat(auto-fit, minmax(min(19rem, 100%), 1fr)); gap: 1rem; padding: 0; list-style: none }
 .disputed li { display: flex; flex-direction: column; gap: .75rem; margin: 0; break-inside: avoid }
 .at-foot { margin-top: auto }

@@ -1,4 +1,4 @@
-.spread { display: block; width: calc(100% - 1rem); min-width: 8rem; margin-inline: .5rem; overflow: visible }
+.spread { display: block; width: calc(100% - 1rem); margin-inline: .5rem; overflow: visible }
 .axis { stroke: var(--input) }
 .range { stroke: var(--primary-text); stroke-width: 3; opacity: .45 }
 .middle { stroke: var(--foreground); stroke-width: 2 }
@@ -11,3 +11,7 @@ text { fill: var(--muted-foreground); font-size: .72rem; text-anchor: middle }
 .dot { width: .65rem; height: .65rem; border-radius: 50%; background: var(--primary-text) }
 .dot.mine { border: 1.5px solid var(--foreground); background: var(--mine) }
 .bar { width: 2px; height: 1rem; background: var(--foreground) }
+
+@media print {
+  :global(td) .spread { width: 6.5rem }
+}
