@@ -103,5 +103,12 @@ fn State.may_judge(self, user_id: Str, key: EstimateKey, round: Stage) -> Bool {
 
 // Whether each of a paper's questions has at least one first estimate.
 pub fn is_fully_estimated(questions: Questions, estimates: Estimates, paper_id: Str) -> Bool {
+  // The rule and its mutation both call this, so only this claim would notice a mistake in it.
+  claim if result {
+    every id: Text {
+      if questions.has((paper_id, id)) { estimates.count_under((paper_id, id)) > 0 }
+    }
+  }
+
   questions.keys_in(:under(paper_id)).all(key => estimates.count_under(key) > 0)
 }
