@@ -11,6 +11,7 @@ import ./main { play }
 import ./people { invited }
 import ./questions { new_draft }
 import ./panel
+import ./report
 
 // These two fail if a user can see or change what's another's, or use what's only for chairs. They
 // find each export by themselves. The first leaves out the ones that the second tries.
@@ -162,6 +163,7 @@ fn paper_at(stage: Stage, title: Str, chair: TestClient, judge: TestClient, judg
   if not stage.is_past_round_one() { return id }
 
   chair.send(Server.rounds.close_first(id, accepted_gaps: 0))
+  expect chair.send(Server.report.get(id)) is not none
   judge.send(Server.estimates.revise(listed[0].id, id, 50, "{title} is easier."))
   if stage is :finished { chair.send(Server.rounds.close_second(id)) }
   id

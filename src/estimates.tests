@@ -77,6 +77,23 @@ test "an estimate isn't called saved while the server is out of reach" with test
   })
 }
 
+test "a quick typist loses nothing on a slow connection" with test_tabs {
+  play(() => {
+    board = in_round_one()
+    tab = board.open(board.ann)
+    tab.set_network(:late_request(1s))
+    for number in 1..=2 {
+      tab.type("Estimate for question {number}", "{number}5")
+      tab.press("enter")
+    }
+
+    tab.type("Estimate for question 3", "35")
+    wait(5s)
+    tab.press("enter")
+    expect anns_counts(board) == [some(15), some(25), some(35)]
+  })
+}
+
 test "the chair watches how far each judge has got" with test_tabs {
   play(() => {
     board = in_round_one()
