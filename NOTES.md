@@ -40,4 +40,5 @@ Each has the answer that the app gives today.
 - A withdrawn paper has no pass mark, and its estimates stay hidden for good.
 - A copy of a paper has its details, its questions and the judges whose accounts aren't disabled, but no estimates.
 - An invitation can't be deleted while that person is on a panel. A judge whose account is disabled stays on their panels, and their estimates still count.
+- A printed or downloaded report names no judges.
 - Nobody is mailed when a round opens or closes. A screen that's open changes by itself.
