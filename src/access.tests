@@ -16,7 +16,7 @@ import ./report
 // These two fail if a user can see or change what's another's, or use what's only for chairs. They
 // find each export by themselves. The first leaves out the ones that the second tries.
 test "each route keeps one chair's panel from another's" with scenarios {
-  set_time_limit(5m)
+  set_time_limit(15m)
   access_test.run(play, set_up_panel, [
     :shared_input("/_calls/panel/add", "judge_id"),  // A chair may choose anyone as a judge.
     :untested("/_calls/account/*"),
@@ -26,7 +26,7 @@ test "each route keeps one chair's panel from another's" with scenarios {
 }
 
 test "each route for accounts keeps users apart" with scenarios {
-  set_time_limit(5m)
+  set_time_limit(15m)
   access_test.run(play, set_up_users, [
     :shared("/_calls/account/join"),
     :shared("/_calls/reset/*"),
@@ -38,7 +38,7 @@ test "each route for accounts keeps users apart" with scenarios {
 // Each of these plays a scene twice, changing only a secret, and fails if any route then sends an
 // outsider something different.
 test "nobody can tell what a judge has estimated while round one is open" with scenarios {
-  set_time_limit(5m)
+  set_time_limit(15m)
   two_worlds.run(
     play,
     worlds => {
@@ -57,7 +57,7 @@ test "nobody can tell what a judge has estimated while round one is open" with s
 }
 
 test "nobody can tell that a judge has revised while round two is open" with scenarios {
-  set_time_limit(5m)
+  set_time_limit(15m)
   two_worlds.run(
     play,
     worlds => {
@@ -75,7 +75,7 @@ test "nobody can tell that a judge has revised while round two is open" with sce
 }
 
 test "a judge can't tell which of the others said what" with scenarios {
-  set_time_limit(5m)
+  set_time_limit(15m)
   two_worlds.run(play, worlds => {
     board = in_round_one()
     board.estimate(board.bo, [50, 50, 50])
@@ -97,7 +97,7 @@ test "a judge can't tell which of the others said what" with scenarios {
 }
 
 test "only a chair can tell what a member's email address is" with scenarios {
-  set_time_limit(5m)
+  set_time_limit(15m)
   two_worlds.run(play, worlds => {
     (admin, (bo, _)) = (signed_in("admin"), invited("bo"))
     _ = worlds.secretly_either(

@@ -6,6 +6,7 @@ import server/scenarios { TestClient, anonymous, kill, start, wait }
 import ./account { signed_in }
 import ./board { Board, finished, in_round_one, in_round_two }
 import ./main { play }
+import ./people { invited }
 
 with scenarios
 
@@ -47,6 +48,26 @@ test "a visitor, a judge and an admin are each refused what's only for the paper
     }
 
     expect board.estimate(board.chair, [10]) fails e and e.kind is :forbidden
+  })
+}
+
+test "someone who isn't on a paper can read none of it, even once it's finished" with test_tabs {
+  play(() => {
+    board = finished()
+    for outsider in [invited("Eve").0, invited("Other", :chair).0, signed_in("admin")] {
+      replies = [
+        outsider.post_call(Server.papers.get(board.id)),
+        outsider.post_call(Server.questions.list(board.id)),
+        outsider.post_call(Server.panel.list(board.id)),
+        outsider.post_call(Server.estimates.mine(board.id)),
+        outsider.post_call(Server.report.get(board.id)),
+      ]
+
+      expect replies.all(reply => reply.status() == 404)
+      expect outsider.send(Server.papers.list()).is_empty()
+      expect board.open(outsider)
+        .is_visible("That paper doesn't exist, or you aren't on its panel.")
+    }
   })
 }
 
