@@ -11,9 +11,9 @@ NOTES.md has the rules, and the questions that the brief leaves open.
 
 ## Starting it
 
-    ADMIN_EMAIL=you@example.com ADMIN_PASSWORD=a-long-password stet run --watch
+    ADMIN_EMAIL=you@example.com ADMIN_PASSWORD=a-long-password SMTP=log stet run --watch
 
-Open http://127.0.0.1:8081 and sign in as that admin, who can chair papers. Invite judges and other chairs under People. Until mail is set up, each invitation's link is printed in the terminal. The server also starts with no settings, but accounts are by invitation, so nobody can sign in until there's an admin. Any admin can demote or disable the others.
+Open http://127.0.0.1:8081 and sign in as that admin, who can chair papers. Invite judges and other chairs under People. With SMTP=log, each invitation's link is printed in the terminal, and isn't mailed. The server also starts with no settings, but accounts are by invitation, so nobody can sign in until there's an admin. Any admin can demote or disable the others.
 
 `stet prove` checks the proofs, and `stet test` runs the tests. Those and `--watch` need Node 22.15 or later.
 
