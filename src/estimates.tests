@@ -22,6 +22,7 @@ test "a judge types, slides, corrects and clears estimates" with test_tabs {
     expect tab.is_focused("Estimate for question 2")
     tab.type("Slider for question 2", "65")
     expect tab.value("Estimate for question 2") == "65" and tab.is_visible("2 of 3 saved")
+    expect tab.attribute(css("progress"), "value") == "2"
     tab.type("Estimate for question 3", "100")
     tab.press("enter")
     expect tab.is_visible("You've finished this round.")
@@ -103,6 +104,7 @@ test "the chair watches how far each judge has got" with test_tabs {
     progress = [0, 3, 2, 0].map(count => "{count} of 3 estimated")
     expect becomes_true(5s, () => tab.texts(css(".panel small")) == progress)
     expect tab.is_visible("Judges finished: 1 of 4")
+    expect tab.attribute(css(".panel li:nth-child(3) progress"), "value") == "2"
 
     expect tab.is_visible("Take Ann off the panel") and not tab.is_visible("Take Cy off the panel")
     expect board.chair.send(Server.panel.remove(board.id, board.judge_ids[2])) fails e

@@ -136,6 +136,16 @@ test "a judge sees each question's spread, and their own place in it" with test_
   })
 }
 
+test "a disputed question is marked for the judges, and an agreed one isn't" with test_tabs {
+  play(() => {
+    board = in_round_one()
+    board.estimate(board.ann, [10, 20, 30])
+    board.estimate(board.bo, [10, 70, 30])
+    board.chair.send(Server.rounds.close_first(board.id, accepted_gaps: 6))
+    expect board.open(board.bo).texts(css(".figures .warning")) == ["Disagreement 25.0"]
+  })
+}
+
 test "a reason reaches the panel once the round closes, without its judge's name" with test_tabs {
   play(() => {
     board = in_round_one()
