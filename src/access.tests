@@ -96,6 +96,55 @@ test "a judge can't tell which of the others said what" with scenarios {
   })
 }
 
+test "a judge can't tell who gave which reason for the same revision" with scenarios {
+  set_time_limit(15m)
+  two_worlds.run(play, worlds => {
+    board = in_round_one()
+    for judge in [board.ann, board.bo, board.cy] { board.estimate(judge, [50, 50, 50]) }
+    board.chair.send(Server.rounds.close_first(board.id, accepted_gaps: 3))
+    second = Server.estimates.revise(board.question_ids[0], board.id, 60, "two")
+    _ = worlds.secretly_either(
+      owner: board.chair,
+      outsiders: [board.cy],
+      () => {
+        board.revise(board.ann, 1, 60, reason: "one")
+        board.bo.post_call(second)
+      },
+      () => {
+        board.revise(board.bo, 1, 60, reason: "one")
+        board.ann.post_call(second)
+      },
+    )
+    board.chair.send(Server.rounds.close_second(board.id))
+  })
+}
+
+// Whatever the order of their ids, one of these three is saved between the other two.
+test "a judge can't tell which of the others agrees with them" with scenarios {
+  set_time_limit(15m)
+  place = each(0..3)
+  two_worlds.run(play, worlds => {
+    board = in_round_one()
+    var others: List<TestClient> = [board.ann, board.bo, board.cy]
+    reader = others.remove(place)
+    board.estimate(reader, [50, 50, 50])
+    high = Server.estimates.set(board.question_ids[0], board.id, 90)
+    _ = worlds.secretly_either(
+      owner: board.chair,
+      outsiders: [reader],
+      () => {
+        board.estimate(others[0], [50])
+        others[1].post_call(high)
+      },
+      () => {
+        board.estimate(others[1], [50])
+        others[0].post_call(high)
+      },
+    )
+    board.chair.send(Server.rounds.close_first(board.id, accepted_gaps: 7))
+  })
+}
+
 test "only a chair can tell what a member's email address is" with scenarios {
   set_time_limit(15m)
   two_worlds.run(play, worlds => {

@@ -58,8 +58,14 @@ fn opinions(db: State, viewer: Viewer, question_id: Str) -> List<Opinion> {
   var found = db.estimates.keys_in(:under((viewer.paper_id, question_id)))
     .filter_map(key => { opinion(db, viewer, question_id, judge_id: key.2) })
 
-  found.sort_by(it => (it.count, it.first.count, it.first.reason[..]))
+  found.sort_by(it => it.sort_key())
   found
+}
+
+// This has all that a judge is sent, since opinions that tie stay in the order of their judges.
+fn Opinion.sort_key(self) -> (Int, Int, Str, Bool, Str, Bool) {
+  later_reason: Str = if @revised is some(revised) { revised.reason } else { "" }
+  (@count, @first.count, @first.reason, @revised is not none, later_reason, @is_mine)
 }
 
 fn opinion(db: State, viewer: Viewer, question_id: Str, judge_id: Str) -> Opinion? {
