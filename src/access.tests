@@ -12,6 +12,7 @@ import ./people { invited }
 import ./questions { new_draft }
 import ./panel
 import ./report
+import ./papers
 
 // These two fail if a user can see or change what's another's, or use what's only for chairs. They
 // find each export by themselves. The first leaves out the ones that the second tries.
@@ -54,6 +55,53 @@ test "nobody can tell what a judge has estimated while round one is open" with s
     },
     except: ["POST /_calls/rounds/close_first"],
   )
+}
+
+test "nobody can tell that a judge has given a reason while round one is open" with scenarios {
+  set_time_limit(15m)
+  two_worlds.run(
+    play,
+    worlds => {
+      board = in_round_one()
+      for judge in [board.ann, board.bo] { board.estimate(judge, [50, 50, 50]) }
+      _ = worlds.secretly(
+        owner: board.ann,
+        outsiders: [board.bo, board.chair],
+        () => board.explain(board.ann, 1, "It's taught late."),
+      )
+      _ = board.explain(board.bo, 1, "It's taught late.")
+    },
+    except: ["POST /_calls/rounds/close_first"],
+  )
+}
+
+test "nobody can tell what was said of a withdrawn paper, even from its copy" with scenarios {
+  set_time_limit(15m)
+  two_worlds.run(play, worlds => {
+    board = in_round_one()
+    board.estimate(board.bo, [50, 50, 50])
+    _ = worlds.secretly_either(
+      owner: board.ann,
+      outsiders: [board.bo, board.chair],
+      () => {
+        board.estimate(board.ann, [10])
+        board.explain(board.ann, 1, "It's taught late.")
+      },
+      () => {
+        board.estimate(board.ann, [90])
+        board.explain(board.ann, 1, "It was in the mock exam.")
+      },
+    )
+    board.chair.send(Server.rounds.withdraw(board.id))
+
+    copy_id = board.chair.send(Server.papers.duplicate(board.id))
+    open_round_one(board.chair, copy_id)
+    for question in board.bo.send(Server.questions.list(copy_id)) {
+      board.bo.send(Server.estimates.set(question.id, copy_id, 50))
+    }
+
+    board.chair.send(Server.rounds.close_first(copy_id, accepted_gaps: 9))
+  })
 }
 
 test "nobody can tell that a judge has revised while round two is open" with scenarios {

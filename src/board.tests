@@ -1,13 +1,14 @@
 // The people and the paper that most scenes start from.
+import calls { Edit }
 import test_tabs { BrowserTab }
-import server/scenarios { TestClient }
+import server/scenarios { Reply, TestClient }
 import ./estimates
 import ./panel
 import ./people { invited }
 import ./questions { new_draft }
 import ./report { Report }
 import ./rounds { open_round_one }
-import ./rows { Count }
+import ./rows { Count, Reason }
 
 pub data Board {
   chair: TestClient,
@@ -73,6 +74,13 @@ pub fn Board.estimate(self, judge: TestClient, counts: [Count]) {
   for i, count in counts {
     judge.send(Server.estimates.set(@question_ids[i], @id, count))
   }
+}
+
+// Gives a first estimate its reason.
+pub fn Board.explain(self, judge: TestClient, number: Int, reason: Reason) -> Reply {
+  reply = judge.post_call(Server.estimates.explain(@question_ids[number - 1], @id, Edit.of("", reason)))
+  expect reply.status() == 200
+  reply
 }
 
 pub fn Board.revise(self, judge: TestClient, number: Int, count: Count, reason: Str = "") {
