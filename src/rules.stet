@@ -29,6 +29,22 @@ pub State is saved_state.Stored {
     kept_stages = tx.keeps_rule("a paper only moves forward", moves_forward)
     proved require kept_stages
 
+    same_details = papers.all_changes(before.papers, (_, old_paper, new_paper) => {
+      was = old_paper else return true
+      was.stage == :draft or new_paper?.details == was.details
+    })
+
+    kept_details = tx.keeps_rule("a paper's details are fixed once round one opens", same_details)
+    proved require kept_details
+
+    opens_ready = papers.all_changes(before.papers, (id, old_paper, new_paper) => {
+      is_opening = old_paper?.stage == :draft and new_paper?.stage == :first_round
+      not is_opening or (questions.count_under(id) > 0 and seats.count_under(id) > 0)
+    })
+
+    kept_ready = tx.keeps_rule("round one opens with a question and a judge", opens_ready)
+    proved require kept_ready
+
     only_in_draft = questions.all_changes(before.questions, ((paper_id, _), _, _) => {
       paper = paper_at_start(before, after, paper_id) else return false
       paper.chair_id == tx.user_id and paper.stage == :draft
@@ -74,6 +90,13 @@ pub State is saved_state.Stored {
 
     kept_covered = tx.keeps_rule("round one leaves no question without an estimate", all_estimated)
     proved require kept_covered
+
+    // access.stet goes by a row's key, so it couldn't open one that had another owner.
+    right_owners = questions.all_changes(before.questions, (key, _, row) => is_owned_by(row, key.0))
+      and estimates.all_changes(before.estimates, (key, _, row) => is_owned_by(row, key.2))
+      and revisions.all_changes(before.revisions, (key, _, row) => is_owned_by(row, key.2))
+    kept_owners = tx.keeps_rule("a private row has the owner that its key names", right_owners)
+    proved require kept_owners
   }
 }
 
@@ -92,6 +115,9 @@ table is_step(from: Stage?, to: Stage?) -> Bool {
 fn paper_at_start(before: State, after: State, id: Str) -> Paper? {
   if before.papers.has(id) { before.papers.get(id) } else { after.papers.get(id) }
 }
+
+// A row that has been removed passes.
+fn is_owned_by<T>(row: Private<T>?, owner: Str) -> Bool { row is none or row?.owner == owner }
 
 fn State.may_judge(self, user_id: Str, key: EstimateKey, round: Stage) -> Bool {
   (paper_id, question_id, judge_id) = key

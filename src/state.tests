@@ -72,6 +72,24 @@ fn stages_before(next: Stage) -> List<Stage> {
   stages_allowing("chair", db => db.papers.put("paper", paper_at(next))).filter(it => it != next)
 }
 
+test "a paper's details are fixed once round one opens" {
+  details = each(
+    Details { title: "Botany", profile: "" },
+    Details { title: "Biology", profile: "Knows it all." },
+  )
+
+  stage = Stage.all[each(0..Stage.all.size)]
+  edited = Paper { ..paper_at(stage), details }
+  allowed: List<Stage> = if stage is :draft | :first_round { [:draft] } else { [] }
+  expect stages_allowing("chair", db => db.papers.put("paper", edited)) == allowed
+}
+
+test "round one opens with a question and a judge" {
+  var draft = sample_state(:draft)
+  if each(true, false) { draft.questions.clear() } else { draft.seats.clear() }
+  expect not is_allowed(draft, "chair", db => db.papers.put("paper", paper_at(:first_round)))
+}
+
 test "only the chair changes questions, in a draft" {
   expect stages_allowing("chair", db => add_question(edit db, "q2")) == [:draft]
   expect stages_allowing("chair", db => db.questions.remove(("paper", "q1"))) == [:draft]
@@ -118,4 +136,14 @@ test "round one leaves no question without an estimate" {
   var open = sample_state(:first_round)
   add_question(edit open, "q2")
   expect not is_allowed(open, "chair", db => db.papers.put("paper", paper_at(:second_round)))
+}
+
+test "a private row has the owner that its key names" {
+  key: EstimateKey = ("paper", "q1", "ann")
+  bos = Private("bo", Estimate { count: 50 })
+  expect stages_allowing("ann", db => db.estimates.put(key, bos)) == []
+  expect stages_allowing("ann", db => db.revisions.put(key, bos)) == []
+
+  stray = Private("another", Question { position: 0, wording: Wording { text: "Why?", points: 2 } })
+  expect stages_allowing("chair", db => db.questions.put(("paper", "q2"), stray)) == []
 }
