@@ -4,6 +4,7 @@ import calls
 import server/backend { User }
 import server/private_rows
 import ./account
+import ./facts
 import ./roles { Role }
 import ./rows { Estimate, Paper, Question, Seat, Stage }
 import ./state { EstimateKey, SeatKey, State }
@@ -41,6 +42,16 @@ pub fn viewer(db: State, user: User, paper_id: Str) -> Viewer {
         or (db.seats.has((paper_id, user.id)) and result.paper.stage != :draft))
   }
 
+  // Its chair is let in while they hold that role, and so is each judge once the paper has opened.
+  claim if db.papers.get(paper_id) is some(saved) {
+    succeeds
+      == if saved.chair_id == user.id {
+        user.role >= Role.chair.rank()
+      } else {
+        db.seats.has((paper_id, user.id)) and saved.stage != :draft
+      }
+  }
+
   paper = db.papers.get(paper_id) else fail calls.not_found(no_such_paper)
   if not may_see(db, user, paper_id) { fail calls.not_found(no_such_paper) }
   Viewer { user_id: user.id, paper_id, paper }
@@ -75,10 +86,14 @@ table wrong_time(stage: Stage) -> Str {
 
 // Only the chair is told who is on the panel, and how far each of them has got.
 pub fn seats(db: State, by: Viewer) -> List<(SeatKey, Seat)> {
+  claim if by.user_id != by.paper.chair_id { result.is_empty() }
+
   if by.is_chair() { db.seats.all().under(by.paper_id).to_list() } else { [] }
 }
 
 pub fn judges_name(db: State, by: Viewer, judge_id: Str) -> Text? {
+  claim (result is not none) == (by.user_id == by.paper.chair_id)
+
   if by.is_chair() { account.name_of(db, judge_id) } else { none }
 }
 
@@ -86,6 +101,8 @@ pub fn judges_name(db: State, by: Viewer, judge_id: Str) -> Text? {
 
 pub fn question(db: State, by: Viewer, id: Str) -> Question {
   claim if succeeds { db.questions.get((by.paper_id, id))?.owner == by.paper_id }
+  claim succeeds == db.questions.has((by.paper_id, id))
+  claim if succeeds { result == facts.inside(db.questions.row((by.paper_id, id))) }
 
   stored =
     db.questions.get((by.paper_id, id)) else fail calls.not_found("That question has been removed.")
@@ -94,6 +111,11 @@ pub fn question(db: State, by: Viewer, id: Str) -> Question {
 
 // A paper's questions with their ids, in order.
 pub fn questions(db: State, by: Viewer) -> List<(Text, Question)> {
+  claim succeeds and is_permutation(result.map(it => it.0), facts.question_ids(db, by.paper_id))
+  claim succeeds
+    and every (id, saved) in result { saved == facts.inside(db.questions.row((by.paper_id, id))) }
+  claim succeeds and every i in 1..result.size { result[i - 1].1.position <= result[i].1.position }
+
   var found =
     db.questions.keys_in(:under(by.paper_id)).map(((_, id)) => (copy id, question(db, by, id)))
   found.sort_by(((_, saved)) => saved.position)
@@ -117,19 +139,26 @@ pub fn first_estimate(db: State, by: Viewer, question_id: Str, judge_id: Str) ->
     by.paper.stage is :second_round | :finished
   }
 
+  claim if judge_id == by.user_id or by.paper.stage is :second_round | :finished {
+    result == facts.inside(db.estimates.row((by.paper_id, question_id, judge_id)))
+  }
+
   if judge_id != by.user_id and not by.paper.stage.is_past_round_one() { return none }
   stored = try db.estimates.get((by.paper_id, question_id, judge_id))
-  stored.read(private_rows.read_as(judge_id))
+  stored.read(private_rows.read_as(judge_id)) else panic("an estimate's owner is its judge")
 }
 
 // Returns none until round two has closed, even to its own judge, so that the whole panel is shown
 // the same spread while they revise.
 pub fn revision(db: State, by: Viewer, question_id: Str, judge_id: Str) -> Estimate? {
   claim if result is not none { by.paper.stage is :finished }
+  claim if by.paper.stage is :finished {
+    result == facts.inside(db.revisions.row((by.paper_id, question_id, judge_id)))
+  }
 
   if by.paper.stage != :finished { return none }
   stored = try db.revisions.get((by.paper_id, question_id, judge_id))
-  stored.read(private_rows.read_as(judge_id))
+  stored.read(private_rows.read_as(judge_id)) else panic("an estimate's owner is its judge")
 }
 
 pub fn own_revision(db: State, by: Viewer, question_id: Str) -> Estimate? {
@@ -137,6 +166,8 @@ pub fn own_revision(db: State, by: Viewer, question_id: Str) -> Estimate? {
     db.revisions.get((by.paper_id, question_id, by.user_id))?.owner == by.user_id
   }
 
+  claim result == facts.inside(db.revisions.row((by.paper_id, question_id, by.user_id)))
+
   stored = try db.revisions.get((by.paper_id, question_id, by.user_id))
-  stored.read(private_rows.read_as(by.user_id))
+  stored.read(private_rows.read_as(by.user_id)) else panic("an estimate's owner is its judge")
 }

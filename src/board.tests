@@ -78,7 +78,8 @@ pub fn Board.estimate(self, judge: TestClient, counts: [Count]) {
 
 // Gives a first estimate its reason.
 pub fn Board.explain(self, judge: TestClient, number: Int, reason: Reason) -> Reply {
-  reply = judge.post_call(Server.estimates.explain(@question_ids[number - 1], @id, Edit.of("", reason)))
+  reply =
+    judge.post_call(Server.estimates.explain(@question_ids[number - 1], @id, Edit.of("", reason)))
   expect reply.status() == 200
   reply
 }

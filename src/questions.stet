@@ -3,12 +3,21 @@ import calls { Edit, Seen }
 import server/backend { Tx, User }
 import server/private_rows { Private }
 import ./access { Viewer }
+import ./facts
 import ./rows { Wording }
 import ./state { State }
 
 pub data Question { key id: Text, number: Int, wording: Wording }
 
 pub fn in_order(db: State, viewer: Viewer) -> List<Question> {
+  claim succeeds
+    and is_permutation(result.map(it => it.id), facts.question_ids(db, viewer.paper_id))
+  claim succeeds and every i, question in result {
+    question.number == i + 1
+      and question.wording
+        == facts.inside(db.questions.row((viewer.paper_id, question.id)))?.wording
+  }
+
   saved = access.questions(db, viewer)
   List.filled_by(saved.size, i => Question {
     id: saved[i].0,
