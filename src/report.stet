@@ -82,14 +82,18 @@ fn opinion(db: State, viewer: Viewer, question_id: Str, judge_id: Str) -> Opinio
 
 // Round one can't close while a question has no estimate, so there's always an opinion.
 fn finding(question: Question, take given: List<Opinion>) -> Finding {
+  claim every it in result.opinions { result.lowest <= it.count <= result.highest }
+  claim any it in result.opinions { it.count == result.lowest }
+  claim any it in result.opinions { it.count == result.highest }
+
   counts = given.map(it => it.count)
   middle = scoring.middle(counts)
   Finding {
     id: question.id,
     number: question.number,
     wording: question.wording,
-    lowest: counts[0],
-    highest: counts[counts.size - 1],
+    lowest: counts.min() else panic("a question has an estimate"),
+    highest: counts.max() else panic("a question has an estimate"),
     first_middle: scoring.middle(given.map(it => it.first.count)),
     middle,
     expected: Weighted { points: question.wording.points, middle }.expected(),
@@ -133,8 +137,28 @@ const disputed_count = 3
 
 // Of two questions with the same disagreement, the one that's worth more matters more.
 fn most_disputed(findings: [Finding]) -> List<Finding> {
+  claim result.size == min(3, findings.count(it => it.lowest < it.highest))
+  claim every it in result {
+    it.lowest < it.highest and result.count_of(it) <= findings.count_of(it)
+  }
+
+  claim result.sorted(outranks)
+
+  // No question is passed over for one that caused less disagreement.
+  claim every other in findings {
+    if other.lowest < other.highest and result.count_of(other) == 0 {
+      every named in result { not outranks(other, named) }
+    }
+  }
+
   var disputed = findings.filter(it => it.lowest < it.highest)
-  disputed.sort_by(it => (-it.disagreement.units, -it.wording.points))
+  disputed.sort_by(it => (-it.disagreement.units, -it.wording.points, it.number))
   disputed.truncate(disputed_count)
   disputed
+}
+
+spec fn outranks(a: Finding, b: Finding) -> Bool {
+  if a.disagreement != b.disagreement { return a.disagreement > b.disagreement }
+  if a.wording.points != b.wording.points { return a.wording.points > b.wording.points }
+  a.number < b.number
 }

@@ -44,27 +44,35 @@ test "a missing estimate is left out, and doesn't count as zero" {
   })
 }
 
-test "three questions are named as most disputed, and a tie goes to the one that's worth more" {
-  findings = [(1, 10), (1, 30), (5, 30), (1, 80), (9, 0)].map(((points, highest)) => {
-    given = [0, highest].map(count => Opinion {
-      judge: none,
-      is_mine: false,
-      first: Answer { count, reason: "" },
-      revised: none,
-      count,
-    })
-
-    finding(
-      Question {
-        id: "{highest} for {points}",
-        number: 1,
-        wording: Wording { text: "Why?", points },
-      },
-      given,
-    )
+fn finding_for(counts: [Count], points: Int = 1, number: Int = 1) -> Finding {
+  given = counts.map(count => Opinion {
+    judge: none,
+    is_mine: false,
+    first: Answer { count, reason: "" },
+    revised: none,
+    count,
   })
 
-  expect most_disputed(findings).map(it => it.id) == ["80 for 1", "30 for 5", "30 for 1"]
+  finding(Question { id: "q{number}", number, wording: Wording { text: "Why?", points } }, given)
+}
+
+test "the lowest and highest estimates are found in any order" {
+  found = finding_for([50, 90, 10, 60])
+  expect found.lowest == 10 and found.highest == 90
+}
+
+test "three questions are named as most disputed, and a tie goes to the one that's worth more" {
+  findings = [(1, 10), (1, 30), (5, 30), (1, 80), (9, 0)].map(
+    ((points, highest)) => finding_for([0, highest], points: points)
+  )
+  expect most_disputed(findings).map(it => "{it.highest} for {it.wording.points}")
+    == ["80 for 1", "30 for 5", "30 for 1"]
+}
+
+test "disagreement is compared to one decimal place, and a full tie goes to the earlier question" {
+  // Before rounding, these are 3.33 and 3.25.
+  findings = [finding_for([50, 50, 60], number: 2), finding_for([50, 50, 50, 63], number: 1)]
+  expect most_disputed(findings).map(it => it.number) == [1, 2]
 }
 
 data Said { first: Count, revised: Count? }

@@ -60,6 +60,12 @@ pub fn pass_mark(questions: [Weighted]) -> Int {
 // this tells a split panel from one stray estimate.
 pub fn disagreement(counts: [Count]) -> Tenths {
   require not counts.is_empty()
+  spec midpoint = middle(counts).units
+  spec distance = counts.sum(count => max(10 * count - midpoint, midpoint - 10 * count))
+  claim (2 * result.units - 1) * counts.size <= 2 * distance < (2 * result.units + 1) * counts.size
+
+  // A panel that agrees is never said to disagree.
+  claim if counts.all(count => count == counts[0]) { result == 0 }
 
   center = middle(counts).units
   Tenths.units(counts.sum(count => (10 * count - center).abs())).div(counts.size, :half_up)
