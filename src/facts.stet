@@ -1,7 +1,8 @@
 // What the saved rows say, for claims to compare the code with. None of this runs, so it may look
 // inside any row. It calls none of the code that it's used to check.
 import server/private_rows { Private }
-import ./state { State }
+import ./rows { Count, Stage }
+import ./state { EstimateKey, State }
 
 // What's in a row, if there is one.
 pub spec fn inside<T>(row: Private<T>?) -> T? {
@@ -12,4 +13,50 @@ pub spec fn inside<T>(row: Private<T>?) -> T? {
 // Each of a paper's questions, once.
 pub spec fn question_ids(db: State, paper_id: Str) -> [Text] {
   db.questions.keys_in(:under(paper_id)).map(key => key.1)
+}
+
+// The estimate that counts for one judge. A revision replaces it once round two has closed.
+pub spec fn standing(db: State, key: EstimateKey, stage: Stage) -> Count {
+  if stage is :finished and inside(db.revisions.row(key)) is some(revised) { return revised.count }
+  inside(db.estimates.row(key))?.count else 0
+}
+
+// One count for each judge who estimated this question.
+pub spec fn counts(db: State, paper_id: Str, question_id: Str, stage: Stage) -> [Count] {
+  db.estimates.keys_in(:under((paper_id, question_id))).map(key => standing(db, key, stage))
+}
+
+// In tenths.
+pub spec fn median(given: [Count]) -> Int {
+  if given.is_empty() { return 0 }
+  (ordered, half) = (given.sorted(), given.size / 2)
+  if given.size % 2 == 1 { 10 * ordered[half] } else { 5 * (ordered[half - 1] + ordered[half]) }
+}
+
+// Whether these counts lie this many tenths from their median on average, to the nearest tenth.
+pub spec fn is_disagreement(tenths: Int, given: [Count]) -> Bool {
+  middle = median(given)
+  distance = given.sum(count => max(10 * count - middle, middle - 10 * count))
+  (2 * tenths - 1) * given.size <= 2 * distance < (2 * tenths + 1) * given.size
+}
+
+pub spec fn points(db: State, paper_id: Str, question_id: Str) -> Int {
+  inside(db.questions.row((paper_id, question_id)))?.wording.points else 0
+}
+
+pub spec fn total_points(db: State, paper_id: Str) -> Int {
+  question_ids(db, paper_id).sum(id => points(db, paper_id, id))
+}
+
+// What one question adds to the pass mark, in thousandths of a point.
+pub spec fn share(db: State, paper_id: Str, question_id: Str, stage: Stage) -> Int {
+  points(db, paper_id, question_id) * median(counts(db, paper_id, question_id, stage))
+}
+
+pub spec fn exact_total(db: State, paper_id: Str, stage: Stage) -> Int {
+  question_ids(db, paper_id).sum(id => share(db, paper_id, id, stage))
+}
+
+pub spec fn pass_mark(db: State, paper_id: Str, stage: Stage) -> Int {
+  (exact_total(db, paper_id, stage) + 999) / 1_000
 }

@@ -4,6 +4,7 @@ import server/backend { Staff, Tx, User }
 import server/private_rows { Private }
 import ./access { Viewer }
 import ./account
+import ./facts
 import ./panel
 import ./report
 import ./rows { Details, Paper, Seat, Stage }
@@ -51,13 +52,30 @@ pub data Outcome { pass_mark: Int, total_points: Int }
 pub data Listing { paper: Summary, outcome: Outcome? }
 
 export query list(user: User, db: State) -> List<Listing> {
+  claim if succeeds {
+    every listing in result { is_outcome(listing.outcome, db, listing.paper.id) }
+  }
+
   access.paper_ids(db, user).map(id => {
     viewer = access.viewer(db, user, id)
     Listing { paper: summarize(db, viewer), outcome: outcome(db, viewer) }
   })
 }
 
+// A finished paper is listed with the pass mark that its saved rows come to, and no other has one.
+spec fn is_outcome(shown: Outcome?, db: State, paper_id: Str) -> Bool {
+  is_finished = db.papers.row(paper_id)?.stage == :finished
+  Outcome { pass_mark, total_points } = shown else return not is_finished
+  is_finished
+    and pass_mark == facts.pass_mark(db, paper_id, :finished)
+    and total_points == facts.total_points(db, paper_id)
+}
+
 fn outcome(db: State, viewer: Viewer) -> Outcome? {
+  claim if db.papers.row(viewer.paper_id) == viewer.paper {
+    succeeds and is_outcome(result, db, viewer.paper_id)
+  }
+
   if viewer.paper.stage != :finished { return none }
   results = try report.seen_by(db, viewer)
   Outcome { pass_mark: results.pass_mark, total_points: results.total_points }

@@ -1,9 +1,12 @@
 // What the panel has said, in the rounds that have closed, and the pass mark that it comes to.
+part report_spec
+
 import server/backend { User }
 import ./access { Viewer }
 import ./estimates { Answer }
+import ./facts
 import ./questions { Question }
-import ./rows { Count, Wording }
+import ./rows { Count, Stage, Wording }
 import ./scoring { ExactPoints, Middle, Tenths, Weighted }
 import ./state { State }
 
@@ -38,26 +41,80 @@ pub data Report {
 }
 
 export query get(user: User, db: State, paper_id: Text) -> Report? {
+  claim if succeeds and db.papers.get(paper_id) is some(paper) {
+    if result is some(report) {
+      report.is_true_of(db, paper_id, paper.stage)
+    } else {
+      paper.stage is :draft | :first_round | :withdrawn
+    }
+  }
+
   seen_by(db, access.viewer(db, user, paper_id))
 }
 
 // Returns none until round one has closed.
 pub fn seen_by(db: State, viewer: Viewer) -> Report? {
+  claim succeeds and (result is not none) == (viewer.paper.stage is :second_round | :finished)
+  claim if succeeds and result is some(report) {
+    report.is_true_of(db, viewer.paper_id, viewer.paper.stage)
+  }
+
   if not viewer.paper.stage.is_past_round_one() { return none }
 
   listed = questions.in_order(db, viewer)
+  findings = listed.map(question => finding_on(db, viewer, question))
+  prove findings.map(it => it.id) == listed.map(it => it.id)
+  proof totals_agree(findings, db, viewer.paper_id, viewer.paper.stage)
   add_up(
-    listed.map(question => finding(question, opinions(db, viewer, question.id))),
+    findings,
     access.seats(db, viewer).filter_map(((key, _)) => judge_record(db, viewer, listed, key.1)),
   )
+}
+
+fn finding_on(db: State, viewer: Viewer, question: Question) -> Finding {
+  proved require viewer.paper.stage is :second_round | :finished
+  claim result.id == question.id
+    and result.number == question.number
+    and result.wording == question.wording
+  claim result.is_true_of(db, viewer.paper_id, viewer.paper.stage)
+
+  given = opinions(db, viewer, question.id)
+  proof order_is_ignored(
+    given.map(it => it.count),
+    facts.counts(db, viewer.paper_id, question.id, viewer.paper.stage),
+  )
+  proof order_is_ignored(
+    given.map(it => it.first.count),
+    facts.counts(db, viewer.paper_id, question.id, :second_round),
+  )
+  finding(question, given)
 }
 
 // These are in the order of what was said, since the order that they're saved in would tell a
 // reader which are one judge's.
 fn opinions(db: State, viewer: Viewer, question_id: Str) -> List<Opinion> {
+  proved require viewer.paper.stage is :second_round | :finished
+  claim is_permutation(
+    result.map(it => it.count),
+    facts.counts(db, viewer.paper_id, question_id, viewer.paper.stage),
+  )
+  claim is_permutation(
+    result.map(it => it.first.count),
+    facts.counts(db, viewer.paper_id, question_id, :second_round),
+  )
+
   var found = db.estimates.keys_in(:under((viewer.paper_id, question_id)))
     .filter_map(key => { opinion(db, viewer, question_id, judge_id: key.2) })
 
+  spec keys = db.estimates.keys_in(:under((viewer.paper_id, question_id)))
+  prove every key in keys { key.0 == viewer.paper_id and key.1 == question_id }
+  prove every key in keys { opinion(db, viewer, question_id, key.2) is not none }
+  prove found.size == keys.size
+  prove every i in 0..keys.size { opinion(db, viewer, question_id, keys[i].2) == found[i] }
+  prove found.map(it => it.count)
+    == facts.counts(db, viewer.paper_id, question_id, viewer.paper.stage)
+  prove found.map(it => it.first.count)
+    == facts.counts(db, viewer.paper_id, question_id, :second_round)
   found.sort_by(it => it.sort_key())
   found
 }
@@ -82,9 +139,10 @@ fn opinion(db: State, viewer: Viewer, question_id: Str, judge_id: Str) -> Opinio
 
 // Round one can't close while a question has no estimate, so there's always an opinion.
 fn finding(question: Question, take given: List<Opinion>) -> Finding {
-  claim every it in result.opinions { result.lowest <= it.count <= result.highest }
-  claim any it in result.opinions { it.count == result.lowest }
-  claim any it in result.opinions { it.count == result.highest }
+  claim result.id == question.id
+    and result.number == question.number
+    and result.wording == question.wording
+  claim result.opinions == given and result.has_right_figures()
 
   counts = given.map(it => it.count)
   middle = scoring.middle(counts)
@@ -120,6 +178,15 @@ fn judge_record(db: State, viewer: Viewer, listed: [Question], judge_id: Str) ->
 }
 
 fn add_up(take findings: List<Finding>, take judges: List<JudgeRecord>) -> Report {
+  spec exact = (old findings).sum(it => it.wording.points * it.middle.units)
+  spec first_exact = (old findings).sum(it => it.wording.points * it.first_middle.units)
+  claim result.findings == findings and result.judges == judges
+  claim are_most_disputed(result.most_disputed, findings)
+  claim result.exact_total.units == exact and result.pass_mark == (exact + 999) / 1_000
+  claim result.first_pass_mark == (first_exact + 999) / 1_000
+  claim result.total_points == findings.sum(it => it.wording.points)
+  claim 0 <= result.pass_mark <= result.total_points
+
   latest = findings.map(it => Weighted { points: it.wording.points, middle: it.middle })
   first = findings.map(it => Weighted { points: it.wording.points, middle: it.first_middle })
   Report {
@@ -137,28 +204,10 @@ const disputed_count = 3
 
 // Of two questions with the same disagreement, the one that's worth more matters more.
 fn most_disputed(findings: [Finding]) -> List<Finding> {
-  claim result.size == min(3, findings.count(it => it.lowest < it.highest))
-  claim every it in result {
-    it.lowest < it.highest and result.count_of(it) <= findings.count_of(it)
-  }
-
-  claim result.sorted(outranks)
-
-  // No question is passed over for one that caused less disagreement.
-  claim every other in findings {
-    if other.lowest < other.highest and result.count_of(other) == 0 {
-      every named in result { not outranks(other, named) }
-    }
-  }
+  claim are_most_disputed(result, findings)
 
   var disputed = findings.filter(it => it.lowest < it.highest)
   disputed.sort_by(it => (-it.disagreement.units, -it.wording.points, it.number))
   disputed.truncate(disputed_count)
   disputed
-}
-
-spec fn outranks(a: Finding, b: Finding) -> Bool {
-  if a.disagreement != b.disagreement { return a.disagreement > b.disagreement }
-  if a.wording.points != b.wording.points { return a.wording.points > b.wording.points }
-  a.number < b.number
 }

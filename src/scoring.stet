@@ -1,5 +1,6 @@
 // The arithmetic that turns estimates into a pass mark. It's exact, up to the one rounding at the
 // end.
+import ./facts
 import ./rows { Count, Points }
 
 pub type Tenths = Decimal(1)
@@ -60,9 +61,7 @@ pub fn pass_mark(questions: [Weighted]) -> Int {
 // this tells a split panel from one stray estimate.
 pub fn disagreement(counts: [Count]) -> Tenths {
   require not counts.is_empty()
-  spec midpoint = middle(counts).units
-  spec distance = counts.sum(count => max(10 * count - midpoint, midpoint - 10 * count))
-  claim (2 * result.units - 1) * counts.size <= 2 * distance < (2 * result.units + 1) * counts.size
+  claim facts.is_disagreement(result.units, counts)
 
   // A panel that agrees is never said to disagree.
   claim if counts.all(count => count == counts[0]) { result == 0 }

@@ -1,0 +1,114 @@
+// What it means for a report to be right. Only claims use this.
+part of report
+
+// It has each of the paper's questions once, and its totals are those of the saved rows.
+pub spec fn Report.is_true_of(self, db: State, paper_id: Str, stage: Stage) -> Bool {
+  is_permutation(@findings.map(it => it.id), facts.question_ids(db, paper_id))
+    and (every i, it in @findings {
+      it.number == i + 1
+        and it.wording == facts.inside(db.questions.row((paper_id, it.id)))?.wording
+        and it.is_true_of(db, paper_id, stage)
+    })
+    and are_most_disputed(@most_disputed, @findings)
+    and @total_points == facts.total_points(db, paper_id)
+    and @exact_total.units == facts.exact_total(db, paper_id, stage)
+    and @pass_mark == facts.pass_mark(db, paper_id, stage)
+    and @first_pass_mark == facts.pass_mark(db, paper_id, :second_round)
+    and 0 <= @pass_mark <= @total_points
+}
+
+// It has each judge's first and standing estimates once.
+spec fn Finding.is_true_of(self, db: State, paper_id: Str, stage: Stage) -> Bool {
+  standing = facts.counts(db, paper_id, @id, stage)
+  first = facts.counts(db, paper_id, @id, :second_round)
+  is_permutation(@opinions.map(it => it.count), standing)
+    and is_permutation(@opinions.map(it => it.first.count), first)
+    and @middle.units == facts.median(standing)
+    and @first_middle.units == facts.median(first)
+    and @has_right_figures()
+}
+
+spec fn Finding.has_right_figures(self) -> Bool {
+  counts = @opinions.map(it => it.count)
+  counts.has(@lowest)
+    and counts.has(@highest)
+    and (every count in counts { @lowest <= count <= @highest })
+    and @middle.units == facts.median(counts)
+    and @first_middle.units == facts.median(@opinions.map(it => it.first.count))
+    and @expected.units == @wording.points * @middle.units
+    and facts.is_disagreement(@disagreement.units, counts)
+}
+
+// Up to three questions whose estimates differ are named, in order, and none that's left out
+// outranks one of them.
+spec fn are_most_disputed(named: [Finding], findings: [Finding]) -> Bool {
+  named.size == min(3, findings.count(it => it.lowest < it.highest))
+    and (every it in named {
+      it.lowest < it.highest and named.count_of(it) <= findings.count_of(it)
+    })
+    and named.sorted(outranks)
+    and every other in findings {
+      if other.lowest < other.highest and named.count_of(other) == 0 {
+        every it in named { not outranks(other, it) }
+      }
+    }
+}
+
+spec fn outranks(a: Finding, b: Finding) -> Bool {
+  if a.disagreement != b.disagreement { return a.disagreement > b.disagreement }
+  if a.wording.points != b.wording.points { return a.wording.points > b.wording.points }
+  a.number < b.number
+}
+
+// ## Lemmas
+
+proof fn order_is_ignored(a: [Count], b: [Count]) {
+  require is_permutation(a, b)
+  claim facts.median(a) == facts.median(b)
+
+  prove a.sorted() == b.sorted()
+}
+
+proof fn totals_agree(findings: [Finding], db: State, paper_id: Str, stage: Stage) {
+  require is_permutation(findings.map(it => it.id), facts.question_ids(db, paper_id))
+  require every it in findings {
+    it.wording.points == facts.points(db, paper_id, it.id)
+      and it.middle.units == facts.median(facts.counts(db, paper_id, it.id, stage))
+      and it.first_middle.units == facts.median(facts.counts(db, paper_id, it.id, :second_round))
+  }
+
+  claim findings.sum(it => it.wording.points) == facts.total_points(db, paper_id)
+  claim findings.sum(it => it.wording.points * it.middle.units)
+    == facts.exact_total(db, paper_id, stage)
+  claim findings.sum(it => it.wording.points * it.first_middle.units)
+    == facts.exact_total(db, paper_id, :second_round)
+
+  ids = facts.question_ids(db, paper_id)
+  sum_by_id(findings, ids, it => it.wording.points, id => facts.points(db, paper_id, id))
+  sum_by_id(
+    findings,
+    ids,
+    it => it.wording.points * it.middle.units,
+    id => facts.share(db, paper_id, id, stage),
+  )
+  sum_by_id(
+    findings,
+    ids,
+    it => it.wording.points * it.first_middle.units,
+    id => facts.share(db, paper_id, id, :second_round),
+  )
+}
+
+proof fn sum_by_id(
+  findings: [Finding],
+  ids: [Text],
+  shown: fn(Finding) -> Int,
+  saved: fn(Text) -> Int,
+) {
+  require is_permutation(findings.map(it => it.id), ids)
+  require every it in findings { shown(it) == saved(it.id) }
+  claim findings.sum(shown) == ids.sum(saved)
+
+  permutation_sum(findings.map(it => it.id), ids, saved)
+  sum_same(findings, shown, it => saved(it.id))
+}
