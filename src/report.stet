@@ -49,6 +49,10 @@ export query get(user: User, db: State, paper_id: Text) -> Report? {
     }
   }
 
+  claim if succeeds and result is some(report) and db.papers.get(paper_id)?.chair_id != user.id {
+    report.is_anonymous()
+  }
+
   seen_by(db, access.viewer(db, user, paper_id))
 }
 
@@ -57,6 +61,10 @@ pub fn seen_by(db: State, viewer: Viewer) -> Report? {
   claim succeeds and (result is not none) == (viewer.paper.stage is :second_round | :finished)
   claim if succeeds and result is some(report) {
     report.is_true_of(db, viewer.paper_id, viewer.paper.stage)
+  }
+
+  claim if succeeds and result is some(report) and viewer.paper.chair_id != viewer.user_id {
+    report.is_anonymous()
   }
 
   if not viewer.paper.stage.is_past_round_one() { return none }
@@ -77,6 +85,7 @@ fn finding_on(db: State, viewer: Viewer, question: Question) -> Finding {
     and result.number == question.number
     and result.wording == question.wording
   claim result.is_true_of(db, viewer.paper_id, viewer.paper.stage)
+  claim if viewer.paper.chair_id != viewer.user_id { are_anonymous(result.opinions) }
 
   given = opinions(db, viewer, question.id)
   proof order_is_ignored(
@@ -102,6 +111,7 @@ fn opinions(db: State, viewer: Viewer, question_id: Str) -> List<Opinion> {
     result.map(it => it.first.count),
     facts.counts(db, viewer.paper_id, question_id, :second_round),
   )
+  claim if viewer.paper.chair_id != viewer.user_id { are_anonymous(result) }
 
   var found = db.estimates.keys_in(:under((viewer.paper_id, question_id)))
     .filter_map(key => { opinion(db, viewer, question_id, judge_id: key.2) })
@@ -120,9 +130,11 @@ fn opinions(db: State, viewer: Viewer, question_id: Str) -> List<Opinion> {
 }
 
 // This has all that a judge is sent, since opinions that tie stay in the order of their judges.
-fn Opinion.sort_key(self) -> (Int, Int, Str, Bool, Str, Bool) {
-  later_reason: Str = if @revised is some(revised) { revised.reason } else { "" }
-  (@count, @first.count, @first.reason, @revised is not none, later_reason, @is_mine)
+fn Opinion.sort_key(self) -> (Int, Int, Str, Int, Str, Bool) {
+  match @revised {
+    none => (@count, @first.count, @first.reason, -1, "", @is_mine)
+    some(revised) => (@count, @first.count, @first.reason, revised.count, revised.reason, @is_mine)
+  }
 }
 
 fn opinion(db: State, viewer: Viewer, question_id: Str, judge_id: Str) -> Opinion? {

@@ -44,7 +44,7 @@ spec fn Finding.has_right_figures(self) -> Bool {
 spec fn are_most_disputed(named: [Finding], findings: [Finding]) -> Bool {
   named.size == min(3, findings.count(it => it.lowest < it.highest))
     and (every it in named {
-      it.lowest < it.highest and named.count_of(it) <= findings.count_of(it)
+      it.lowest < it.highest and findings.has(it) and named.count_of(it) <= findings.count_of(it)
     })
     and named.sorted(outranks)
     and every other in findings {
@@ -58,6 +58,25 @@ spec fn outranks(a: Finding, b: Finding) -> Bool {
   if a.disagreement != b.disagreement { return a.disagreement > b.disagreement }
   if a.wording.points != b.wording.points { return a.wording.points > b.wording.points }
   a.number < b.number
+}
+
+// ## Who said what
+
+spec fn Report.is_anonymous(self) -> Bool {
+  @judges.is_empty()
+    and (every it in @findings { are_anonymous(it.opinions) })
+    and every it in @most_disputed { are_anonymous(it.opinions) }
+}
+
+pub spec fn are_anonymous(given: [Opinion]) -> Bool {
+  given.all(it => it.judge is none) and given.sorted((a, b) => a.sort_key() < b.sort_key())
+}
+
+// The same opinions reach a judge in the same order, whoever gave them. This fails if Opinion has a
+// field that its sort key leaves out.
+pub proof fn order_tells_nothing(one: [Opinion], other: [Opinion]) {
+  require are_anonymous(one) and are_anonymous(other) and is_permutation(one, other)
+  claim one == other
 }
 
 // ## Lemmas
