@@ -17,8 +17,14 @@ pub spec fn question_ids(db: State, paper_id: Str) -> [Text] {
 
 // The estimate that counts for one judge. A revision replaces it once round two has closed.
 pub spec fn standing(db: State, key: EstimateKey, stage: Stage) -> Count {
+  first = inside(db.estimates.row(key)) else return 0
   if stage is :finished and inside(db.revisions.row(key)) is some(revised) { return revised.count }
-  inside(db.estimates.row(key))?.count else 0
+  first.count
+}
+
+// Until round two has closed, it's a secret that a judge has revised at all.
+pub spec fn is_revised(db: State, key: EstimateKey, stage: Stage) -> Bool {
+  stage is :finished and db.estimates.has(key) and db.revisions.has(key)
 }
 
 // One count for each judge who estimated this question.

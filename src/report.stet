@@ -6,9 +6,9 @@ import ./access { Viewer }
 import ./estimates { Answer }
 import ./facts
 import ./questions { Question }
-import ./rows { Count, Stage, Wording }
+import ./rows { Count, Estimate, Stage, Wording }
 import ./scoring { ExactPoints, Middle, Tenths, Weighted }
-import ./state { State }
+import ./state { EstimateKey, State }
 
 // One judge's view of one question. Only the chair is given their name. `count` is the estimate
 // that stands.
@@ -41,12 +41,13 @@ pub data Report {
 }
 
 export query get(user: User, db: State, paper_id: Text) -> Report? {
-  claim if succeeds and db.papers.get(paper_id) is some(paper) {
-    if result is some(report) {
-      report.is_true_of(db, paper_id, paper.stage)
-    } else {
-      paper.stage is :draft | :first_round | :withdrawn
-    }
+  claim if access.viewer(db, user, paper_id) returns viewer {
+    succeeds
+      and if result is some(report) {
+        report.is_true_for(db, viewer)
+      } else {
+        viewer.paper.stage is :draft | :first_round | :withdrawn
+      }
   }
 
   claim if succeeds and result is some(report) and db.papers.get(paper_id)?.chair_id != user.id {
@@ -59,9 +60,7 @@ export query get(user: User, db: State, paper_id: Text) -> Report? {
 // Returns none until round one has closed.
 pub fn seen_by(db: State, viewer: Viewer) -> Report? {
   claim succeeds and (result is not none) == (viewer.paper.stage is :second_round | :finished)
-  claim if succeeds and result is some(report) {
-    report.is_true_of(db, viewer.paper_id, viewer.paper.stage)
-  }
+  claim if succeeds and result is some(report) { report.is_true_for(db, viewer) }
 
   claim if succeeds and result is some(report) and viewer.paper.chair_id != viewer.user_id {
     report.is_anonymous()
@@ -72,6 +71,7 @@ pub fn seen_by(db: State, viewer: Viewer) -> Report? {
   listed = questions.in_order(db, viewer)
   findings = listed.map(question => finding_on(db, viewer, question))
   prove findings.map(it => it.id) == listed.map(it => it.id)
+  prove findings.map(it => it.question()) == listed
   proof totals_agree(findings, db, viewer.paper_id, viewer.paper.stage)
   add_up(
     findings,
@@ -80,37 +80,23 @@ pub fn seen_by(db: State, viewer: Viewer) -> Report? {
 }
 
 fn finding_on(db: State, viewer: Viewer, question: Question) -> Finding {
-  proved require viewer.paper.stage is :second_round | :finished
+  require viewer.paper.stage.is_past_round_one()
   claim result.id == question.id
     and result.number == question.number
     and result.wording == question.wording
-  claim result.is_true_of(db, viewer.paper_id, viewer.paper.stage)
+  claim result.is_true_for(db, viewer)
   claim if viewer.paper.chair_id != viewer.user_id { are_anonymous(result.opinions) }
 
   given = opinions(db, viewer, question.id)
-  proof order_is_ignored(
-    given.map(it => it.count),
-    facts.counts(db, viewer.paper_id, question.id, viewer.paper.stage),
-  )
-  proof order_is_ignored(
-    given.map(it => it.first.count),
-    facts.counts(db, viewer.paper_id, question.id, :second_round),
-  )
+  proof medians_agree(given, db, viewer, question.id)
   finding(question, given)
 }
 
 // These are in the order of what was said, since the order that they're saved in would tell a
 // reader which are one judge's.
 fn opinions(db: State, viewer: Viewer, question_id: Str) -> List<Opinion> {
-  proved require viewer.paper.stage is :second_round | :finished
-  claim is_permutation(
-    result.map(it => it.count),
-    facts.counts(db, viewer.paper_id, question_id, viewer.paper.stage),
-  )
-  claim is_permutation(
-    result.map(it => it.first.count),
-    facts.counts(db, viewer.paper_id, question_id, :second_round),
-  )
+  require viewer.paper.stage.is_past_round_one()
+  claim is_permutation(result, saved_opinions(db, viewer, question_id))
   claim if viewer.paper.chair_id != viewer.user_id { are_anonymous(result) }
 
   var found = db.estimates.keys_in(:under((viewer.paper_id, question_id)))
@@ -121,10 +107,7 @@ fn opinions(db: State, viewer: Viewer, question_id: Str) -> List<Opinion> {
   prove every key in keys { opinion(db, viewer, question_id, key.2) is not none }
   prove found.size == keys.size
   prove every i in 0..keys.size { opinion(db, viewer, question_id, keys[i].2) == found[i] }
-  prove found.map(it => it.count)
-    == facts.counts(db, viewer.paper_id, question_id, viewer.paper.stage)
-  prove found.map(it => it.first.count)
-    == facts.counts(db, viewer.paper_id, question_id, :second_round)
+  prove found == saved_opinions(db, viewer, question_id)
   found.sort_by(it => it.sort_key())
   found
 }
@@ -173,8 +156,16 @@ fn finding(question: Question, take given: List<Opinion>) -> Finding {
 }
 
 fn judge_record(db: State, viewer: Viewer, listed: [Question], judge_id: Str) -> JudgeRecord? {
+  require viewer.paper.stage.is_past_round_one()
+  claim if result is some(record) { record.is_true_for(db, viewer, listed) }
+
   var alone = List<Weighted>(), revised = 0
-  for question in listed {
+  for done, question in listed {
+    invariant alone.size == estimated_by(db, viewer, judge_id, listed[..done])
+    invariant revised == revised_by(db, viewer, judge_id, listed[..done])
+    invariant alone.sum(it => it.points * it.middle.units)
+      == 10 * own_total(db, viewer, judge_id, listed[..done])
+
     given = opinion(db, viewer, question.id, judge_id) else continue
     alone.push(Weighted { points: question.wording.points, middle: scoring.middle([given.count]) })
     if given.revised is not none { revised += 1 }

@@ -2,13 +2,16 @@
 part of report
 
 // It has each of the paper's questions once, and its totals are those of the saved rows.
-pub spec fn Report.is_true_of(self, db: State, paper_id: Str, stage: Stage) -> Bool {
+pub spec fn Report.is_true_for(self, db: State, viewer: Viewer) -> Bool {
+  (paper_id, stage) = (viewer.paper_id, viewer.paper.stage)
+  listed = @findings.map(it => it.question())
   is_permutation(@findings.map(it => it.id), facts.question_ids(db, paper_id))
     and (every i, it in @findings {
       it.number == i + 1
         and it.wording == facts.inside(db.questions.row((paper_id, it.id)))?.wording
-        and it.is_true_of(db, paper_id, stage)
+        and it.is_true_for(db, viewer)
     })
+    and (every judge in @judges { judge.is_true_for(db, viewer, listed) })
     and are_most_disputed(@most_disputed, @findings)
     and @total_points == facts.total_points(db, paper_id)
     and @exact_total.units == facts.exact_total(db, paper_id, stage)
@@ -17,15 +20,36 @@ pub spec fn Report.is_true_of(self, db: State, paper_id: Str, stage: Stage) -> B
     and 0 <= @pass_mark <= @total_points
 }
 
-// It has each judge's first and standing estimates once.
-spec fn Finding.is_true_of(self, db: State, paper_id: Str, stage: Stage) -> Bool {
-  standing = facts.counts(db, paper_id, @id, stage)
-  first = facts.counts(db, paper_id, @id, :second_round)
-  is_permutation(@opinions.map(it => it.count), standing)
-    and is_permutation(@opinions.map(it => it.first.count), first)
-    and @middle.units == facts.median(standing)
-    and @first_middle.units == facts.median(first)
+// It has each judge's opinion once, and the figures that those come to.
+spec fn Finding.is_true_for(self, db: State, viewer: Viewer) -> Bool {
+  is_permutation(@opinions, saved_opinions(db, viewer, @id))
+    and @middle.units == facts.median(facts.counts(db, viewer.paper_id, @id, viewer.paper.stage))
+    and @first_middle.units == facts.median(facts.counts(db, viewer.paper_id, @id, :second_round))
     and @has_right_figures()
+}
+
+// One for each judge who estimated this question.
+spec fn saved_opinions(db: State, viewer: Viewer, question_id: Str) -> [Opinion] {
+  db.estimates.keys_in(:under((viewer.paper_id, question_id)))
+    .map(key => saved_opinion(db, viewer, key))
+}
+
+spec fn saved_opinion(db: State, viewer: Viewer, key: EstimateKey) -> Opinion {
+  Opinion {
+    judge: if viewer.user_id == viewer.paper.chair_id { db.names.row(key.2) else "" } else { none },
+    is_mine: key.2 == viewer.user_id,
+    first: answer_in(facts.inside(db.estimates.row(key))) else Answer { count: 0, reason: "" },
+    revised: if viewer.paper.stage is :finished {
+      answer_in(facts.inside(db.revisions.row(key)))
+    } else {
+      none
+    },
+    count: facts.standing(db, key, viewer.paper.stage),
+  }
+}
+
+spec fn answer_in(saved: Estimate?) -> Answer? {
+  saved.map(it => Answer { count: it.count, reason: it.reason })
 }
 
 spec fn Finding.has_right_figures(self) -> Bool {
@@ -37,6 +61,37 @@ spec fn Finding.has_right_figures(self) -> Bool {
     and @first_middle.units == facts.median(@opinions.map(it => it.first.count))
     and @expected.units == @wording.points * @middle.units
     and facts.is_disagreement(@disagreement.units, counts)
+}
+
+spec fn Finding.question(self) -> Question {
+  Question { id: @id, number: @number, wording: @wording }
+}
+
+spec fn JudgeRecord.is_true_for(self, db: State, viewer: Viewer, listed: [Question]) -> Bool {
+  @name == (db.names.row(@id) else "")
+    and @estimated == estimated_by(db, viewer, @id, listed)
+    and @revised == revised_by(db, viewer, @id, listed)
+    and if @own_mark is some(mark) {
+      @estimated == listed.size and mark == (own_total(db, viewer, @id, listed) + 99) / 100
+    } else {
+      @estimated < listed.size
+    }
+}
+
+spec fn estimated_by(db: State, viewer: Viewer, judge_id: Str, listed: [Question]) -> Int {
+  listed.count(it => db.estimates.has((viewer.paper_id, it.id, judge_id)))
+}
+
+spec fn revised_by(db: State, viewer: Viewer, judge_id: Str, listed: [Question]) -> Int {
+  listed.count(it => facts.is_revised(db, (viewer.paper_id, it.id, judge_id), viewer.paper.stage))
+}
+
+// In hundredths of a point.
+spec fn own_total(db: State, viewer: Viewer, judge_id: Str, listed: [Question]) -> Int {
+  listed.sum(
+    it => it.wording.points
+      * facts.standing(db, (viewer.paper_id, it.id, judge_id), viewer.paper.stage)
+  )
 }
 
 // Up to three questions whose estimates differ are named, in order, and none that's left out
@@ -86,6 +141,22 @@ proof fn order_is_ignored(a: [Count], b: [Count]) {
   claim facts.median(a) == facts.median(b)
 
   prove a.sorted() == b.sorted()
+}
+
+proof fn medians_agree(given: [Opinion], db: State, viewer: Viewer, question_id: Str) {
+  spec saved = saved_opinions(db, viewer, question_id)
+  spec standing = facts.counts(db, viewer.paper_id, question_id, viewer.paper.stage)
+  spec first = facts.counts(db, viewer.paper_id, question_id, :second_round)
+
+  require is_permutation(given, saved)
+
+  claim facts.median(given.map(it => it.count)) == facts.median(standing)
+  claim facts.median(given.map(it => it.first.count)) == facts.median(first)
+
+  prove saved.map(it => it.count) == standing
+  prove saved.map(it => it.first.count) == first
+  order_is_ignored(given.map(it => it.count), standing)
+  order_is_ignored(given.map(it => it.first.count), first)
 }
 
 proof fn totals_agree(findings: [Finding], db: State, paper_id: Str, stage: Stage) {
