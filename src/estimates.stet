@@ -4,9 +4,10 @@ import calls { Edit }
 import server/backend { User }
 import server/private_rows { Private }
 import ./access
+import ./facts
 import ./questions
 import ./rows { Count, Estimate, Reason, Seat, Wording }
-import ./state { State }
+import ./state { EstimateKey, State }
 
 // An estimate as the page has it.
 pub data Answer { count: Count, reason: Reason }
@@ -35,6 +36,12 @@ export query mine(user: User, db: State, paper_id: Text) -> List<Entry> {
 
 // Gives or corrects a first estimate. With no count, it clears the estimate and its reason.
 export mutation set(user: User, edit db: State, question_id: Text, paper_id: Text, count: Count?) {
+  claim if succeeds {
+    facts.inside(db.estimates.row((paper_id, question_id, user.id)))?.count == count
+  }
+
+  claim db.estimates.differs_only_at(old db.estimates, (paper_id, question_id, user.id))
+
   judge = access.judge(db, user, paper_id, :first_round)
   key = access.own_key(db, judge, question_id)
   if count is some(given) {
@@ -52,6 +59,12 @@ export mutation explain(
   paper_id: Text,
   change: Edit<Reason>,
 ) -> Reason {
+  // Giving a reason changes no count.
+  claim every place: EstimateKey {
+    facts.inside(db.estimates.row(place))?.count
+      == facts.inside((old db).estimates.row(place))?.count
+  }
+
   judge = access.judge(db, user, paper_id, :first_round)
   key = access.own_key(db, judge, question_id)
   saved = access.first_estimate(db, judge, question_id, user.id)
@@ -69,6 +82,13 @@ export mutation revise(
   count: Count,
   reason: Reason,
 ) {
+  claim if succeeds {
+    facts.inside(db.revisions.row((paper_id, question_id, user.id))) == Estimate { count, reason }
+      and facts.inside(db.estimates.row((paper_id, question_id, user.id)))?.count != count
+  }
+
+  claim db.revisions.differs_only_at(old db.revisions, (paper_id, question_id, user.id))
+
   judge = access.judge(db, user, paper_id, :second_round)
   key = access.own_key(db, judge, question_id)
   first = access.first_estimate(db, judge, question_id, user.id)
