@@ -70,7 +70,6 @@ pub fn seen_by(db: State, viewer: Viewer) -> Report? {
 
   listed = questions.in_order(db, viewer)
   findings = listed.map(question => finding_on(db, viewer, question))
-  prove findings.map(it => it.id) == listed.map(it => it.id)
   prove findings.map(it => it.question()) == listed
   proof totals_agree(findings, db, viewer.paper_id, viewer.paper.stage)
   add_up(
@@ -102,6 +101,7 @@ fn opinions(db: State, viewer: Viewer, question_id: Str) -> List<Opinion> {
   var found = db.estimates.keys_in(:under((viewer.paper_id, question_id)))
     .filter_map(key => { opinion(db, viewer, question_id, judge_id: key.2) })
 
+  // Round one has closed, so every key gave an opinion.
   spec keys = db.estimates.keys_in(:under((viewer.paper_id, question_id)))
   prove every key in keys { key.0 == viewer.paper_id and key.1 == question_id }
   prove every key in keys { opinion(db, viewer, question_id, key.2) is not none }

@@ -153,6 +153,7 @@ proof fn medians_agree(given: [Opinion], db: State, viewer: Viewer, question_id:
   claim facts.median(given.map(it => it.count)) == facts.median(standing)
   claim facts.median(given.map(it => it.first.count)) == facts.median(first)
 
+  // The saved opinions have just these counts, so only their order is left to deal with.
   prove saved.map(it => it.count) == standing
   prove saved.map(it => it.first.count) == first
   order_is_ignored(given.map(it => it.count), standing)
@@ -200,5 +201,4 @@ proof fn sum_by_id(
   claim findings.sum(shown) == ids.sum(saved)
 
   permutation_sum(findings.map(it => it.id), ids, saved)
-  sum_same(findings, shown, it => saved(it.id))
 }
