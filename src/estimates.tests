@@ -66,6 +66,18 @@ test "a reason stays when its estimate is corrected" with test_tabs {
   })
 }
 
+test "clearing an estimate clears its reason" {
+  play(() => {
+    board = in_round_one()
+    board.estimate(board.ann, [40])
+    _ = board.explain(board.ann, 1, "It's taught late.")
+    board.ann.send(Server.estimates.set(board.question_ids[0], board.id, none))
+    board.estimate(board.ann, [45])
+    expect board.ann.send(Server.estimates.mine(board.id))[0].first
+      == Answer { count: 45, reason: "" }
+  })
+}
+
 test "an estimate isn't called saved while the server is out of reach" with test_tabs {
   play(() => {
     board = in_round_one()
@@ -131,6 +143,15 @@ test "a judge revises an estimate once, even if the reply is lost" with test_tab
     expect tab.is_visible("1 revised") and not tab.is_visible("Revise question 3")
     expect not tab.screen().contains("already revised")
     expect board.revise(board.cy, 3, 60) fails e and e.message.contains("already revised")
+  })
+}
+
+test "a judge who has said that they're done can still revise" {
+  play(() => {
+    board = in_round_two()
+    board.ann.send(Server.estimates.set_done(board.id, true))
+    board.revise(board.ann, 1, 5)
+    expect board.ann.send(Server.estimates.mine(board.id))[0].revised?.count == 5
   })
 }
 

@@ -44,6 +44,15 @@ test "a missing estimate is left out, and doesn't count as zero" {
   })
 }
 
+test "a judge's estimates still count when their account is disabled" {
+  play(() => {
+    board = finished()
+    before = board.report(board.chair)
+    board.chair.send(Server.people.set_disabled(board.judge_ids[0], true))
+    expect board.report(board.chair) == before
+  })
+}
+
 fn finding_for(counts: [Count], points: Int = 1, number: Int = 1) -> Finding {
   given = counts.map(count => Opinion {
     judge: none,
@@ -209,6 +218,17 @@ test "only the chair sees where each judge alone would put the pass mark" with t
       == "Ann 3 1 14 Bo 3 1 8 Cy 3 1 9 Di 3 0 8"
     expect board.report(board.ann).judges.is_empty()
     expect board.ann.send(Server.panel.list(board.id)).is_empty()
+  })
+}
+
+test "the chair's report names judges only in the part that isn't printed" with test_tabs {
+  play(() => {
+    board = finished()
+    tab = board.open(board.chair)
+    var printed = tab.texts(css("main")).join(" ")
+    expect printed.contains("Ann")
+    for hidden in tab.texts(css("section.screen-only")) { printed = printed.replace(hidden, "") }
+    expect printed.contains("The pass mark") and not printed.contains("Ann")
   })
 }
 
