@@ -21,19 +21,20 @@ Each has the answer that the app gives today.
 2. Only a paper's chair and its panel see its questions.
 3. Only a paper's chair changes the paper, its questions or its panel, and they're never on that panel.
 4. A paper only moves forward. No round is skipped or reopened, and only a draft can be deleted. A paper can be withdrawn in round one, but never once its estimates have been seen.
-5. The questions and their points can't change once round one has opened.
+5. A paper's title, its description of the candidate, its questions and their points can't change once round one has opened.
 6. The panel can't change once round one has closed, and a judge who has given an estimate can't be taken off it.
 7. A first estimate is given or changed only by its judge, and only in round one.
 8. An estimate is revised only by its judge, only in round two, and only once.
 9. A judge's first estimate stands unless they revise it.
-10. Round one doesn't close while a question has no estimate.
+10. Round one opens only with at least one question and one judge, and doesn't close while a question has no estimate.
 11. The pass mark is the sum of each question's points times its middle estimate out of a hundred, rounded up to a whole point once, at the end.
 12. The pass mark is never more than the paper is worth.
+13. Only a paper's chair is told who said what. The order of a report doesn't give that away.
 
 ## Other rules
 - A question is worth a whole number of points, from 1 to 1,000. An estimate is a whole number from 0 to 100.
 - An estimate may have a reason of up to 500 characters, which is hidden for as long as the estimate is. Clearing an estimate clears its reason.
-- Round one opens only with at least one question and one judge. A paper's title and its description of the candidate are fixed then too.
+- A question's estimates are listed from low to high. A tie goes by the first estimate and then by the reasons, and of two that are just the same, the reader's own comes last.
 - A revision has to differ from the first estimate. Throughout round two, the spread and the provisional pass mark are round one's.
 - A judge who tells the chair that they're done can still revise, and the chair may close round two without waiting for anyone.
 - Up to three questions are named as the most disputed. Disagreement is compared to one decimal place, and a tie goes to the question that's worth more, and then to the earlier one.

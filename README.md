@@ -18,21 +18,33 @@ Open http://127.0.0.1:8081 and sign in as that admin, who can chair papers. Invi
 `stet prove` checks the proofs, and `stet test` runs the tests. Those and `--watch` need Node 22.15 or later.
 
 ## What's proved
-These rest on Stet's store and sign-in working as they say.
+These rest on Stet's store and sign-in working as they say. They cover the calls that don't panic, and they stop at the server's reply.
 
-- **No call to the server can break these** (src/rules.stet). Only a paper's chair changes it, its questions or who is on its panel, and can't put themselves there. A paper's stage only moves forward. Its questions are fixed once round one opens, and its panel once that closes. A judge who has an estimate stays on the panel. Only its own judge gives a first estimate, in round one, or revises it, once, in round two. Round one doesn't close while a question has no estimate.
-- **The arithmetic** (src/scoring.stet). A first estimate stands unless it's revised. The middle is the median, with at most half of the estimates on either side. The pass mark is the lowest whole number that reaches the exact weighted sum, and is never more than the paper is worth. That the right estimates and points are passed to this arithmetic is only tested.
-- **The ways to a secret** (src/access.stet). Only four functions can open a saved question or estimate, and each needs a `Viewer`, which `access.viewer` gives only to the paper's chair, or to its panel once it has opened. They return someone else's estimate or revision only after its round has closed. That no reply hints at one in some other way is only tested.
+- **No call to the server can break these** (src/rules.stet). They're about changes, so they say nothing of rows that another release saved.
+  - Only a paper's chair changes it, its questions or who is on its panel, and can't put themselves there. A judge who has an estimate stays on the panel.
+  - A paper's stage only moves forward. Round one opens only with a question and a judge, and doesn't close while a question has no estimate.
+  - A paper's title, its description of the candidate and its questions are fixed once round one opens, and its panel once that closes.
+  - Only its own judge gives a first estimate, in round one, or revises it, once, in round two. Each is saved as that judge's, and each question as its paper's.
+- **What's saved** (src/estimates.stet). When an estimate or a revision is accepted, the number that's saved is the one that was sent, and no other in that round changes. A revision differs from the first estimate, and giving a reason changes no number.
+- **The pass mark** (src/report_spec.stet, src/scoring.stet), both in a report and in the list of papers. It takes each of the paper's questions once, with its own points, and each judge's standing estimate once. That's their first, unless they revised it and round two has closed. The middle is the median, with at most half of the estimates on either side. The pass mark is the lowest whole number that reaches the exact weighted sum, and is never more than the paper is worth.
+- **The rest of a report** (src/report_spec.stet). Once round one has closed, nobody who may see the paper is refused it. Its estimates and reasons are those that were saved, with no revision shown or counted until round two has closed. Each question's lowest and highest estimate and its disagreement, the ranking of the most disputed, and each judge's own mark follow from those. That it has the questions in the chair's order, and lists every judge for the chair, is only tested.
+- **Who said what** (src/report_spec.stet). A report names judges only to the paper's chair. Anyone else gets the same estimates and reasons in the same order, whichever of the other judges gave them. On a very small panel, or from a reason's wording, they can still work it out.
+- **The ways to a secret** (src/access.stet). Only four functions can open a saved question or estimate, and each needs a `Viewer`, which `access.viewer` gives only to the paper's chair, or to its panel once it has opened. They return someone else's estimate or revision only after its round has closed, and then they return just what was saved.
+- **No hint of a secret** (src/privacy.stet). In round one, and on a withdrawn paper, the five queries about that paper give the same reply or refusal whatever number and reason someone else has saved. Until round two closes, four of them are the same whether or not someone else has revised. For the fifth, the report, only what's said above is proved.
+
+## What's checked at run time
+- That only a chair or an admin sets someone else's name, at each change.
+- That a private row has the right owner, when it's opened, and that each question in a report has an estimate. No change can break either, but a row from another release that did would make the request panic.
 
 ## What's only tested
-- Everything on the page, with its figures and drawings compared with answers that were worked out by hand.
-- The pass mark from end to end, against a plain model, and the measure and ranking of disagreement.
-- That replies are the same whatever a hidden estimate is, and that a judge isn't told who said what. On a very small panel they can still work that out.
-- That the right calls are accepted, and that the wrong ones are refused with a message.
-- Roles, stale screens, lost replies, races, crashes and restarts.
+- Everything on the page, with its figures and drawings compared with answers that were worked out by hand. That includes the download, and that the judges' names are marked not to be printed.
+- Whole reports, from the first call to the last, against a plain model (src/model.tests).
+- That no other route, including the list of papers and the writes, hints at a hidden estimate, reason or revision, or at who said what. These tests name a few writes that they can't try, which the paper's stage refuses. Nothing checks how long a reply takes.
+- That the right writes are accepted, and that the wrong ones are refused with a message.
+- Copying a paper, roles, stale screens, lost replies, races, crashes and restarts.
 
 ## Finding your way
-src/ is the server. Start with rows.stet, rules.stet and access.stet. site/src/ is the page, where paper_screen.stet chooses a view for each stage.
+src/ is the server. Start with rows.stet, rules.stet and access.stet. facts.stet, report_spec.stet and privacy.stet are only for the proofs, and never run. site/src/ is the page, where paper_screen.stet chooses a view for each stage.
 
 The page uses Stet's look, data_table, sortable, combobox, dialog, tabs, avatar and icons. It leaves out data_table's grid for entering estimates, since each needs its whole question, a slider and a reason beside it. It leaves out MultiSelect for the panel, since each judge's row shows their progress and some can't be removed. It has no toasts or tooltips, since each save and each explanation shows in place. Stet has no part for charts, so the dot plots are drawn here.
 
