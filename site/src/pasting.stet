@@ -75,3 +75,8 @@ test "a row that can't be read is named" {
   row = each("Halve 1,500", "Cells, 0", "Cells\t1.5", "7", ", 7")
   expect read_questions("Cells, 2\n\n{row}") fails e and e.message.starts_with("Row 3 ")
 }
+
+test "a row whose points are blank doesn't get them from elsewhere in the row" {
+  pasted = each("Cells\t2\nContinue 2, 4, 8\t", "Cells\t2026\t2\nGenes\t12\t")
+  expect read_questions(pasted) fails e and e.message.starts_with("Row 2 ")
+}
