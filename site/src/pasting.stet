@@ -80,3 +80,28 @@ test "a row whose points are blank doesn't get them from elsewhere in the row" {
   pasted = each("Cells\t2\nContinue 2, 4, 8\t", "Cells\t2026\t2\nGenes\t12\t")
   expect read_questions(pasted) fails e and e.message.starts_with("Row 2 ")
 }
+
+// A spreadsheet's row. Its other cells look as much like points as they can.
+data SheetRow { topic: u8?, sequence: (u8, u16), points: Points? }
+
+test "each row of a spreadsheet is worth what its last column says, or the paste is refused" (
+  top_points: Points,
+  rows: List<SheetRow>,
+  is_too_wide: Bool,
+) {
+  ending = if is_too_wide { "\t\n" } else { "\n" }
+  var pasted = "Cells\t1\t{top_points}{ending}"
+  var wanted: List<(Text, Int)> = [("Cells 1", top_points)]
+  for row in rows {
+    question = "Continue {row.sequence.0}, {row.sequence.1}"
+    topic = row.topic.map(it => "{it}") else ""
+    pasted.add("{question}\t{topic}\t{row.points.map(it => "{it}") else ""}{ending}")
+    wanted.push(("{question} {topic}".trim(), row.points else 0))
+  }
+
+  if rows.find_where(row => row.points is none) is some(gap) {
+    expect read_questions(pasted) fails e and e.message.starts_with("Row {gap + 2} ")
+  } else {
+    expect read_questions(pasted).map(it => (Text(it.text), Int(it.points))) == wanted
+  }
+}
