@@ -33,6 +33,7 @@ Each has the answer that the app gives today.
 
 ## Other rules
 - A question is worth a whole number of points, from 1 to 1,000. An estimate is a whole number from 0 to 100.
+- In a pasted spreadsheet, the points are in the last column that any row fills. If a row has none there, nothing is added.
 - An estimate may have a reason of up to 500 characters, which is hidden for as long as the estimate is. Clearing an estimate clears its reason.
 - A question's estimates are listed from low to high. A tie goes by the first estimate and then by the reasons, and of two that are just the same, the reader's own comes last.
 - A revision has to differ from the first estimate. Throughout round two, the spread and the provisional pass mark are round one's.

@@ -40,28 +40,52 @@ pub view PasteDialog(paper_id: Text, on.close) {
 }
 
 fn read_questions(pasted: Str) -> List<Wording> {
+  table_rows = clipboard_text.read(pasted)
+
+  // The points are in the same column for every row, so a row that leaves it blank has none.
+  points_column = table_rows
+      .filter(cells => not is_line(cells))
+      .filter_map(cells => cells.find_last_where(cell => not cell.is_blank()))
+      .max()
+    else 0
+
   var wordings = List<Wording>()
-  for i, cells in clipboard_text.read(pasted) {
-    filled = cells.filter(cell => not cell.is_blank())
-    if filled.is_empty() { continue }
+  for i, cells in table_rows {
+    if cells.all(cell => cell.is_blank()) { continue }
+    wording = if is_line(cells) {
+      read_line(cells[cells.size - 1])
+    } else {
+      read_cells(cells, points_column)
+    }
+
     problem = "Row {i + 1} needs a question of up to 2,000 characters, and then its points, from 1 to 1,000."
-    wordings.push(read_row(filled) else fail calls.invalid(problem, field: "pasted"))
+    wordings.push(wording else fail calls.invalid(problem, field: "pasted"))
   }
 
   wordings
 }
 
-fn read_row(cells: [Text]) -> Wording? {
-  // A space has to follow the comma, so that a question that ends in "1,500" isn't worth 500.
-  (parts, separator) = if cells is [line] {
-    (line.split_text(", ").list().map(part => Text(part)), ", ")
-  } else {
-    (cells.map(cell => copy cell), " ")
-  }
+// A line from a document has no tabs, apart from any that indent it.
+fn is_line(cells: [Text]) -> Bool {
+  cells.find_where(cell => not cell.is_blank()) == cells.size - 1
+}
 
-  points = try Points.of(try (try parts.last()).trim().to_int())
-  text = try QuestionText.of(parts[..parts.size - 1].join(separator).trim())
-  Wording { text, points }
+fn read_line(line: Str) -> Wording? {
+  // A space has to follow the comma, so that a question that ends in "1,500" isn't worth 500.
+  parts = line.split_text(", ").list()
+  wording_of(parts[..parts.size - 1].join(", "), try parts.last())
+}
+
+fn read_cells(cells: [Text], points_column: Size) -> Wording? {
+  points = try cells.get(points_column)
+  wording_of(cells[..points_column].filter(cell => not cell.is_blank()).join(" "), points)
+}
+
+fn wording_of(text: Str, points: Str) -> Wording? {
+  Wording {
+    text: try QuestionText.of(text.trim()),
+    points: try Points.of(try points.trim().to_int()),
+  }
 }
 
 test "points come from the last column, or from after the last comma" {
@@ -69,6 +93,10 @@ test "points come from the last column, or from after the last comma" {
     Wording { text: "1a Name, in order", points: 2 },
     Wording { text: "List 1, 2 and 3", points: 10 },
   ]
+}
+
+test "a line may be indented" {
+  expect read_questions("\tCells, 2") == [Wording { text: "Cells", points: 2 }]
 }
 
 test "a row that can't be read is named" {
