@@ -232,6 +232,18 @@ test "the chair's report names judges only in the part that isn't printed" with 
   })
 }
 
+test "a question that's open when the chair prints doesn't say who said what" with test_tabs {
+  play(() => {
+    board = finished()
+    tab = board.open(board.chair)
+    tab.click("What was said of question 2")
+    tab.set_printing(true)
+    expect tab.texts(css(".opinions li"))
+      == ["A judge 30", "A judge 20 → 55", "A judge 75", "A judge 90"]
+    expect tab.is_visible("A judge revised to 55")
+  })
+}
+
 test "the working downloads as a spreadsheet" with test_tabs {
   play(() => {
     board = finished()
