@@ -1,5 +1,5 @@
 import calls { Edit }
-import test_tabs { css }
+import test_tabs { BrowserTab, css }
 import server/scenarios
 import ./board { finished, in_round_one, in_round_two }
 import ./main { play }
@@ -221,15 +221,29 @@ test "only the chair sees where each judge alone would put the pass mark" with t
   })
 }
 
-test "the chair's report names judges only in the part that isn't printed" with test_tabs {
+test "a printout names no judges, whatever the chair has open" with test_tabs {
+  set_time_limit(5m)
+  (is_finished, button) = each(
+    (true, ""),
+    (true, "Enzymes"),
+    (false, ""),
+    (false, "What was said of question 2"),
+    (false, "Close round two"),
+  )
+
   play(() => {
-    board = finished()
+    board = if is_finished { finished() } else { in_round_two() }
     tab = board.open(board.chair)
-    var printed = tab.texts(css("main")).join(" ")
-    expect printed.contains("Ann")
-    for hidden in tab.texts(css("section.screen-only")) { printed = printed.replace(hidden, "") }
-    expect printed.contains("The pass mark") and not printed.contains("Ann")
+    if not button.is_empty() { tab.click(button) }
+    expect names_shown(tab) == ["Ann", "Bo", "Cy", "Di"]
+    tab.set_printing(true)
+    expect names_shown(tab) == [] and tab.screen().contains("How it adds up")
   })
+}
+
+fn names_shown(tab: BrowserTab) -> List<Str> {
+  shown = tab.screen().replace("Disagreement", "")
+  ["Ann", "Bo", "Cy", "Di"].filter(name => shown.contains(name))
 }
 
 test "a question that's open when the chair prints doesn't say who said what" with test_tabs {
