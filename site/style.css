@@ -32,6 +32,10 @@
   .sidebar-first > :last-child { order: -1 }
 }
 
+@media screen {
+  .print-only { display: none }
+}
+
 @media print {
   .findings { zoom: .85 }
   .screen-only, .shell > header { display: none }

@@ -79,12 +79,15 @@ pub view SecondRoundProgress(paper: Summary, judges: List<Judge>) {
     }
   }
 
-  <Banner
-    title="Judges finished: {judges.size - @awaited.size} of {judges.size}"
-    detail="{@waiting}Revisions are hidden until you close the round, so what's below is from round one."
-  >
-    <button class="primary" on.click={close()}>"Close round two"</button>
-  </Banner>
+  // This names judges, so it isn't printed with the report.
+  <div class="screen-only">
+    <Banner
+      title="Judges finished: {judges.size - @awaited.size} of {judges.size}"
+      detail="{@waiting}Revisions are hidden until you close the round, so what's below is from round one."
+    >
+      <button class="primary" on.click={close()}>"Close round two"</button>
+    </Banner>
+  </div>
 }
 
 pub view CopyButton(paper_id: Text) {

@@ -33,19 +33,26 @@ pub view Reasons(finding: Finding) {
       if not opinion.first.reason.is_blank() {
         <li>
           <q class="as-typed">{opinion.first.reason}</q>
-          <small>"{who(opinion)} said {opinion.first.count}"</small>
+          <small><Who opinion={opinion}/>" said {opinion.first.count}"</small>
         </li>
       }
       if opinion.revised is some(revised) and not revised.reason.is_blank() {
         <li>
           <q class="as-typed">{revised.reason}</q>
-          <small>"{who(opinion)} revised to {revised.count}"</small>
+          <small><Who opinion={opinion}/>" revised to {revised.count}"</small>
         </li>
       }
     }
   </ul>
 }
 
-pub fn who(opinion: Opinion) -> Text {
-  if opinion.is_mine { "You" } else { opinion.judge else "A judge" }
+// A printout gets handed round, so a judge's name is only for the screen.
+pub view Who(opinion: Opinion) {
+  if opinion.is_mine {
+    "You"
+  } else if opinion.judge is some(name) {
+    <span class="screen-only">{name}</span><span class="print-only">"A judge"</span>
+  } else {
+    "A judge"
+  }
 }

@@ -1,7 +1,7 @@
 // Each estimate that was given for one question, and why.
 import widgets/dialog
 import ../../src/report { Finding }
-import ./finding_card { Figures, Reasons, who }
+import ./finding_card { Figures, Reasons, Who }
 import ./parts { QuestionHeading }
 import ./spread { Spread }
 
@@ -14,7 +14,7 @@ pub view FindingDialog(finding: Finding, on.close) {
       <ul class="opinions">
         for i, opinion in finding.opinions key i {
           <li>
-            <span>"{who(opinion)} "</span>
+            <span><Who opinion={opinion}/>" "</span>
             if opinion.revised is not none { <span class="muted">"{opinion.first.count} → "</span> }
             <b>"{opinion.count}"</b>
           </li>

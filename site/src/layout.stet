@@ -53,7 +53,9 @@ pub view Shell(children: view()) in Layout {
     </header>
     <main class="flow">children()</main>
   </div>
-  <dialog.ConfirmDialog/>
+
+  // A warning may name judges, so it isn't printed.
+  <div class="screen-only"><dialog.ConfirmDialog/></div>
 }
 
 // An input and its label. If what's typed is refused, Stet puts the reason after the label, inside
