@@ -1,4 +1,4 @@
-import test_tabs { css }
+import test_tabs { BrowserTab, css }
 import server/scenarios { becomes_true, wait }
 import ./board { Board, in_round_one, in_round_two }
 import ./main { play }
@@ -33,6 +33,28 @@ test "a judge types, slides, corrects and clears estimates" with test_tabs {
     expect anns_counts(board) == [some(0), none, some(40)]
     tab.click("Go to question 2")
     expect tab.is_focused("Estimate for question 2")
+  })
+}
+
+// Holds the first question's slider, and moves it through these counts.
+fn drag_through(tab: BrowserTab, counts: [Count]) {
+  slider = "Slider for question 1"
+  box = tab.bounding_box(slider)
+  for i, count in counts {
+    // The thumb's center stops 8 pixels short of each end.
+    tab.point_at(slider, 8.0 + (box.width - 16.0) * F64(count) / 100.0, box.height / 2.0)
+    if i == 0 { tab.pointer_down() }
+  }
+}
+
+test "a blank slider that's dragged up and back to 0 saves the 0 that it shows" with test_tabs {
+  play(() => {
+    board = in_round_one()
+    tab = board.open(board.ann)
+    drag_through(tab, [0, 20, 0])
+    tab.pointer_up()
+    expect tab.value("Estimate for question 1") == "0"
+    expect anns_counts(board) == [some(0), none, none]
   })
 }
 
