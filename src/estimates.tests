@@ -36,14 +36,29 @@ test "a judge types, slides, corrects and clears estimates" with test_tabs {
   })
 }
 
-// Holds the first question's slider, and moves it through these counts.
-fn drag_through(tab: BrowserTab, counts: [Count]) {
+type Drag = mouse | finger | interrupted_finger
+
+// Drags the first question's slider through these counts, and lets go a little below it.
+fn drag_through(tab: BrowserTab, counts: [Count], drag: Drag = :mouse) {
   slider = "Slider for question 1"
   box = tab.bounding_box(slider)
   for i, count in counts {
-    // The thumb's center stops 8 pixels short of each end.
-    tab.point_at(slider, 8.0 + (box.width - 16.0) * F64(count) / 100.0, box.height / 2.0)
-    if i == 0 { tab.pointer_down() }
+    x = 8.0 + (box.width - 16.0) * F64(count) / 100.0  // The thumb is 16 pixels wide.
+    y = if i == counts.size - 1 { box.height + 10.0 } else { box.height / 2.0 }
+    if drag is :mouse {
+      tab.point_at(slider, x, y)
+      if i == 0 { tab.pointer_down() }
+    } else if i == 0 {
+      tab.finger_down(slider, x, y)
+    } else {
+      tab.finger_move(slider, x, y)
+    }
+  }
+
+  match drag {
+    :mouse => tab.pointer_up()
+    :finger => tab.finger_up()
+    :interrupted_finger => tab.cancel_touch()
   }
 }
 
@@ -52,10 +67,35 @@ test "a blank slider that's dragged up and back to 0 saves the 0 that it shows" 
     board = in_round_one()
     tab = board.open(board.ann)
     drag_through(tab, [0, 20, 0])
-    tab.pointer_up()
     expect tab.value("Estimate for question 1") == "0"
     expect anns_counts(board) == [some(0), none, none]
   })
+}
+
+test "however a drag ends, a judge is shown the estimate that's saved" with test_tabs {
+  set_time_limit(5m)
+  drag = Drag.all[each(0..Drag.all.size)]
+  play(() => {
+    board = in_round_one()
+    tab = board.open(board.ann)
+    for before in [none, some(0), some(50), some(100)] {
+      for last in [0, 50, 100] {
+        // This is from another device, so it also shows that the field follows what's saved.
+        board.ann.send(Server.estimates.set(board.question_ids[0], board.id, before))
+        expect becomes_true(5s, () => shown_count(tab) == before)
+        wait(1s)
+
+        drag_through(tab, [before else 0, 25, last], drag: drag)
+        saved = anns_counts(board)[0]
+        expect shown_count(tab) == saved
+        expect saved == if drag is :interrupted_finger { before } else { some(last) }
+      }
+    }
+  })
+}
+
+fn shown_count(tab: BrowserTab) -> Count? {
+  Count.of(try tab.value("Estimate for question 1").to_int())
 }
 
 test "an estimate that isn't from 0 to 100 is explained, and not saved" with test_tabs {
