@@ -44,6 +44,11 @@ view EstimateRow(paper: Summary, entry: Entry) {
     Server.estimates.set(entry.question_id, paper.id, count)
   }
 
+  // A drag that ends where it began sends no change, so the pointer's events end it too.
+  fn end_drag() {
+    if @dragged is some(count) { save(count) }
+  }
+
   fn save_typed(typed: Str) {
     if typed.is_blank() { return save(none) }
     if typed.trim().to_int() is some(whole) and Count.of(whole) is some(count) {
@@ -65,7 +70,9 @@ view EstimateRow(paper: Summary, entry: Entry) {
       class.unset={@shown is none}
       value={@shown else 0}
       on.input={@dragged = value}
-      on.change={save(value)}
+      on.change={end_drag()}
+      on.pointerup={end_drag()}
+      on.pointercancel={@dragged = none}
     />
     <input
       id="estimate-{entry.number}"
