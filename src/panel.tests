@@ -66,3 +66,14 @@ test "an invitation can't be withdrawn from under a panel" {
     chair.send(Server.people.withdraw(ann_id))
   })
 }
+
+test "trying to delete an account that's in use doesn't tell whether it's on a panel" {
+  play(() => {
+    ((chair, _), (other, _)) = (invited("Chair", :chair), invited("Other", :chair))
+    ((_, ann_id), (_, bo_id)) = (invited("Ann"), invited("Bo"))
+    chair.send(Server.panel.add(new_draft(chair), ann_id))
+    for id in [ann_id, bo_id] {
+      expect other.send(Server.people.withdraw(id)) fails e and e.code == "in_use"
+    }
+  })
+}
