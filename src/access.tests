@@ -193,6 +193,23 @@ test "a judge can't tell which of the others agrees with them" with scenarios {
   })
 }
 
+test "only a paper's chair can tell who else is on its panel" with scenarios {
+  set_time_limit(15m)
+  two_worlds.run(play, worlds => {
+    ((chair, _), (colleague, colleague_id)) = (invited("Chair", :chair), invited("Cy", :chair))
+    ((_, ann_id), (_, bo_id)) = (invited("Ann"), invited("Bo"))
+    id = new_draft(chair)
+    chair.send(Server.panel.add(id, colleague_id))
+    _ = worlds.secretly_either(
+      owner: chair,
+      outsiders: [colleague, signed_in("admin")],
+      () => chair.post_call(Server.panel.add(id, ann_id)),
+      () => chair.post_call(Server.panel.add(id, bo_id)),
+    )
+    open_round_one(chair, id)
+  })
+}
+
 test "only a chair can tell what a member's email address is" with scenarios {
   set_time_limit(15m)
   two_worlds.run(play, worlds => {
