@@ -41,6 +41,7 @@ Each has the answer that the app gives today.
 - Up to three questions are named as the most disputed. Disagreement is compared to one decimal place, and a tie goes to the question that's worth more, and then to the earlier one.
 - A withdrawn paper has no pass mark, and its estimates stay hidden for good.
 - A copy of a paper has its details, its questions and the judges whose accounts aren't disabled, but no estimates.
-- An invitation can't be deleted while that person is on a panel. A judge whose account is disabled stays on their panels, and their estimates still count.
+- Only a paper's chair is told who is on its panel. But an invitation can't be deleted while that person is on a panel, so until they accept, any chair can learn that they're on one.
+- A judge whose account is disabled stays on their panels, and their estimates still count.
 - A printed or downloaded report names no judges.
 - Nobody is mailed when a round opens or closes. A screen that's open changes by itself.

@@ -62,6 +62,7 @@ test "an invitation can't be withdrawn from under a panel" {
     ann_id = copy chair.send(Server.people.list()).filter(person => person.is_invited)[0].id
     chair.send(Server.panel.add(id, ann_id))
     expect chair.send(Server.people.withdraw(ann_id)) fails e and e.message.contains("on a panel")
+    expect chair.send(Server.people.list()).any(person => person.id == ann_id and person.is_invited)
     chair.send(Server.panel.remove(id, ann_id))
     chair.send(Server.people.withdraw(ann_id))
   })

@@ -73,13 +73,14 @@ Invitation is backend.Change {
 
 // Removes someone who hasn't accepted, which ends their link and frees their address.
 export mutation withdraw(staff: Staff, edit db: State, edit tx: Tx, id: Text) {
+  // This refuses an account that's in use first, so that nobody learns whether that is on a panel.
+  members.withdraw_invitation(edit tx, id, members.as_staff(staff), database)
   if db.seats.count_by(it => it.judge, id) > 0 {
     fail calls.invalid(
       "They're on a panel. Have its chair take them off it, or disable them instead."
     )
   }
 
-  members.withdraw_invitation(edit tx, id, members.as_staff(staff), database)
   db.names.remove(id)
 }
 
