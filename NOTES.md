@@ -9,10 +9,16 @@ Each has the answer that the app gives today.
 - **What if a judge doesn't finish round one?** The chair is warned, and may close it once every question has an estimate. Each middle comes from the estimates that were given. The judge can't fill a gap in round two, since by then they've seen the others'.
 - **How is disagreement measured?** By how far a question's estimates lie from its middle, on average. So a split panel counts for more than one stray estimate does, and a question's points don't count.
 - **Who takes over if a chair leaves?** Nobody. Their papers wait until an admin gives them back their account and role, since an admin who could take a paper over could read any exam.
+- **May a chair disable or enable a judge who isn't theirs?** Yes, any judge. So one chair can lock a judge out of another's paper in the middle of a round, or let back in someone whom an admin has disabled. The alternative is to leave this to admins.
+- **May a chair who dislikes a pass mark run the paper again?** Yes. They can copy a finished paper, or leave round two open and start another. The first stays visible to its panel, but nothing links the two.
+- **Is there a smallest panel?** One judge is enough, and so is one estimate for a question. Of two judges who know each other, each can tell what the other said. Nothing stops a chair from inviting a second address of their own as a judge.
+- **May people change their names freely?** Yes, even to another judge's, and even a finished report follows. A report and a panel show no addresses, so the chair can't tell two Anns apart there.
+- **Should the warning before round one closes be checked judge by judge?** Only its total is checked. If one judge fills a gap and another clears an estimate while the chair is reading it, the round closes without the second judge's estimate.
+- **How many finished papers will one person have?** Their list works each pass mark out afresh, after anyone's save. With 60 papers of 200 questions and 20 judges, it takes 0.4 to 0.8 seconds, and twelve open lists keep three cores busy during a round. Saving each mark at the close would end that, but changes the saved types.
 
 ## Who may see and do what
 - **A judge** sees the papers whose panel they're on, once round one has opened. They give and revise their own estimates. When a round has closed they see its estimates and reasons, without names.
-- **A chair** starts papers and invites judges. On their own papers they list the questions, choose the panel, and open and close the rounds. They see how far each judge has got, and when a round has closed, who said what. They can be a judge of another chair's paper.
+- **A chair** starts papers, and invites, disables and enables judges. On their own papers they list the questions, choose the panel, and open and close the rounds. They see how far each judge has got, and when a round has closed, who said what. They can be a judge of another chair's paper.
 - **An admin** is a chair who also gives out roles. That shows them nobody else's papers.
 - **Anyone else** sees nothing. Accounts are by invitation.
 
