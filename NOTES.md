@@ -3,18 +3,9 @@
 ## Open questions for the owner
 Each has the answer that the app gives today.
 
-- **What is the middle of an even number of estimates?** Halfway between the two middle ones, with no rounding.
-- **Does "revise once" mean once for each question, or once for the paper?** Once for each question. In round one a judge can still correct or clear an entry, and their first estimate is what's there when the chair closes it.
-- **May the chair see estimates early?** No. The brief only hides them from other judges, but a chair who saw them could close a round when the figures suited them.
-- **What if a judge doesn't finish round one?** The chair is warned, and may close it once every question has an estimate. Each middle comes from the estimates that were given. The judge can't fill a gap in round two, since by then they've seen the others'.
-- **How is disagreement measured?** By how far a question's estimates lie from its middle, on average. So a split panel counts for more than one stray estimate does, and a question's points don't count.
-- **Who takes over if a chair leaves?** Nobody. Their papers wait until an admin gives them back their account and role, since an admin who could take a paper over could read any exam.
 - **May a chair disable or enable a judge who isn't theirs?** Yes, any judge. So one chair can lock a judge out of another's paper in the middle of a round, or let back in someone whom an admin has disabled. The alternative is to leave this to admins.
-- **May a chair who dislikes a pass mark run the paper again?** Yes. They can copy a finished paper, or leave round two open and start another. The first stays visible to its panel, but nothing links the two.
-- **Is there a smallest panel?** One judge is enough, and so is one estimate for a question. Of two judges who know each other, each can tell what the other said. Nothing stops a chair from inviting a second address of their own as a judge.
 - **May people change their names freely?** Yes, even to another judge's, and even a finished report follows. A report and a panel show no addresses, so the chair can't tell two Anns apart there.
 - **Should the warning before round one closes be checked judge by judge?** Only its total is checked. If one judge fills a gap and another clears an estimate while the chair is reading it, the round closes without the second judge's estimate.
-- **How many finished papers will one person have?** Their list works each pass mark out afresh, after anyone's save. With 60 papers of 200 questions and 20 judges, it takes 0.4 to 0.8 seconds, and twelve open lists keep three cores busy during a round. Saving each mark at the close would end that, but changes the saved types.
 
 ## Who may see and do what
 - **A judge** sees the papers whose panel they're on, once round one has opened. They give and revise their own estimates. When a round has closed they see its estimates and reasons, without names.
@@ -23,14 +14,14 @@ Each has the answer that the app gives today.
 - **Anyone else** sees nothing. Accounts are by invitation.
 
 ## Rules that must always hold
-1. Nobody sees another person's estimate, or their revision, until the chair closes its round.
+1. Nobody, not even the chair, sees another person's estimate, or their revision, until the chair closes its round.
 2. Only a paper's chair and its panel see its questions.
 3. Only a paper's chair changes the paper, its questions or its panel, and they're never on that panel.
 4. A paper only moves forward. No round is skipped or reopened, and only a draft can be deleted. A paper can be withdrawn in round one, but never once its estimates have been seen.
 5. A paper's title, its description of the candidate, its questions and their points can't change once round one has opened.
 6. The panel can't change once round one has closed, and a judge who has given an estimate can't be taken off it.
-7. A first estimate is given or changed only by its judge, and only in round one.
-8. An estimate is revised only by its judge, only in round two, and only once.
+7. A first estimate is given or changed only by its judge, and only in round one. It's whatever they have saved when that closes.
+8. An estimate is revised only by its judge, only in round two, and only once for each question.
 9. A judge's first estimate stands unless they revise it.
 10. Round one opens only with at least one question and one judge, and doesn't close while a question has no estimate.
 11. The pass mark is the sum of each question's points times its middle estimate out of a hundred, rounded up to a whole point once, at the end.
@@ -39,14 +30,21 @@ Each has the answer that the app gives today.
 
 ## Other rules
 - A question is worth a whole number of points, from 1 to 1,000. An estimate is a whole number from 0 to 100.
+- The middle of an even number of estimates is halfway between the two middle ones, with no rounding.
+- There's no smallest panel: one judge is enough, and so is one estimate for a question. Nothing stops a chair from inviting a second address of their own as a judge.
+- The chair may close round one before every judge has finished, after a warning. Each middle comes from the estimates that were given, and a judge can't fill a gap in round two.
 - In a pasted spreadsheet, the points are in the last column that any row fills. If a row has none there, nothing is added.
 - An estimate may have a reason of up to 500 characters, which is hidden for as long as the estimate is. Clearing an estimate clears its reason.
 - A question's estimates are listed from low to high. A tie goes by the first estimate and then by the reasons, and of two that are just the same, the reader's own comes last.
 - A revision has to differ from the first estimate. Throughout round two, the spread and the provisional pass mark are round one's.
 - A judge who tells the chair that they're done can still revise, and the chair may close round two without waiting for anyone.
+- A question's disagreement is how far its estimates lie from its middle, on average. Its points don't count.
 - Up to three questions are named as the most disputed. Disagreement is compared to one decimal place, and a tie goes to the question that's worth more, and then to the earlier one.
 - A withdrawn paper has no pass mark, and its estimates stay hidden for good.
 - A copy of a paper has its details, its questions and the judges whose accounts aren't disabled, but no estimates.
+- A chair may run a paper again, by copying a finished one, or by leaving round two open and starting another. The first stays visible to its panel, and nothing links the two.
+- Nobody takes over from a chair who leaves. Their papers wait until an admin gives them back their account and role.
+- The list of papers works each pass mark out afresh, and none is saved.
 - Only a paper's chair is told who is on its panel. But an invitation can't be deleted while that person is on a panel, so until they accept, any chair can learn that they're on one.
 - A judge whose account is disabled stays on their panels, and their estimates still count.
 - A printed or downloaded report names no judges.

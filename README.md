@@ -7,7 +7,7 @@ A web app with which an examination board sets a paper's pass mark from its judg
 3. **Round two.** The judges see the spread and each other's reasons, without names, and may revise each estimate once.
 4. **Finished.** Everyone on the paper sees the pass mark, its working and the most disputed questions, and can print or download them.
 
-NOTES.md has the rules, and the questions that the brief leaves open.
+NOTES.md has the rules.
 
 ## Starting it
 
@@ -43,6 +43,9 @@ These rest on Stet's store and sign-in working as they say. They cover the calls
 - That no other route, including the list of papers and the writes, hints at a hidden estimate, reason or revision, at who said what, or at who is on a panel. These tests name a few writes that they can't try, which the paper's stage refuses. Nothing checks how long a reply takes.
 - That the right writes are accepted, and that the wrong ones are refused with a message.
 - Copying a paper, roles, stale screens, lost replies, races, crashes and restarts.
+
+## Speed
+The list of papers is worked out again after anyone's save. With 60 finished papers of 200 questions and 20 judges, it takes 0.4 to 0.8 seconds, and twelve open lists keep three cores busy during a round.
 
 ## Finding your way
 src/ is the server. Start with rows.stet, rules.stet and access.stet. facts.stet, report_spec.stet and privacy.stet are only for the proofs, and never run. site/src/ is the page, where paper_screen.stet chooses a view for each stage.
