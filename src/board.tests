@@ -4,11 +4,12 @@ import test_tabs { BrowserTab }
 import server/scenarios { Reply, TestClient }
 import ./estimates
 import ./panel
+import ./papers
 import ./people { invited }
 import ./questions { new_draft }
 import ./report { Report }
 import ./rounds { open_round_one }
-import ./rows { Count, Reason }
+import ./rows { Count, Details, Reason, Wording }
 
 pub data Board {
   chair: TestClient,
@@ -22,11 +23,14 @@ pub data Board {
 }
 
 // Four judges have yet to estimate three questions, which are worth 2, 3 and 10 points.
-pub fn in_round_one() -> Board {
+pub fn in_round_one() -> Board { open_paper(seats: 4, chair => new_draft(chair)) }
+
+// All four judges have accounts, and the first `seats` of them are on the panel.
+fn open_paper(seats: Int, make_draft: fn(TestClient) -> Text) -> Board {
   (chair, _) = invited("Chair", :chair)
   judges = ["Ann", "Bo", "Cy", "Di"].map(name => invited(name))
-  id = new_draft(chair)
-  for (_, judge_id) in judges { chair.send(Server.panel.add(id, judge_id)) }
+  id = make_draft(chair)
+  for (_, judge_id) in judges[..seats] { chair.send(Server.panel.add(id, judge_id)) }
   open_round_one(chair, id)
   Board {
     question_ids: chair.send(Server.questions.list(id)).map(question => question.id),
@@ -60,6 +64,21 @@ pub fn finished() -> Board {
   board.revise(board.ann, 3, 100)
   board.revise(board.cy, 3, 55)
   board.chair.send(Server.rounds.close_second(board.id))
+  board
+}
+
+// There are two questions of 10 points, and Di isn't on the panel. Ann has given 20 for the first
+// and nothing for the second, Bo 50 and 50, and Cy 80 and 90.
+pub fn with_one_gap() -> Board {
+  board = open_paper(seats: 3, chair => {
+    id = chair.send(Server.papers.create(Details { title: "Biology", profile: "" }))
+    chair.send(Server.questions.add(id, ["Cells", "Enzymes"].map(text => Wording { text, points: 10 })))
+    id
+  })
+
+  board.estimate(board.ann, [20])
+  board.estimate(board.bo, [50, 50])
+  board.estimate(board.cy, [80, 90])
   board
 }
 

@@ -1,7 +1,10 @@
 import test_tabs { open_tab }
 import server/scenarios { TestClient, anonymous, checkpoint }
 import ./account { mailed_code, signed_in }
+import ./board { with_one_gap }
+import ./estimates
 import ./main { play }
+import ./panel
 import ./people
 import ./reset
 import ./roles { Role }
@@ -56,5 +59,81 @@ test "an admin can disable another, even the first, but not themselves" with sce
     ann.send(Server.people.set_disabled(id_of(ann, "admin"), true))
     expect first.send(Server.people.list()) fails e and e.kind is :signed_out
     expect ann.send(Server.people.set_disabled(ann_id, true)) fails e and e.kind is :forbidden
+  })
+}
+
+test "no chair can disable a judge, even their own" with scenarios, test_tabs {
+  play(() => {
+    board = with_one_gap()
+    for chair in [invited("Other", :chair).0, copy board.chair] {
+      expect chair.send(Server.people.set_disabled(board.judge_ids[0], true)) fails e
+        and e.kind is :forbidden
+      shown = chair.open_tab("/people").screen()
+      expect shown.contains("Ann") and not mentions_locking(shown)
+    }
+
+    board.estimate(board.ann, [20, 20])
+    expect board.ann.send(Server.estimates.mine(board.id))[1].first?.count == 20
+  })
+}
+
+// A row may still say "disabled", which offers nothing.
+fn mentions_locking(shown: Str) -> Bool {
+  words = shown.lower_ascii().replace("disabled", "")
+  words.contains("disable") or words.contains("enable")
+}
+
+test "only an admin lets a disabled judge back in" with scenarios, test_tabs {
+  play(() => {
+    (board, office) = (with_one_gap(), signed_in("admin").open_tab("/people"))
+    office.click("Disable Ann@example.com")
+    for chair in [invited("Other", :chair).0, copy board.chair] {
+      expect chair.send(Server.people.set_disabled(board.judge_ids[0], false)) fails e
+        and e.kind is :forbidden
+      expect not mentions_locking(chair.open_tab("/people").screen())
+    }
+
+    expect anonymous().send(Server.account.sign_in("ann@example.com", "a-password")) fails e
+      and e.code == "shut_out"
+    office.click("Enable Ann@example.com")
+    expect signed_in("Ann").send(Server.estimates.mine(board.id))[0].first?.count == 20
+  })
+}
+
+test "only an admin deletes a disabled invitation" with scenarios, test_tabs {
+  play(() => {
+    ((chair, _), admin) = (invited("Chair", :chair), signed_in("admin"))
+    for name in ["di", "ed"] {
+      chair.send(Server.people.invite(name, "{name}@example.com", :judge))
+    }
+
+    di_id = id_of(admin, "di")
+    admin.send(Server.people.set_disabled(di_id, true))
+
+    expect chair.send(Server.people.withdraw(di_id)) fails e and e.kind is :forbidden
+    for email in ["di@example.com", "DI@Example.com"] {
+      expect chair.send(Server.people.invite("Di", email, :judge)) fails e and e.code == "taken"
+    }
+
+    desk = chair.open_tab("/people")
+    expect not desk.is_visible("Delete di@example.com")
+    desk.click("Delete ed@example.com")
+    expect admin.send(Server.people.list()).filter(it => it.is_invited).map(it => it.id) == [di_id]
+    admin.open_tab("/people").click("Delete di@example.com")
+    expect not admin.send(Server.people.list()).any(it => it.is_invited)
+  })
+}
+
+test "only an admin is told to disable someone whom they can't delete" with scenarios {
+  play(() => {
+    (board, admin) = (with_one_gap(), signed_in("admin"))
+    board.chair.send(Server.people.invite("Ed", "ed@example.com", :judge))
+    ed_id = id_of(admin, "ed")
+    board.chair.send(Server.panel.add(board.id, ed_id))
+    for (person, is_admin) in [(copy board.chair, false), (copy admin, true)] {
+      expect person.send(Server.people.withdraw(ed_id)) fails e
+        and e.message.contains("on a panel")
+        and mentions_locking(e.message) == is_admin
+    }
   })
 }
