@@ -72,7 +72,11 @@ pub fn finished() -> Board {
 pub fn with_one_gap() -> Board {
   board = open_paper(seats: 3, chair => {
     id = chair.send(Server.papers.create(Details { title: "Biology", profile: "" }))
-    chair.send(Server.questions.add(id, ["Cells", "Enzymes"].map(text => Wording { text, points: 10 })))
+    chair.send(Server.questions.add(id, ["Cells", "Enzymes"].map(text => Wording {
+      text,
+      points: 10,
+    })))
+
     id
   })
 

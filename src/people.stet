@@ -73,6 +73,11 @@ Invitation is backend.Change {
 
 // Removes someone who hasn't accepted, which ends their link and frees their address.
 export mutation withdraw(staff: Staff, edit db: State, edit tx: Tx, id: Text) {
+  // A disabled invitation keeps its address out, so deleting it would let that person back in.
+  claim if succeeds and (old tx).members.get(id)?.disabled == true {
+    staff.role >= Role.admin.rank()
+  }
+
   // This refuses an account that's in use first, so that nobody learns whether that is on a panel.
   members.withdraw_invitation(edit tx, id, members.as_staff(staff), database)
   if db.seats.count_by(it => it.judge, id) > 0 {
@@ -97,6 +102,8 @@ export mutation set_disabled(
   id: Text,
   is_disabled: Bool,
 ) {
+  claim if succeeds { staff.role >= Role.admin.rank() }
+
   if is_disabled {
     members.disable(edit tx, id, members.as_staff(staff), database)
   } else {

@@ -137,3 +137,34 @@ test "only an admin is told to disable someone whom they can't delete" with scen
     }
   })
 }
+
+type Action = disable | enable | invite | promote | ask_for_link | delete
+
+// Ann has an account, and Di has an invitation that she hasn't accepted.
+test "nothing that a judge or a chair does changes who is locked out" with scenarios {
+  (is_disabled, name) = (each(false, true), each("ann", "di"))
+  play(() => {
+    (admin, _) = (signed_in("admin"), invited("ann"))
+    admin.send(Server.people.invite("di", "di@example.com", :judge))
+    (id, email) = (id_of(admin, name), "{name}@example.com")
+    admin.send(Server.people.set_disabled(id, is_disabled))
+    for caller in [invited("bo").0, invited("chair", :chair).0] {
+      for action in Action.all {
+        _ = match action {
+          :disable => caller.post_call(Server.people.set_disabled(id, true))
+          :enable => caller.post_call(Server.people.set_disabled(id, false))
+          :invite => caller.post_call(Server.people.invite(name, email, :judge))
+          :promote => caller.post_call(Server.people.set_role(id, :chair))
+          :ask_for_link => caller.post_call(Server.reset.send_link(email))
+          :delete => caller.post_call(Server.people.withdraw(id))
+        }
+
+        locked_out = admin.send(Server.people.list()).filter(it => it.is_disabled).map(it => it.id)
+        expect locked_out == if is_disabled { [id] } else { [] }
+      }
+    }
+
+    signing_in = anonymous().post_call(Server.account.sign_in("ann@example.com", "a-password"))
+    expect signing_in.status() == if is_disabled and name == "ann" { 403 } else { 200 }
+  })
+}
