@@ -3,14 +3,13 @@
 ## Open questions for the owner
 Each has the answer that the app gives today.
 
-- **May a chair disable or enable a judge who isn't theirs?** Yes, any judge. So one chair can lock a judge out of another's paper in the middle of a round, or let back in someone whom an admin has disabled. The alternative is to leave this to admins.
 - **May people change their names freely?** Yes, even to another judge's, and even a finished report follows. A report and a panel show no addresses, so the chair can't tell two Anns apart there.
 - **Should the warning before round one closes be checked judge by judge?** Only its total is checked. If one judge fills a gap and another clears an estimate while the chair is reading it, the round closes without the second judge's estimate.
 
 ## Who may see and do what
 - **A judge** sees the papers whose panel they're on, once round one has opened. They give and revise their own estimates. When a round has closed they see its estimates and reasons, without names.
-- **A chair** starts papers, and invites, disables and enables judges. On their own papers they list the questions, choose the panel, and open and close the rounds. They see how far each judge has got, and when a round has closed, who said what. They can be a judge of another chair's paper.
-- **An admin** is a chair who also gives out roles. That shows them nobody else's papers.
+- **A chair** starts papers, invites judges, and deletes a judge's invitation unless it's disabled. On their own papers they list the questions, choose the panel, and open and close the rounds. They see how far each judge has got, and when a round has closed, who said what. They can be a judge of another chair's paper.
+- **An admin** is a chair who also gives out roles, disables and enables accounts, and deletes disabled invitations. That shows them nobody else's papers.
 - **Anyone else** sees nothing. Accounts are by invitation.
 
 ## Rules that must always hold
@@ -27,6 +26,7 @@ Each has the answer that the app gives today.
 11. The pass mark is the sum of each question's points times its middle estimate out of a hundred, rounded up to a whole point once, at the end.
 12. The pass mark is never more than the paper is worth.
 13. Only a paper's chair is told who said what. The order of a report doesn't give that away.
+14. Nobody but an admin can lock someone out of their account, or let a disabled person back in.
 
 ## Other rules
 - A question is worth a whole number of points, from 1 to 1,000. An estimate is a whole number from 0 to 100.
@@ -46,6 +46,7 @@ Each has the answer that the app gives today.
 - Nobody takes over from a chair who leaves. Their papers wait until an admin gives them back their account and role.
 - The list of papers works each pass mark out afresh, and none is saved.
 - Only a paper's chair is told who is on its panel. But an invitation can't be deleted while that person is on a panel, so until they accept, any chair can learn that they're on one.
+- A disabled person's address can't be invited again, and no button or message offers a chair what only an admin may do.
 - A judge whose account is disabled stays on their panels, and their estimates still count.
 - A printed or downloaded report names no judges.
 - Nobody is mailed when a round opens or closes. A screen that's open changes by itself.

@@ -34,7 +34,7 @@ test "the chair, a disabled account and a made-up one can't be put on a panel" {
   play(() => {
     ((chair, chair_id), (_, ann_id)) = (invited("Chair", :chair), invited("Ann"))
     id = new_draft(chair)
-    chair.send(Server.people.set_disabled(ann_id, true))
+    signed_in("admin").send(Server.people.set_disabled(ann_id, true))
     for judge_id in [chair_id, ann_id, "nobody"] {
       expect chair.send(Server.panel.add(id, judge_id)) fails e and e.kind is :invalid
     }

@@ -1,6 +1,6 @@
-// What chairs and admins do to other people's accounts. Each can change those of a lower rank, and
-// admins can also demote or disable each other. Nobody can change their own, so an admin is always
-// left.
+// What chairs and admins do to other people's accounts. A chair invites judges and deletes their
+// invitations. Only an admin gives roles, disables or enables, and they can do so to another admin.
+// Nobody can change their own, so an admin is always left.
 //
 // Nothing here sets a password or an address, since whoever can do that can sign in as anyone, and
 // read what's private to them. People choose their own passwords, by a link that's mailed to them.
@@ -78,12 +78,13 @@ export mutation withdraw(staff: Staff, edit db: State, edit tx: Tx, id: Text) {
     staff.role >= Role.admin.rank()
   }
 
+  if tx.members.get(id)?.disabled == true { roles.check_at_least(staff.role, :admin) }
+
   // This refuses an account that's in use first, so that nobody learns whether that is on a panel.
   members.withdraw_invitation(edit tx, id, members.as_staff(staff), database)
   if db.seats.count_by(it => it.judge, id) > 0 {
-    fail calls.invalid(
-      "They're on a panel. Have its chair take them off it, or disable them instead."
-    )
+    other_way = if staff.role >= Role.admin.rank() { ", or disable them instead" } else { "" }
+    fail calls.invalid("They're on a panel. Have its chair take them off it{other_way}.")
   }
 
   db.names.remove(id)
@@ -104,6 +105,7 @@ export mutation set_disabled(
 ) {
   claim if succeeds { staff.role >= Role.admin.rank() }
 
+  roles.check_at_least(staff.role, :admin)
   if is_disabled {
     members.disable(edit tx, id, members.as_staff(staff), database)
   } else {

@@ -94,7 +94,7 @@ test "only an admin lets a disabled judge back in" with scenarios, test_tabs {
     }
 
     expect anonymous().send(Server.account.sign_in("ann@example.com", "a-password")) fails e
-      and e.code == "shut_out"
+      and e.message == "That account has been disabled."
     office.click("Enable Ann@example.com")
     expect signed_in("Ann").send(Server.estimates.mine(board.id))[0].first?.count == 20
   })

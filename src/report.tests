@@ -1,6 +1,7 @@
 import calls { Edit }
 import test_tabs { BrowserTab, css }
 import server/scenarios
+import ./account { signed_in }
 import ./board { finished, in_round_one, in_round_two }
 import ./main { play }
 import ./people { invited }
@@ -48,7 +49,7 @@ test "a judge's estimates still count when their account is disabled" {
   play(() => {
     board = finished()
     before = board.report(board.chair)
-    board.chair.send(Server.people.set_disabled(board.judge_ids[0], true))
+    signed_in("admin").send(Server.people.set_disabled(board.judge_ids[0], true))
     expect board.report(board.chair) == before
   })
 }

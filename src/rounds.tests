@@ -1,5 +1,6 @@
 import test_tabs { css }
 import server/scenarios { TestClient, becomes_true }
+import ./account { signed_in }
 import ./board { in_round_one, in_round_two }
 import ./estimates
 import ./main { play }
@@ -108,7 +109,7 @@ test "a chair withdraws a paper, and starts again from a copy" with test_tabs {
   play(() => {
     board = in_round_one()
     board.estimate(board.ann, [10, 20, 30])
-    board.chair.send(Server.people.set_disabled(board.judge_ids[1], true))
+    signed_in("admin").send(Server.people.set_disabled(board.judge_ids[1], true))
     (desk, home) = (board.open(board.chair), board.open(board.ann))
     desk.click("Withdraw")
     desk.click("Withdraw it")

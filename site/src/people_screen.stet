@@ -69,15 +69,17 @@ view PersonRow(person: Person, is_admin: Bool) {
           "Make {role.name}"
         </button>
       }
-      verb = if person.is_disabled { "Enable" } else { "Disable" }
-      <button
-        class="ghost small"
-        aria-label="{verb} {person.email}"
-        on.click={await Server.people.set_disabled(person.id, not person.is_disabled)}
-      >
-        {verb}
-      </button>
-      if person.is_invited {
+      if is_admin {
+        verb = if person.is_disabled { "Enable" } else { "Disable" }
+        <button
+          class="ghost small"
+          aria-label="{verb} {person.email}"
+          on.click={await Server.people.set_disabled(person.id, not person.is_disabled)}
+        >
+          {verb}
+        </button>
+      }
+      if person.is_invited and (is_admin or not person.is_disabled) {
         <button
           class="ghost small"
           aria-label="Delete {person.email}"
