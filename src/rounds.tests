@@ -1,7 +1,7 @@
-import test_tabs { css }
+import test_tabs { BrowserTab, css }
 import server/scenarios { TestClient, becomes_true }
 import ./account { signed_in }
-import ./board { in_round_one, in_round_two }
+import ./board { in_round_one, in_round_two, with_one_gap }
 import ./estimates
 import ./main { play }
 import ./panel
@@ -79,6 +79,67 @@ test "round one stays open if an estimate was cleared after the chair looked" {
     board.bo.send(Server.estimates.set(board.question_ids[0], board.id, none))
     expect board.chair.send(Server.rounds.close_first(board.id, accepted_gaps: 6)) fails e
       and e.message.contains("the round is still open")
+  })
+}
+
+const still_open =
+  "A judge is missing more estimates than when you were warned, so the round is still open."
+
+fn warns_of(tab: BrowserTab, left_out: Str) -> Bool {
+  tab.screen().contains("This leaves out {left_out} can't give later.")
+}
+
+test "round one stays open if one judge fills a gap and another makes one" with test_tabs {
+  play(() => {
+    board = with_one_gap()
+    tab = board.open(board.chair)
+    tab.click("Close round one")
+    expect warns_of(tab, "1 estimate that Ann")
+    board.estimate(board.ann, [20, 20])
+    board.cy.send(Server.estimates.set(board.question_ids[1], board.id, none))
+    tab.click("Close the round")
+    expect board.chair.send(Server.report.get(board.id)) is none
+    expect tab.screen().contains(still_open) and tab.count(css(".spread")) == 0
+
+    tab.click("Close round one")
+    expect warns_of(tab, "1 estimate that Cy")
+    tab.click("Cancel")
+    board.estimate(board.cy, [80, 90])
+    tab.click("Close round one")
+    tab.click("Close the round")
+    expect tab.is_visible("Provisional pass mark") and tab.is_visible("10 of 20 points")
+  })
+}
+
+test "round one closes if a judge's gap has only moved to another question" with test_tabs {
+  play(() => {
+    board = with_one_gap()
+    tab = board.open(board.chair)
+    tab.click("Close round one")
+    board.estimate(board.ann, [20, 20])
+    board.ann.send(Server.estimates.set(board.question_ids[0], board.id, none))
+    tab.click("Close the round")
+    expect board.report(board.chair).findings.map(it => it.middle) == [65, 50]
+    expect tab.is_visible("Provisional pass mark") and tab.is_visible("12 of 20 points")
+  })
+}
+
+test "round one stays open if a judge has joined since the warning" with test_tabs {
+  play(() => {
+    board = with_one_gap()
+    board.ann.send(Server.estimates.set(board.question_ids[0], board.id, none))
+    (tab, other_tab) = (board.open(board.chair), board.open(board.chair))
+    tab.click("Close round one")
+    expect warns_of(tab, "2 estimates that Ann")
+    board.estimate(board.ann, [20, 20])
+    other_tab.type("Add a judge", "di@")
+    other_tab.press("enter")
+    expect becomes_true(5s, () => other_tab.is_visible("Judges finished: 3 of 4"))
+    tab.click("Close the round")
+    expect board.chair.send(Server.report.get(board.id)) is none
+    expect tab.screen().contains(still_open)
+    tab.click("Close round one")
+    expect warns_of(tab, "2 estimates that Di")
   })
 }
 
