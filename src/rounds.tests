@@ -1,14 +1,14 @@
 import test_tabs { BrowserTab, css }
 import server/scenarios { TestClient, becomes_true }
 import ./account { signed_in }
-import ./board { in_round_one, in_round_two, with_one_gap }
+import ./board { Board, in_round_one, in_round_two, with_one_gap }
 import ./estimates
 import ./main { play }
 import ./panel
 import ./papers
 import ./people { invited }
 import ./questions { new_draft }
-import ./rows { Details }
+import ./rows { Count, Details }
 import ./report
 
 with scenarios
@@ -141,6 +141,46 @@ test "round one stays open if a judge has joined since the warning" with test_ta
     tab.click("Close round one")
     expect warns_of(tab, "2 estimates that Di")
   })
+}
+
+// Which of the two questions a judge has estimated, or none if they aren't on the panel.
+type Progress = [Bool; 2]?
+data Course { at_warning: Progress, at_close: Progress }
+
+fn lacking(progress: Progress) -> Int { progress?.count(is_given => not is_given) else 0 }
+
+// Bo stays as he is, so every question has an estimate.
+test "round one closes just when no judge lacks more than when the warning appeared" (
+  ann: Course,
+  cy: Course,
+) with test_tabs {
+  set_time_limit(10m)
+  play(() => {
+    board = with_one_gap()
+    set_progress(board, ann.at_warning, cy.at_warning)
+    tab = board.open(board.chair)
+    tab.click("Close round one")
+    set_progress(board, ann.at_close, cy.at_close)
+    tab.click("Close the round")
+
+    may_close = [ann, cy].all(it => lacking(it.at_close) <= lacking(it.at_warning))
+    expect (board.chair.send(Server.papers.get(board.id)).stage is :second_round) == may_close
+    expect tab.screen().contains("the round is still open") == not may_close
+  })
+}
+
+fn set_progress(board: Board, ann: Progress, cy: Progress) {
+  for (judge, seat, progress) in [(copy board.ann, 0, ann), (copy board.cy, 2, cy)] {
+    board.chair.send(Server.panel.add(board.id, board.judge_ids[seat]))
+    for i, is_given in progress else [false, false] {
+      count: Count? = if is_given { 40 } else { none }
+      judge.send(Server.estimates.set(board.question_ids[i], board.id, count))
+    }
+
+    if progress is none {
+      board.chair.send(Server.panel.remove(board.id, board.judge_ids[seat]))
+    }
+  }
 }
 
 test "a revision counts only once the chair has closed round two" with test_tabs {
