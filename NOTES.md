@@ -4,7 +4,6 @@
 Each has the answer that the app gives today.
 
 - **May people change their names freely?** Yes, even to another judge's, and even a finished report follows. A report and a panel show no addresses, so the chair can't tell two Anns apart there.
-- **Should the warning before round one closes be checked judge by judge?** Only its total is checked. If one judge fills a gap and another clears an estimate while the chair is reading it, the round closes without the second judge's estimate.
 
 ## Who may see and do what
 - **A judge** sees the papers whose panel they're on, once round one has opened. They give and revise their own estimates. When a round has closed they see its estimates and reasons, without names.
@@ -27,12 +26,14 @@ Each has the answer that the app gives today.
 12. The pass mark is never more than the paper is worth.
 13. Only a paper's chair is told who said what. The order of a report doesn't give that away.
 14. Nobody but an admin can lock someone out of their account, or let a disabled person back in.
+15. Round one never closes with a judge missing more estimates than when the chair was warned.
 
 ## Other rules
 - A question is worth a whole number of points, from 1 to 1,000. An estimate is a whole number from 0 to 100.
 - The middle of an even number of estimates is halfway between the two middle ones, with no rounding.
 - There's no smallest panel: one judge is enough, and so is one estimate for a question. Nothing stops a chair from inviting a second address of their own as a judge.
 - The chair may close round one before every judge has finished, after a warning. Each middle comes from the estimates that were given, and a judge can't fill a gap in round two.
+- The close goes by each judge's number of missing estimates, and not by which they are. Someone who wasn't on the panel at the warning counts as having lacked none, and someone who was keeps their number, even if they're taken off and put back. A refused close says why, and trying again gives a fresh warning.
 - In a pasted spreadsheet, the points are in the last column that any row fills. If a row has none there, nothing is added.
 - An estimate may have a reason of up to 500 characters, which is hidden for as long as the estimate is. Clearing an estimate clears its reason.
 - A question's estimates are listed from low to high. A tie goes by the first estimate and then by the reasons, and of two that are just the same, the reader's own comes last.

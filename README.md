@@ -26,6 +26,7 @@ These rest on Stet's store and sign-in working as they say. They cover the calls
   - A paper's title, its description of the candidate and its questions are fixed once round one opens, and its panel once that closes.
   - Only its own judge gives a first estimate, in round one, or revises it, once, in round two. Each is saved as that judge's, and each question as its paper's.
 - **Who is locked out** (src/people.stet, src/main.stet). A call that disables or enables an account, or deletes a disabled invitation, succeeds only for an admin. That a disabled person can't sign in, or be invited again, is only tested.
+- **Closing round one** (src/rounds.stet). The close is accepted only if no judge lacks more estimates than the page says the chair was warned of, and anyone whom the warning left out has given them all. That the page sends what it warned of, and that a fair close is accepted, is only tested.
 - **What's saved** (src/estimates.stet). When an estimate or a revision is accepted, the number that's saved is the one that was sent, and no other in that round changes. A revision differs from the first estimate, and giving a reason changes no number.
 - **The pass mark** (src/report_spec.stet, src/scoring.stet), both in a report and in the list of papers. It takes each of the paper's questions once, with its own points, and each judge's standing estimate once. That's their first, unless they revised it and round two has closed. The middle is the median, with at most half of the estimates on either side. The pass mark is the lowest whole number that reaches the exact weighted sum, and is never more than the paper is worth.
 - **The rest of a report** (src/report_spec.stet). Once round one has closed, nobody who may see the paper is refused it. Its estimates and reasons are those that were saved, with no revision shown or counted until round two has closed. Each question's lowest and highest estimate and its disagreement, the ranking of the most disputed, and each judge's own mark follow from those. That it has the questions in the chair's order, and lists every judge for the chair, is only tested.

@@ -5,7 +5,7 @@ import server/two_worlds
 import ./account { joined, signed_in }
 import ./board { in_round_one, in_round_two }
 import ./estimates
-import ./rounds { open_round_one }
+import ./rounds { close_round_one, open_round_one }
 import ./rows { Stage }
 import ./main { play }
 import ./people { invited }
@@ -100,7 +100,7 @@ test "nobody can tell what was said of a withdrawn paper, even from its copy" wi
       board.bo.send(Server.estimates.set(question.id, copy_id, 50))
     }
 
-    board.chair.send(Server.rounds.close_first(copy_id, accepted_gaps: 9))
+    close_round_one(board.chair, copy_id)
   })
 }
 
@@ -140,7 +140,7 @@ test "a judge can't tell which of the others said what" with scenarios {
         board.ann.post_call(high)
       },
     )
-    board.chair.send(Server.rounds.close_first(board.id, accepted_gaps: 7))
+    close_round_one(board.chair, board.id)
   })
 }
 
@@ -149,7 +149,7 @@ test "a judge can't tell who gave which reason for the same revision" with scena
   two_worlds.run(play, worlds => {
     board = in_round_one()
     for judge in [board.ann, board.bo, board.cy] { board.estimate(judge, [50, 50, 50]) }
-    board.chair.send(Server.rounds.close_first(board.id, accepted_gaps: 3))
+    close_round_one(board.chair, board.id)
     second = Server.estimates.revise(board.question_ids[0], board.id, 60, "two")
     _ = worlds.secretly_either(
       owner: board.chair,
@@ -189,7 +189,7 @@ test "a judge can't tell which of the others agrees with them" with scenarios {
         others[0].post_call(high)
       },
     )
-    board.chair.send(Server.rounds.close_first(board.id, accepted_gaps: 7))
+    close_round_one(board.chair, board.id)
   })
 }
 
@@ -247,7 +247,7 @@ fn set_up_users(name: Str) -> Customer {
 fn set_up_panel(name: Str) -> Customer {
   ((chair, _), (judge, judge_id)) = (invited("chair-{name}", :chair), invited("judge-{name}"))
   (leaver, leaver_id) = invited("left-{name}")
-  ids = Stage.all.map(stage => paper_at(stage, name, chair, judge, judge_id))
+  ids = Stage.all.map(stage => paper_at(stage, name, chair, judge, judge_id, leaver_id))
   open_id = ids[Int(Stage.first_round)]
   chair.send(Server.panel.add(open_id, leaver_id))
   Customer {
@@ -257,7 +257,14 @@ fn set_up_panel(name: Str) -> Customer {
   }
 }
 
-fn paper_at(stage: Stage, title: Str, chair: TestClient, judge: TestClient, judge_id: Str) -> Text {
+fn paper_at(
+  stage: Stage,
+  title: Str,
+  chair: TestClient,
+  judge: TestClient,
+  judge_id: Str,
+  leaver_id: Str,
+) -> Text {
   id = new_draft(chair, title: title)
   listed = chair.send(Server.questions.list(id))
   chair.send(Server.panel.add(id, judge_id))
@@ -274,7 +281,8 @@ fn paper_at(stage: Stage, title: Str, chair: TestClient, judge: TestClient, judg
   if stage is :withdrawn { chair.send(Server.rounds.withdraw(id)) }
   if not stage.is_past_round_one() { return id }
 
-  chair.send(Server.rounds.close_first(id, accepted_gaps: 0))
+  // The test copies this call to close the leaver's paper, so it accepts their gaps.
+  chair.send(Server.rounds.close_first(id, Map.of([leaver_id], it => (Text(it), listed.size))))
   expect chair.send(Server.report.get(id)) is not none
   judge.send(Server.estimates.revise(listed[0].id, id, 50, "{title} is easier."))
   if stage is :finished { chair.send(Server.rounds.close_second(id)) }

@@ -8,7 +8,7 @@ import ./papers
 import ./people { invited }
 import ./questions { new_draft }
 import ./report { Report }
-import ./rounds { open_round_one }
+import ./rounds { close_round_one, open_round_one }
 import ./rows { Count, Details, Reason, Wording }
 
 pub data Board {
@@ -52,7 +52,7 @@ pub fn in_round_two() -> Board {
   board.estimate(board.bo, [65, 20, 45])
   board.estimate(board.cy, [60, 75, 10])
   board.estimate(board.di, [70, 30, 50])
-  board.chair.send(Server.rounds.close_first(board.id, accepted_gaps: 0))
+  close_round_one(board.chair, board.id)
   board
 }
 

@@ -3,7 +3,7 @@ import server/scenarios { becomes_true, wait }
 import ./board { Board, in_round_one, in_round_two }
 import ./main { play }
 import ./panel
-import ./rounds
+import ./rounds { close_round_one }
 
 with scenarios
 
@@ -222,7 +222,7 @@ test "a judge who left a question blank can't fill it in after seeing the others
     board = in_round_one()
     board.estimate(board.ann, [10, 20, 30])
     board.estimate(board.bo, [15])
-    board.chair.send(Server.rounds.close_first(board.id, accepted_gaps: 8))
+    close_round_one(board.chair, board.id)
     tab = board.open(board.bo)
     expect tab.is_visible("Revise question 1") and not tab.is_visible("Revise question 2")
     expect board.revise(board.bo, 2, 20) fails e and e.message.contains("none to revise")

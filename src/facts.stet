@@ -15,6 +15,11 @@ pub spec fn question_ids(db: State, paper_id: Str) -> [Text] {
   db.questions.keys_in(:under(paper_id)).map(key => key.1)
 }
 
+// How many of a paper's questions this judge has no first estimate for.
+pub spec fn gaps(db: State, paper_id: Str, judge_id: Str) -> Int {
+  question_ids(db, paper_id).count(id => not db.estimates.has((paper_id, id, judge_id)))
+}
+
 // The estimate that counts for one judge. A revision replaces it once round two has closed.
 pub spec fn standing(db: State, key: EstimateKey, stage: Stage) -> Count {
   first = inside(db.estimates.row(key)) else return 0

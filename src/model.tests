@@ -9,7 +9,7 @@ import ./papers
 import ./people { invited }
 import ./questions
 import ./report { Finding, Opinion, Report }
-import ./rounds { open_round_one }
+import ./rounds { close_round_one, open_round_one }
 import ./rows { Count, Details, Points, Wording }
 
 const judge_names: List<Text> = ["Ann", "Bo", "Cy", "Di", "Ed", "Flo"]
@@ -92,7 +92,7 @@ fn Room.run_round_one(self, plan: [Item]) -> Text {
     }
   }
 
-  @chair.send(Server.rounds.close_first(id, accepted_gaps: plan.size * @judges.size))
+  close_round_one(@chair, id)
   id
 }
 

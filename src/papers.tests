@@ -2,7 +2,7 @@ import test_tabs { css }
 import server/scenarios
 import ./board { in_round_one }
 import ./estimates
-import ./rounds
+import ./rounds { close_round_one }
 import ./main { play }
 import ./people { invited }
 
@@ -63,7 +63,7 @@ test "a judge's list says when a paper is waiting for them, and at last its pass
     expect headlines(board.ann) == ["Waiting for you", "Round one"]
     board.estimate(board.ann, [50, 100, 61])
     expect headlines(board.ann) == ["Under way", "Round one"]
-    board.chair.send(Server.rounds.close_first(board.id, accepted_gaps: 9))
+    close_round_one(board.chair, board.id)
     expect headlines(board.ann) == ["Waiting for you", "Round two"]
     board.ann.send(Server.estimates.set_done(board.id, true))
     expect headlines(board.ann) == ["Under way", "Round two"]

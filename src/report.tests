@@ -5,7 +5,7 @@ import ./account { signed_in }
 import ./board { finished, in_round_one, in_round_two }
 import ./main { play }
 import ./people { invited }
-import ./rounds
+import ./rounds { close_round_one }
 import ./panel
 
 with scenarios
@@ -36,7 +36,7 @@ test "a missing estimate is left out, and doesn't count as zero" {
     board = in_round_one()
     board.estimate(board.ann, [50, 100, 60])
     board.estimate(board.bo, [100])
-    board.chair.send(Server.rounds.close_first(board.id, accepted_gaps: 8))
+    close_round_one(board.chair, board.id)
     report = board.report(board.chair)
     expect report.findings.map(it => it.middle) == [75, 100, 60]
     expect report.exact_total == 10.5 and report.pass_mark == 11
@@ -102,7 +102,7 @@ test "the pass mark matches a plain model, whatever is estimated, skipped or rev
       judges[i / 3].send(Server.estimates.set(board.question_ids[i % 3], board.id, entry?.first))
     }
 
-    board.chair.send(Server.rounds.close_first(board.id, accepted_gaps: 9))
+    close_round_one(board.chair, board.id)
     var by_question = List.filled(3, List<Int>())
     for i, entry in said {
       Said { first, revised } = entry else continue
@@ -159,7 +159,7 @@ test "a disputed question is marked for the judges, and an agreed one isn't" wit
     board = in_round_one()
     board.estimate(board.ann, [10, 20, 30])
     board.estimate(board.bo, [10, 70, 30])
-    board.chair.send(Server.rounds.close_first(board.id, accepted_gaps: 6))
+    close_round_one(board.chair, board.id)
     expect board.open(board.bo).texts(css(".figures .warning")) == ["Disagreement 25.0"]
   })
 }
@@ -173,7 +173,7 @@ test "a reason reaches the panel once the round closes, without its judge's name
     tab = board.open(board.bo)
     expect not tab.received_text().contains("taught late")
 
-    board.chair.send(Server.rounds.close_first(board.id, accepted_gaps: 9))
+    close_round_one(board.chair, board.id)
     expect scenarios.becomes_true(5s, () => tab.is_visible("It's taught late."))
     expect tab.is_visible("A judge said 20")
     expect not tab.received_text().contains(board.judge_ids[0])
@@ -293,7 +293,7 @@ test "a paper of 120 questions is rounded once, and its last row can be reached"
       ann.send(Server.estimates.set(question.id, id, 1))
     }
 
-    chair.send(Server.rounds.close_first(id, accepted_gaps: 0))
+    close_round_one(chair, id)
 
     tab = chair.open_tab("/papers/{id}")
     expect tab.is_visible("2 of 132 points")

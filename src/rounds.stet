@@ -3,6 +3,7 @@
 import calls { Seen }
 import server/backend { Tx, User }
 import ./access { Viewer }
+import ./facts
 import ./questions { Question }
 import ./rows { Paper, Stage }
 import ./state { State }
@@ -23,23 +24,47 @@ export mutation open_first(
   advance(edit db, chair, :first_round, tx.now)
 }
 
-// `accepted_gaps` is how many missing estimates the chair was warned of.
+// `accepted_gaps` is how many estimates each judge lacked when the chair was warned, by their id.
 export mutation close_first(
   user: User,
   edit db: State,
   edit tx: Tx,
   paper_id: Text,
-  accepted_gaps: Int,
+  accepted_gaps: Map<Text, Int>,
 ) {
+  claim if succeeds {
+    every judge_id: Text {
+      if (old db).seats.has((paper_id, judge_id)) {
+        facts.gaps(old db, paper_id, judge_id) <= (accepted_gaps.get(judge_id) else 0)
+      }
+    }
+  }
+
+  // Nobody is left out unless the chair was warned of them.
+  claim if succeeds {
+    every judge_id: Text {
+      if db.seats.has((paper_id, judge_id)) and not accepted_gaps.has(judge_id) {
+        every id: Text {
+          if db.questions.has((paper_id, id)) { db.estimates.has((paper_id, id, judge_id)) }
+        }
+      }
+    }
+  }
+
   chair = access.chair(db, user, paper_id, [:first_round])
   if not state.is_fully_estimated(db.questions, db.estimates, paper_id) {
     fail calls.invalid("Round one can't close until every question has at least one estimate.")
   }
 
-  wanted = db.questions.count_under(paper_id) * db.seats.count_under(paper_id)
-  if wanted - db.estimates.count_under(paper_id) > accepted_gaps {
+  question_keys = db.questions.keys_in(:under(paper_id))
+  is_as_warned = db.seats.keys_in(:under(paper_id)).all(((_, judge_id)) => {
+    gaps = question_keys.count(key => not db.estimates.has((paper_id, key.1, judge_id)))
+    gaps <= (accepted_gaps.get(judge_id) else 0)
+  })
+
+  if not is_as_warned {
     fail calls.invalid(
-      "More estimates are missing than you were shown, so the round is still open."
+      "A judge is missing more estimates than when you were warned, so the round is still open."
     )
   }
 

@@ -1,3 +1,4 @@
+import tasks
 import test_tabs { BrowserTab, css }
 import server/scenarios { TestClient, becomes_true }
 import ./account { signed_in }
@@ -15,6 +16,17 @@ with scenarios
 
 pub fn open_round_one(chair: TestClient, id: Str) {
   chair.send(Server.rounds.open_first(id, Seen.of(chair.send(Server.questions.list(id)))))
+}
+
+// Closes it as a chair who has just been warned.
+pub fn close_round_one(chair: TestClient, id: Str) {
+  chair.send(Server.rounds.close_first(id, gaps_now(chair, id)))
+}
+
+pub fn gaps_now(chair: TestClient, id: Str) -> Map<Text, Int> {
+  wanted = chair.send(Server.papers.get(id)).question_count
+  unfinished = chair.send(Server.panel.list(id)).filter(judge => judge.estimated < wanted)
+  Map.of(unfinished, judge => (judge.id, wanted - judge.estimated))
 }
 
 test "a paper reaches its judges when the chair opens round one" with test_tabs {
@@ -76,8 +88,9 @@ test "round one stays open if an estimate was cleared after the chair looked" {
     board = in_round_one()
     board.estimate(board.ann, [10, 20, 30])
     board.estimate(board.bo, [10, 20, 30])
+    warned = gaps_now(board.chair, board.id)
     board.bo.send(Server.estimates.set(board.question_ids[0], board.id, none))
-    expect board.chair.send(Server.rounds.close_first(board.id, accepted_gaps: 6)) fails e
+    expect board.chair.send(Server.rounds.close_first(board.id, warned)) fails e
       and e.message.contains("the round is still open")
   })
 }
@@ -149,7 +162,8 @@ data Course { at_warning: Progress, at_close: Progress }
 
 fn lacking(progress: Progress) -> Int { progress?.count(is_given => not is_given) else 0 }
 
-// Bo stays as he is, so every question has an estimate.
+// Bo stays as he is, so every question has an estimate. The chair doesn't wait for their screen to
+// catch up.
 test "round one closes just when no judge lacks more than when the warning appeared" (
   ann: Course,
   cy: Course,
@@ -157,15 +171,15 @@ test "round one closes just when no judge lacks more than when the warning appea
   set_time_limit(10m)
   play(() => {
     board = with_one_gap()
-    set_progress(board, ann.at_warning, cy.at_warning)
     tab = board.open(board.chair)
+    set_progress(board, ann.at_warning, cy.at_warning)
     tab.click("Close round one")
     set_progress(board, ann.at_close, cy.at_close)
     tab.click("Close the round")
 
     may_close = [ann, cy].all(it => lacking(it.at_close) <= lacking(it.at_warning))
     expect (board.chair.send(Server.papers.get(board.id)).stage is :second_round) == may_close
-    expect tab.screen().contains("the round is still open") == not may_close
+    expect tab.screen().contains(still_open) == not may_close
   })
 }
 
@@ -181,6 +195,21 @@ fn set_progress(board: Board, ann: Progress, cy: Progress) {
       board.chair.send(Server.panel.remove(board.id, board.judge_ids[seat]))
     }
   }
+}
+
+test "an estimate that's cleared as the round closes is either refused or keeps it open" {
+  play(() => {
+    board = with_one_gap()
+    closing = Server.rounds.close_first(board.id, gaps_now(board.chair, board.id))
+    statuses = simulate(only: [], () => tasks.map_index(3, i => match i {
+      0 => board.chair.post_call(closing).status()
+      1 => board.ann.post_call(Server.estimates.set(board.question_ids[1], board.id, 20)).status()
+      else =>
+        board.cy.post_call(Server.estimates.set(board.question_ids[1], board.id, none)).status()
+    }))
+
+    expect [statuses[0], statuses[2]].sorted() == [200, 400]
+  })
 }
 
 test "a revision counts only once the chair has closed round two" with test_tabs {

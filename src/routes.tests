@@ -7,6 +7,7 @@ import ./account { signed_in }
 import ./board { Board, finished, in_round_one, in_round_two }
 import ./main { play }
 import ./people { invited }
+import ./rounds { close_round_one, gaps_now }
 
 with scenarios
 
@@ -33,7 +34,7 @@ fn try_chairing(board: Board, person: TestClient) -> List<Int> {
   [
     person.post_call(Server.panel.add(board.id, board.judge_ids[3])),
     person.post_call(Server.panel.remove(board.id, board.judge_ids[3])),
-    person.post_call(Server.rounds.close_first(board.id, accepted_gaps: 12)),
+    person.post_call(Server.rounds.close_first(board.id, gaps_now(board.chair, board.id))),
     person.post_call(Server.rounds.withdraw(board.id)),
   ].map(reply => Int(reply.status()))
 }
@@ -100,7 +101,7 @@ test "an estimate that the closing overtakes is refused, and its judge is told" 
     tab = board.open(board.ann)
     tab.set_network(:late_request(1s))
     tab.type("Slider for question 1", "95")
-    board.chair.send(Server.rounds.close_first(board.id, accepted_gaps: 9))
+    close_round_one(board.chair, board.id)
     wait(5s)
     expect tab.screen().contains("That wasn't saved, because round one has closed.")
     expect tab.is_visible("You said 10")

@@ -15,11 +15,14 @@ pub view FirstRoundProgress(paper: Summary, listed: List<Question>, judges: List
   action close() {
     skip if running
 
-    gaps = judges.sum(judge => listed.size - judge.estimated)
+    // The screen may be behind, and the close is checked against what's missing at this moment.
+    unfinished = (await Server.panel.list(paper.id)).filter(judge => judge.estimated < listed.size)
+    gaps = Map.of(unfinished, judge => (judge.id, listed.size - judge.estimated))
     var detail = "The judges will see the spread, and may revise each estimate once. You can't reopen round one."
-    if gaps > 0 {
-      names = judges.filter(judge => judge.estimated < listed.size).map(judge => judge.name)
-      detail += " This leaves out {gaps.with_noun("estimate", "estimates")} that {locale.list(names)} can't give later."
+    if not unfinished.is_empty() {
+      missing = gaps.values().sum().with_noun("estimate", "estimates")
+      names = locale.list(unfinished.map(judge => judge.name))
+      detail += " This leaves out {missing} that {names} can't give later."
     }
 
     if await dialog.confirm("Close round one?", detail: detail, accept: "Close the round") {
