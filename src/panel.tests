@@ -1,6 +1,7 @@
 import test_tabs { css }
 import server/scenarios { wait }
 import ./account { signed_in }
+import ./board { in_round_one }
 import ./main { play }
 import ./papers
 import ./people { invited }
@@ -76,5 +77,14 @@ test "trying to delete an account that's in use doesn't tell whether it's on a p
     for id in [ann_id, bo_id] {
       expect other.send(Server.people.withdraw(id)) fails e and e.code == "in_use"
     }
+  })
+}
+
+test "the panel isn't printed in round one" with test_tabs {
+  play(() => {
+    board = in_round_one()
+    tab = board.open(board.chair)
+    tab.set_printing(true)
+    expect tab.screen().contains("Enzymes") and not tab.screen().contains("Ann")
   })
 }
