@@ -2,11 +2,12 @@ import calls { Edit }
 import test_tabs { BrowserTab, css }
 import server/scenarios
 import ./account { signed_in }
-import ./board { finished, in_round_one, in_round_two }
+import ./board { Board, finished, in_round_one, in_round_two }
 import ./main { play }
 import ./people { invited }
 import ./rounds { close_round_one }
 import ./panel
+import ./papers
 
 with scenarios
 
@@ -222,24 +223,43 @@ test "only the chair sees where each judge alone would put the pass mark" with t
   })
 }
 
-test "a printout names no judges, whatever the chair has open" with test_tabs {
+test "a printout has no judge's name or address, whatever the chair has open" with test_tabs {
   set_time_limit(5m)
-  (is_finished, button) = each(
-    (true, ""),
-    (true, "Enzymes"),
-    (false, ""),
-    (false, "What was said of question 2"),
-    (false, "Close round two"),
+  (stage, button) = each(
+    (Stage.draft, ""),
+    (Stage.draft, "Open round one"),
+    (Stage.draft, "Add a judge"),
+    (Stage.first_round, ""),
+    (Stage.first_round, "Close round one"),
+    (Stage.second_round, ""),
+    (Stage.second_round, "What was said of question 2"),
+    (Stage.second_round, "Close round two"),
+    (Stage.finished, ""),
+    (Stage.finished, "Enzymes"),
   )
 
   play(() => {
-    board = if is_finished { finished() } else { in_round_two() }
+    board = board_at(stage)
     tab = board.open(board.chair)
     if not button.is_empty() { tab.click(button) }
+    if button == "Add a judge" { tab.type(button, "example") }
     expect names_shown(tab) == ["Ann", "Bo", "Cy", "Di"]
     tab.set_printing(true)
-    expect names_shown(tab) == [] and tab.screen().contains("How it adds up")
+    expect names_shown(tab) == [] and not tab.screen().contains("@")
+    expect tab.screen()
+      .contains(if stage.is_past_round_one() { "How it adds up" } else { "Enzymes" })
   })
+}
+
+fn board_at(stage: Stage) -> Board {
+  if stage is :finished { return finished() }
+  if stage is :second_round { return in_round_two() }
+  var board = in_round_one()
+  if stage is :draft {
+    board.id = board.chair.send(Server.papers.duplicate(board.id))
+  }
+
+  board
 }
 
 fn names_shown(tab: BrowserTab) -> List<Str> {
