@@ -27,6 +27,7 @@ Each has the answer that the app gives today.
 13. Only a paper's chair is told who said what. The order of a report doesn't give that away.
 14. Nobody but an admin can lock someone out of their account, or let a disabled person back in.
 15. Round one never closes with a judge missing more estimates than when the chair was warned.
+16. A paper shows its judges' names and addresses only to its chair, and never in a printout or a download.
 
 ## Other rules
 - A question is worth a whole number of points, from 1 to 1,000. An estimate is a whole number from 0 to 100.
@@ -46,8 +47,7 @@ Each has the answer that the app gives today.
 - A chair may run a paper again, by copying a finished one, or by leaving round two open and starting another. The first stays visible to its panel, and nothing links the two.
 - Nobody takes over from a chair who leaves. Their papers wait until an admin gives them back their account and role.
 - The list of papers works each pass mark out afresh, and none is saved.
-- Only a paper's chair is told who is on its panel. But an invitation can't be deleted while that person is on a panel, so until they accept, any chair can learn that they're on one.
+- An invitation can't be deleted while that person is on a panel, so until they accept, any chair can learn that they're on one.
 - A disabled person's address can't be invited again, and no button or message offers a chair what only an admin may do.
 - A judge whose account is disabled stays on their panels, and their estimates still count.
-- A printed or downloaded report names no judges.
 - Nobody is mailed when a round opens or closes. A screen that's open changes by itself.

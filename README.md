@@ -39,7 +39,7 @@ These rest on Stet's store and sign-in working as they say. They cover the calls
 - That a private row has the right owner, when it's opened, and that each question in a report has an estimate. No change can break either, but a row from another release that did would make the request panic.
 
 ## What's only tested
-- Everything on the page, with its figures and drawings compared with answers that were worked out by hand. That includes the download, that a printed report names no judges, and that a slider shows what's saved.
+- Everything on the page, with its figures and drawings compared with answers that were worked out by hand. That includes the download, that no printout of a paper has a judge's name or address, and that a slider shows what's saved.
 - That a question is saved with the points that the chair typed or pasted, that a reason is saved as it was typed, and that someone's list has all of their papers. The proofs start from what's saved.
 - Whole reports, from the first call to the last, against a plain model (src/model.tests).
 - That no other route, including the list of papers and the writes, hints at a hidden estimate, reason or revision, at who said what, or at who is on a panel. These tests name a few writes that they can't try, which the paper's stage refuses. Nothing checks how long a reply takes.

@@ -10,7 +10,8 @@ import ../../src/people
 pub view PanelCard(paper: Summary, judges: List<Judge>) {
   live may_change = paper.stage is :draft | :first_round
 
-  <div class="card stack">
+  // A printout gets handed round, so it leaves out the panel.
+  <div class="card stack screen-only">
     <h3>"The panel"</h3>
     if judges.is_empty() { <p class="muted">"Nobody is on the panel yet."</p> }
     <ul class="list panel" tabindex="-1">
