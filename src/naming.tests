@@ -1,12 +1,15 @@
 // How the chair tells the judges apart.
 import calls { Edit }
 import test_tabs { css }
+import unicode
 import server/scenarios { TestClient }
 import ./account
 import ./board { Board, with_one_gap }
 import ./main { play }
+import ./papers
 import ./report
 import ./rounds { close_round_one }
+import ./rows { Stage }
 
 with scenarios, test_tabs
 
@@ -54,4 +57,45 @@ test "a report gives every judge's address to its chair, and to no printout, dow
 
     expect not home.received_text().contains("@example.com")
   })
+}
+
+// Bo's name is Ann's in another case, with spaces at its ends, or with its accent typed apart.
+test "wherever the chair's screen has a name that two judges share, an address follows it" {
+  set_time_limit(10m)
+  (stage, button, bos_name) = each(
+    (Stage.draft, "", "Zoë"),
+    (Stage.first_round, "Close round one", " zoë "),
+    (Stage.second_round, "Close round two", "ZOË"),
+    (Stage.second_round, "Cells", "Zoe\u{308}"),
+    (Stage.finished, "Cells", "zoë\u{a0}"),
+  )
+
+  play(() => {
+    board = with_reasons(stage)
+    rename(board.ann, "Zoë")
+    rename(board.bo, bos_name)
+    tab = board.open(board.chair)
+    if not button.is_empty() { tab.click(button) }
+
+    shown = unicode.name_key(tab.screen()).replace("\u{a0}", " ").replace("(", " ")
+    followers = shown.split_text("zoë").list()[1..].map(rest => Text(rest.trim().cut('@').0))
+    expect Set.of(followers) == Set.of<Text>(["ann", "bo"])
+  })
+}
+
+// Ann and Bo have each given a reason, and in round one only Ann has a gap.
+fn with_reasons(stage: Stage) -> Board {
+  var board = with_one_gap()
+  for judge in [board.ann, board.bo] { _ = board.explain(judge, 1, "It's taught late.") }
+  if stage is :draft {
+    board.id = board.chair.send(Server.papers.duplicate(board.id))
+  }
+
+  if stage.is_past_round_one() { close_round_one(board.chair, board.id) }
+  if stage is :finished {
+    board.revise(board.bo, 1, 60, reason: "It was in the mock exam.")
+    board.chair.send(Server.rounds.close_second(board.id))
+  }
+
+  board
 }
