@@ -1,9 +1,7 @@
 # Notes
 
 ## Open questions for the owner
-Each has the answer that the app gives today.
-
-- **May people change their names freely?** Yes, even to another judge's, and even a finished report follows. A report and a panel show no addresses, so the chair can't tell two Anns apart there.
+There are none.
 
 ## Who may see and do what
 - **A judge** sees the papers whose panel they're on, once round one has opened. They give and revise their own estimates. When a round has closed they see its estimates and reasons, without names.
@@ -47,6 +45,7 @@ Each has the answer that the app gives today.
 - A chair may run a paper again, by copying a finished one, or by leaving round two open and starting another. The first stays visible to its panel, and nothing links the two.
 - Nobody takes over from a chair who leaves. Their papers wait until an admin gives them back their account and role.
 - The list of papers works each pass mark out afresh, and none is saved.
+- People may change their names freely, and even a finished report follows. The chair always sees a judge's address with their name in the panel, the table of judges and a question's list of estimates. Anywhere else it's added if two on that panel share the name, ignoring case and spaces at its ends.
 - An invitation can't be deleted while that person is on a panel, so until they accept, any chair can learn that they're on one.
 - A disabled person's address can't be invited again, and no button or message offers a chair what only an admin may do.
 - A judge whose account is disabled stays on their panels, and their estimates still count.

@@ -7,6 +7,8 @@ A web app with which an examination board sets a paper's pass mark from its judg
 3. **Round two.** The judges see the spread and each other's reasons, without names, and may revise each estimate once.
 4. **Finished.** Everyone on the paper sees the pass mark, its working and the most disputed questions, and can print or download them.
 
+The chair tells judges of one name apart by their email addresses. Names that merely look alike, such as Ann and Anne, or one with a letter from another alphabet, aren't caught. So a warning or a reason shows those with no address.
+
 NOTES.md has the rules.
 
 ## Starting it
@@ -30,9 +32,10 @@ These rest on Stet's store and sign-in working as they say. They cover the calls
 - **What's saved** (src/estimates.stet). When an estimate or a revision is accepted, the number that's saved is the one that was sent, and no other in that round changes. A revision differs from the first estimate, and giving a reason changes no number.
 - **The pass mark** (src/report_spec.stet, src/scoring.stet), both in a report and in the list of papers. It takes each of the paper's questions once, with its own points, and each judge's standing estimate once. That's their first, unless they revised it and round two has closed. The middle is the median, with at most half of the estimates on either side. The pass mark is the lowest whole number that reaches the exact weighted sum, and is never more than the paper is worth.
 - **The rest of a report** (src/report_spec.stet). Once round one has closed, nobody who may see the paper is refused it. Its estimates and reasons are those that were saved, with no revision shown or counted until round two has closed. Each question's lowest and highest estimate and its disagreement, the ranking of the most disputed, and each judge's own mark follow from those. That it has the questions in the chair's order, and lists every judge for the chair, is only tested.
-- **Who said what** (src/report_spec.stet). A report names judges only to the paper's chair. Anyone else gets the same estimates and reasons in the same order, whichever of the other judges gave them. On a very small panel, or from a reason's wording, they can still work it out.
+- **Who said what** (src/report_spec.stet). A report says which judge gave each estimate only to the paper's chair. Anyone else gets the same estimates and reasons in the same order, whichever of the other judges gave them. On a very small panel, or from a reason's wording, they can still work it out.
+- **Names and addresses** (src/panel.stet). Only a paper's chair is sent its judges' names and addresses, and each is the one that's saved for that judge. That none is missing, finding the names that are shared, and putting them beside the right estimates on the page, are only tested.
 - **The ways to a secret** (src/access.stet). Only four functions can open a saved question or estimate, and each needs a `Viewer`, which `access.viewer` gives only to the paper's chair, or to its panel once it has opened. They return someone else's estimate or revision only after its round has closed, and then they return just what was saved.
-- **No hint of a secret** (src/privacy.stet). In round one, and on a withdrawn paper, the five queries about that paper give the same reply or refusal whatever number and reason someone else has saved. Until round two closes, four of them are the same whether or not someone else has revised. For the fifth, the report, only what's said above is proved.
+- **No hint of a secret** (src/privacy.stet). In round one, and on a withdrawn paper, the six queries about that paper give the same reply or refusal whatever number and reason someone else has saved. Until round two closes, five of them are the same whether or not someone else has revised. For the sixth, the report, only what's said above is proved.
 
 ## What's checked at run time
 - That only a chair or an admin sets someone else's name, at each change.

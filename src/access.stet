@@ -3,7 +3,6 @@
 import calls
 import server/backend { User }
 import server/private_rows
-import ./account
 import ./facts
 import ./roles { Role }
 import ./rows { Estimate, Paper, Question, Seat, Stage }
@@ -91,10 +90,11 @@ pub fn seats(db: State, by: Viewer) -> List<(SeatKey, Seat)> {
   if by.is_chair() { db.seats.all().under(by.paper_id).to_list() } else { [] }
 }
 
-pub fn judges_name(db: State, by: Viewer, judge_id: Str) -> Text? {
+// Only the chair is told which judge said something.
+pub fn judges_id(by: Viewer, judge_id: Str) -> Text? {
   claim (result is not none) == (by.user_id == by.paper.chair_id)
 
-  if by.is_chair() { account.name_of(db, judge_id) } else { none }
+  if by.is_chair() { judge_id } else { none }
 }
 
 // ## Questions

@@ -176,7 +176,7 @@ test "the chair watches how far each judge has got" with test_tabs {
     board.estimate(board.bo, [10, 20, 30])
     board.estimate(board.cy, [10, 20])
     progress = [0, 3, 2, 0].map(count => "{count} of 3 estimated")
-    expect becomes_true(5s, () => tab.texts(css(".panel small")) == progress)
+    expect becomes_true(5s, () => tab.texts(css(".panel progress + small")) == progress)
     expect tab.is_visible("Judges finished: 1 of 4")
     expect tab.attribute(css(".panel li:nth-child(3) progress"), "value") == "2"
 

@@ -110,7 +110,7 @@ fn Room.check(self, id: Str, plan: [Item], is_finished: Bool) {
   for reader in [none, some(0), some(3)] {
     person = if reader is some(seat) { @judges[seat].0 } else { @chair }
     report = person.send(Server.report.get(id)) else panic("round one has closed")
-    check_report(report, plan, reader)
+    check_report(report, plan, @judges.map(it => it.1), reader)
 
     listings = person.send(Server.papers.list()).filter(it => it.paper.id == id)
     outcome = papers.Outcome { pass_mark: report.pass_mark, total_points: report.total_points }
@@ -119,12 +119,12 @@ fn Room.check(self, id: Str, plan: [Item], is_finished: Bool) {
 }
 
 // `reader` is a judge's place on the panel, or none for the chair.
-fn check_report(report: Report, plan: [Item], reader: Int?) {
+fn check_report(report: Report, plan: [Item], judge_ids: [Text], reader: Int?) {
   expect report.findings.size == plan.size
   for i, finding in report.findings {
     expect finding.number == i + 1
     expect finding.wording == Wording { text: "Item {i + 1}", points: plan[i].points }
-    check_finding(finding, plan[i], reader)
+    check_finding(finding, plan[i], judge_ids, reader)
   }
 
   expect report.most_disputed == most_disputed(plan).map(i => report.findings[i])
@@ -134,16 +134,16 @@ fn check_report(report: Report, plan: [Item], reader: Int?) {
   expect report.first_pass_mark == whole_points(thousandths(unrevised(plan)))
 
   expect report.judges.size == if reader is none { judge_names.size } else { 0 }
-  for seat, judge in report.judges.sorted_by(it => it.name[..]) {
+  for seat, judge in report.judges.sorted_by(it => judge_ids.find(it.id) else -1) {
     shares = plan.filter_map(item => item.said[seat].map(it => 10 * item.points * it.standing()))
-    expect judge.name == judge_names[seat] and judge.estimated == shares.size
+    expect judge.id == judge_ids[seat] and judge.estimated == shares.size
     expect judge.revised == plan.count(item => item.said[seat]?.revision() is not none)
     expect judge.own_mark
       == if shares.size == plan.size { some(whole_points(shares.sum())) } else { none }
   }
 }
 
-fn check_finding(finding: Finding, item: Item, reader: Int?) {
+fn check_finding(finding: Finding, item: Item, judge_ids: [Text], reader: Int?) {
   counts = item.counts()
   expect finding.opinions.map(it => Int(it.count)) == counts
   expect finding.lowest == counts.first() and finding.highest == counts.last()
@@ -156,7 +156,7 @@ fn check_finding(finding: Finding, item: Item, reader: Int?) {
   for seat, entry in item.said {
     said = entry else continue
     opinion = Opinion {
-      judge: if reader is none { judge_names[seat] } else { none },
+      judge_id: if reader is none { judge_ids[seat] } else { none },
       is_mine: reader == seat,
       first: said.first.answer(),
       revised: said.revision(),

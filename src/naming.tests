@@ -6,6 +6,7 @@ import server/scenarios { TestClient }
 import ./account
 import ./board { Board, with_one_gap }
 import ./main { play }
+import ./panel
 import ./papers
 import ./report
 import ./rounds { close_round_one }
@@ -98,4 +99,25 @@ fn with_reasons(stage: Stage) -> Board {
   }
 
   board
+}
+
+test "the panel has every address, and a warning or a reason only those of namesakes" {
+  play(() => {
+    board = with_one_gap()
+    for judge in [board.bo, board.cy] { _ = board.explain(judge, 1, "It's taught late.") }
+    board.chair.send(Server.panel.add(board.id, board.judge_ids[3]))
+    tab = board.open(board.chair)
+    expect tab.texts(css(".panel b")) == ["Ann", "Bo", "Cy", "Di"]
+    expect tab.texts(css(".panel .address"))
+      == ["Ann@example.com", "Bo@example.com", "Cy@example.com", "Di@example.com"]
+
+    // Ann's namesake has finished, and Di's isn't on the panel.
+    rename(board.bo, "Ann")
+    rename(board.chair, "Di")
+    tab.click("Close round one")
+    expect tab.screen().contains("3 estimates that Ann (Ann@example.com) and Di can't give later.")
+    tab.click("Close the round")
+    tab.click("Cells")
+    expect tab.texts(css(".reasons small")) == ["Ann (Bo@example.com) said 50", "Cy said 80"]
+  })
 }

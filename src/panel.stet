@@ -1,24 +1,68 @@
-// The judges of a paper, as its chair sees them.
+// The judges of a paper, as its chair sees them. For anyone else, the queries' results are empty.
 import calls
+import unicode
 import server/backend { Tx, User }
+import server/members { Members }
 import ./access
 import ./account
 import ./rows { Seat }
-import ./state { State }
+import ./state { database, State }
 
 // `estimated` is how many questions they've given a first estimate for.
-pub data Judge { key id: Text, name: Text, estimated: Int, is_done: Bool }
+pub data Judge { key id: Text, name: Text, has_namesake: Bool, estimated: Int, is_done: Bool }
 
-// This is empty for anyone but the chair.
 export query list(user: User, db: State, paper_id: Text) -> List<Judge> {
-  judges = access.seats(db, access.viewer(db, user, paper_id)).map(((key, seat)) => Judge {
-    id: key.1,
-    name: account.name_of(db, key.1),
-    estimated: db.estimates.count_by(it => it.seat, key),
-    is_done: seat.is_done,
+  claim if succeeds and db.papers.get(paper_id)?.chair_id != user.id { result.is_empty() }
+  claim if succeeds {
+    every judge in result { judge.name == (db.names.row(judge.id) else "") }
+  }
+
+  seats = access.seats(db, access.viewer(db, user, paper_id))
+  repeated = repeated_names(seats.map(((key, _)) => account.name_of(db, key.1)))
+  judges = seats.map(((key, seat)) => {
+    name = account.name_of(db, key.1)
+    Judge {
+      id: key.1,
+      has_namesake: repeated.has(unicode.name_key(name)),
+      name,
+      estimated: db.estimates.count_by(it => it.seat, key),
+      is_done: seat.is_done,
+    }
   })
 
   judges.sorted_by(judge => judge.name[..])
+}
+
+// The keys of the names that come up more than once. A key ignores case, and spaces at its ends.
+fn repeated_names(names: [Text]) -> Set<Text> {
+  var seen = Set<Text>(), repeated = Set<Text>()
+  for name in names {
+    key = unicode.name_key(name)
+    if not seen.add(key) { repeated.add(key) }
+  }
+
+  repeated
+}
+
+// The judges' email addresses, by id. A query that reads accounts can't take `db`, so a page hears
+// of its changes only every two seconds. That's why these aren't in `list`.
+export query addresses(user: User, paper_id: Text) -> Map<Text, Text> {
+  addresses_in(user, database.state(), database.members(), paper_id)
+}
+
+pub fn addresses_in(user: User, db: State, accounts: Members, paper_id: Str) -> Map<Text, Text> {
+  claim if succeeds and db.papers.get(paper_id)?.chair_id != user.id { result.is_empty() }
+  claim if succeeds {
+    every id, email in result { accounts.get(id)?.name == email }
+  }
+
+  var found = Map<Text, Text>()
+  for ((_, id), _) in access.seats(db, access.viewer(db, user, paper_id)) {
+    // Since `db` was read, someone may have left the panel and had their invitation deleted.
+    if accounts.get(id) is some(member) { found[id] = member.name }
+  }
+
+  found
 }
 
 // Returns why a chair may not put this person on their panel, or none if they may.

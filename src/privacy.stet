@@ -3,6 +3,7 @@
 import calls { CallError }
 import error
 import server/backend { User }
+import server/members { Members }
 import server/private_rows { Private }
 import ./estimates
 import ./panel
@@ -12,12 +13,13 @@ import ./report
 import ./rows { Estimate }
 import ./state { EstimateKey, SeatKey, State }
 
-pub type Query = summary | listed | judges | entries | results
+pub type Query = summary | listed | judges | addresses(Members) | entries | results
 
 type Reply =
   | summary(papers.Summary)
   | listed(List<questions.Question>)
   | judges(List<panel.Judge>)
+  | addresses(Map<Text, Text>)
   | entries(List<estimates.Entry>)
   | results(report.Report?)
   | refused(CallError)
@@ -28,6 +30,7 @@ fn ask(user: User, db: State, paper_id: Text, query: Query) -> Reply {
     :summary => :summary(papers.get(user, db, paper_id))
     :listed => :listed(questions.list(user, db, paper_id))
     :judges => :judges(panel.list(user, db, paper_id))
+    :addresses(accounts) => :addresses(panel.addresses_in(user, db, accounts, paper_id))
     :entries => :entries(estimates.mine(user, db, paper_id))
     :results => :results(report.get(user, db, paper_id))
   }

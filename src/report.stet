@@ -10,9 +10,9 @@ import ./rows { Count, Estimate, Stage, Wording }
 import ./scoring { ExactPoints, Middle, Tenths, Weighted }
 import ./state { EstimateKey, State }
 
-// One judge's view of one question. Only the chair is given their name. `count` is the estimate
-// that stands.
-pub data Opinion { judge: Text?, is_mine: Bool, first: Answer, revised: Answer?, count: Count }
+// One judge's view of one question. Only the chair is given their id, and panel.stet has the name
+// and address for it. `count` is the estimate that stands.
+pub data Opinion { judge_id: Text?, is_mine: Bool, first: Answer, revised: Answer?, count: Count }
 
 pub data Finding {
   key id: Text,
@@ -28,7 +28,7 @@ pub data Finding {
 }
 
 // `own_mark` is the pass mark that a judge's estimates would give alone, if they gave them all.
-pub data JudgeRecord { key id: Text, name: Text, estimated: Int, revised: Int, own_mark: Int? }
+pub data JudgeRecord { key id: Text, estimated: Int, revised: Int, own_mark: Int? }
 
 pub data Report {
   judges: List<JudgeRecord>,  // This is empty for anyone but the chair.
@@ -124,7 +124,7 @@ fn opinion(db: State, viewer: Viewer, question_id: Str, judge_id: Str) -> Opinio
   first = try access.first_estimate(db, viewer, question_id, judge_id)
   revised = access.revision(db, viewer, question_id, judge_id)
   Opinion {
-    judge: access.judges_name(db, viewer, judge_id),
+    judge_id: access.judges_id(viewer, judge_id),
     is_mine: judge_id == viewer.user_id,
     first: Answer(first),
     revised: revised.map(it => Answer(it)),
@@ -172,8 +172,7 @@ fn judge_record(db: State, viewer: Viewer, listed: [Question], judge_id: Str) ->
   }
 
   JudgeRecord {
-    id: judge_id,
-    name: try access.judges_name(db, viewer, judge_id),
+    id: try access.judges_id(viewer, judge_id),
     estimated: alone.size,
     revised,
     own_mark: if alone.size == listed.size { scoring.pass_mark(alone) } else { none },

@@ -20,15 +20,15 @@ test "there's no report until round one has closed" {
   })
 }
 
-test "a judge is sent the estimates from low to high, and only the chair gets the names" {
+test "a judge is sent the estimates from low to high, and only the chair is told whose" {
   play(() => {
     board = in_round_two()
     for_bo = copy board.report(board.bo).findings[1].opinions
     expect for_bo.map(it => it.count) == [20, 30, 75, 90]
     expect for_bo.map(it => it.is_mine) == [true, false, false, false]
-    expect for_bo.all(it => it.judge is none)
-    names = board.report(board.chair).findings[1].opinions.filter_map(it => it.judge)
-    expect names == ["Bo", "Di", "Cy", "Ann"]
+    expect for_bo.all(it => it.judge_id is none)
+    ids = board.report(board.chair).findings[1].opinions.filter_map(it => it.judge_id)
+    expect ids == [1, 3, 2, 0].map(seat => board.judge_ids[seat])
   })
 }
 
@@ -57,7 +57,7 @@ test "a judge's estimates still count when their account is disabled" {
 
 fn finding_for(counts: [Count], points: Int = 1, number: Int = 1) -> Finding {
   given = counts.map(count => Opinion {
-    judge: none,
+    judge_id: none,
     is_mine: false,
     first: Answer { count, reason: "" },
     revised: none,
@@ -203,7 +203,12 @@ test "a question opens to show each estimate and how it moved" with test_tabs {
     board = finished()
     (desk, home) = (board.open(board.chair), board.open(board.di))
     desk.click("Enzymes")
-    expect desk.texts(css(".opinions li")) == ["Di 30", "Bo 20 → 55", "Cy 75", "Ann 90"]
+    expect desk.texts(css(".opinions li")) == [
+      "Di Di@example.com 30",
+      "Bo Bo@example.com 20 → 55",
+      "Cy Cy@example.com 75",
+      "Ann Ann@example.com 90",
+    ]
     expect desk.is_visible("It was in the mock exam.") and desk.is_visible("Bo revised to 55")
     home.click("What was said of question 2")
     expect home.texts(css(".opinions li"))
@@ -217,9 +222,11 @@ test "only the chair sees where each judge alone would put the pass mark" with t
 
     // Their sums are 13.9, 7.45, 8.95 and 7.3.
     expect board.open(board.chair).texts(css(".judges td")).join(" ")
-      == "Ann 3 1 14 Bo 3 1 8 Cy 3 1 9 Di 3 0 8"
+      == "Ann Ann@example.com 3 1 14 Bo Bo@example.com 3 1 8 "
+        + "Cy Cy@example.com 3 1 9 Di Di@example.com 3 0 8"
     expect board.report(board.ann).judges.is_empty()
     expect board.ann.send(Server.panel.list(board.id)).is_empty()
+    expect board.ann.send(Server.panel.addresses(board.id)).is_empty()
   })
 }
 

@@ -36,7 +36,7 @@ spec fn saved_opinions(db: State, viewer: Viewer, question_id: Str) -> [Opinion]
 
 spec fn saved_opinion(db: State, viewer: Viewer, key: EstimateKey) -> Opinion {
   Opinion {
-    judge: if viewer.user_id == viewer.paper.chair_id { db.names.row(key.2) else "" } else { none },
+    judge_id: if viewer.user_id == viewer.paper.chair_id { key.2 } else { none },
     is_mine: key.2 == viewer.user_id,
     first: answer_in(facts.inside(db.estimates.row(key))) else Answer { count: 0, reason: "" },
     revised: if viewer.paper.stage is :finished {
@@ -68,8 +68,7 @@ spec fn Finding.question(self) -> Question {
 }
 
 spec fn JudgeRecord.is_true_for(self, db: State, viewer: Viewer, listed: [Question]) -> Bool {
-  @name == (db.names.row(@id) else "")
-    and @estimated == estimated_by(db, viewer, @id, listed)
+  @estimated == estimated_by(db, viewer, @id, listed)
     and @revised == revised_by(db, viewer, @id, listed)
     and if @own_mark is some(mark) {
       @estimated == listed.size and mark == (own_total(db, viewer, @id, listed) + 99) / 100
@@ -124,7 +123,7 @@ spec fn Report.is_anonymous(self) -> Bool {
 }
 
 pub spec fn are_anonymous(given: [Opinion]) -> Bool {
-  given.all(it => it.judge is none) and given.sorted((a, b) => a.sort_key() < b.sort_key())
+  given.all(it => it.judge_id is none) and given.sorted((a, b) => a.sort_key() < b.sort_key())
 }
 
 // The same opinions reach a judge in the same order, whoever gave them. This fails if Opinion has a

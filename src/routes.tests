@@ -60,6 +60,7 @@ test "someone who isn't on a paper can read none of it, even once it's finished"
         outsider.post_call(Server.papers.get(board.id)),
         outsider.post_call(Server.questions.list(board.id)),
         outsider.post_call(Server.panel.list(board.id)),
+        outsider.post_call(Server.panel.addresses(board.id)),
         outsider.post_call(Server.estimates.mine(board.id)),
         outsider.post_call(Server.report.get(board.id)),
       ]

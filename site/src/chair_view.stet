@@ -2,10 +2,11 @@
 import locale
 import router
 import widgets/dialog
-import ../../src/panel { Judge }
+import ../../src/panel
 import ../../src/papers { Summary }
 import ../../src/questions { Question }
 import ../../src/rounds
+import ./naming { Judge }
 import ./panel_card { PanelCard }
 import ./parts { Banner, Profile, QuestionHeading }
 
@@ -16,12 +17,15 @@ pub view FirstRoundProgress(paper: Summary, listed: List<Question>, judges: List
     skip if running
 
     // The screen may be behind, and the close is checked against what's missing at this moment.
-    unfinished = (await Server.panel.list(paper.id)).filter(judge => judge.estimated < listed.size)
+    seated = await Server.panel.list(paper.id)
+    addresses = await Server.panel.addresses(paper.id)
+    unfinished =
+      naming.with_addresses(seated, addresses).filter(judge => judge.estimated < listed.size)
     gaps = Map.of(unfinished, judge => (judge.id, listed.size - judge.estimated))
     var detail = "The judges will see the spread, and may revise each estimate once. You can't reopen round one."
     if not unfinished.is_empty() {
       missing = gaps.values().sum().with_noun("estimate", "estimates")
-      names = locale.list(unfinished.map(judge => judge.name))
+      names = locale.list(unfinished.map(judge => judge.label))
       detail += " This leaves out {missing} that {names} can't give later."
     }
 
@@ -65,7 +69,7 @@ pub view FirstRoundProgress(paper: Summary, listed: List<Question>, judges: List
 }
 
 pub view SecondRoundProgress(paper: Summary, judges: List<Judge>) {
-  live awaited = judges.filter(judge => not judge.is_done).map(judge => judge.name)
+  live awaited = judges.filter(judge => not judge.is_done).map(judge => judge.label)
   live waiting = if @awaited.is_empty() {
     ""
   } else {

@@ -5,8 +5,8 @@ import router
 import widgets/dialog
 import ../../src/papers { Summary }
 import ../../src/questions { Question }
-import ../../src/panel { Judge }
 import ../../src/rounds
+import ./naming { Judge }
 import ./panel_card { PanelCard }
 import ./paper_forms { DetailsDialog }
 import ./parts { Banner }

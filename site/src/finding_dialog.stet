@@ -2,10 +2,11 @@
 import widgets/dialog
 import ../../src/report { Finding }
 import ./finding_card { Figures, Reasons, Who }
+import ./naming { Judge }
 import ./parts { QuestionHeading }
 import ./spread { Spread }
 
-pub view FindingDialog(finding: Finding, on.close) {
+pub view FindingDialog(finding: Finding, judges: List<Judge>, on.close) {
   <dialog.Dialog aria-label="Question {finding.number}" on.close={on.close()}>
     <div class="stack">
       <QuestionHeading number={finding.number} wording={finding.wording}/>
@@ -14,13 +15,13 @@ pub view FindingDialog(finding: Finding, on.close) {
       <ul class="opinions">
         for i, opinion in finding.opinions key i {
           <li>
-            <span><Who opinion={opinion}/>" "</span>
+            <span><Who opinion={opinion} judges={judges} has_address/>" "</span>
             if opinion.revised is not none { <span class="muted">"{opinion.first.count} → "</span> }
             <b>"{opinion.count}"</b>
           </li>
         }
       </ul>
-      <Reasons finding={finding}/>
+      <Reasons finding={finding} judges={judges}/>
       <button on.click={on.close()}>"Close"</button>
     </div>
   </dialog.Dialog>

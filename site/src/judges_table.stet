@@ -2,25 +2,28 @@
 import fields
 import extra/data_table { column }
 import ../../src/report { JudgeRecord }
+import ./naming { Judge }
 
-data Row { id: Text, name: Text, estimated: Int, revised: Int, own_mark: Int? }
+data Row { id: Text, name: Text, email: Text, estimated: Int, revised: Int, own_mark: Int? }
 
 Row is fields.Fields
 
-fn Row.new(judge: JudgeRecord) -> Row {
-  JudgeRecord { id, name, estimated, revised, own_mark } = judge
-  Row { id, name, estimated, revised, own_mark }
+fn row_for(record: JudgeRecord, judges: [Judge]) -> Row? {
+  JudgeRecord { id, estimated, revised, own_mark } = record
+  judge = try judges.first_where(it => it.id == id)
+  Row { id, name: judge.name, email: judge.email, estimated, revised, own_mark }
 }
 
-pub view JudgesTable(judges: List<JudgeRecord>, is_final: Bool) {
+pub view JudgesTable(records: List<JudgeRecord>, judges: List<Judge>, is_final: Bool) {
   live columns = [
     column("name", "Judge"),
+    column("email", "Email"),
     column("estimated", "Estimated"),
     column("revised", "Revised", hidden: not is_final),
     column("own_mark", "Their own mark"),
   ]
   live table = data_table.table(
-    judges.map(it => Row(it)),
+    records.filter_map(it => row_for(it, judges)),
     row => row.id,
     @columns,
     default_sort: "name",

@@ -3,9 +3,10 @@ import avatar { Avatar }
 import icons { Icon }
 import text_search
 import widgets/combobox { Combobox }
-import ../../src/panel { Judge }
+import ../../src/panel
 import ../../src/papers { Summary }
 import ../../src/people
+import ./naming { Judge }
 
 pub view PanelCard(paper: Summary, judges: List<Judge>) {
   live may_change = paper.stage is :draft | :first_round
@@ -17,9 +18,10 @@ pub view PanelCard(paper: Summary, judges: List<Judge>) {
     <ul class="list panel" tabindex="-1">
       for judge in judges {
         <li>
-          <Avatar name={judge.name}/>
+          <Avatar name={judge.name} aria-hidden="true"/>
           <div>
             <b>{judge.name}</b>
+            <small class="address">" {judge.email}"</small>
             if paper.stage is :first_round {
               <progress
                 aria-hidden="true"
@@ -32,7 +34,7 @@ pub view PanelCard(paper: Summary, judges: List<Judge>) {
           if @may_change and judge.estimated == 0 {
             <button
               class="ghost icon small"
-              aria-label="Take {judge.name} off the panel"
+              aria-label="Take {judge.label} off the panel"
               on.click={await Server.panel.remove(paper.id, judge.id)}
             >
               <Icon name={icons.x}/>

@@ -9,6 +9,7 @@ import ./draft_view { DraftView }
 import ./estimate_sheet { EstimateSheet }
 import ./exporting { ExportButtons }
 import ./layout { Shell }
+import ./naming
 import ./parts { Banner }
 import ./results_view { ResultsView }
 import ./revision_sheet { RevisionSheet }
@@ -17,9 +18,11 @@ import ./stages { Steps }
 view PaperScreen(id: Text) at "/papers/{id}" in Shell {
   live paper = await Server.papers.get(id)
   live listed = await Server.questions.list(id)
-  live judges = await Server.panel.list(id)
+  live seated = await Server.panel.list(id)
+  live addresses = await Server.panel.addresses(id)
   live entries = await Server.estimates.mine(id)
   live results = await Server.report.get(id)
+  live judges = naming.with_addresses(@seated, @addresses)
 
   <title>{@paper.details.title}</title>
   <header>
@@ -47,11 +50,15 @@ view PaperScreen(id: Text) at "/papers/{id}" in Shell {
     />
     :second_round if @paper.is_chair => {
       <SecondRoundProgress paper={@paper} judges={@judges}/>
-      if @results is some(shown) { <ResultsView paper={@paper} results={shown}/> }
+      if @results is some(shown) {
+        <ResultsView paper={@paper} results={shown} judges={@judges}/>
+      }
     }
     :second_round => if @results is some(shown) {
       <RevisionSheet paper={@paper} results={shown} entries={@entries}/>
     }
-    :finished => if @results is some(shown) { <ResultsView paper={@paper} results={shown}/> }
+    :finished => if @results is some(shown) {
+      <ResultsView paper={@paper} results={shown} judges={@judges}/>
+    }
   }
 }

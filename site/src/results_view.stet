@@ -6,11 +6,12 @@ import ./finding_card { Figures }
 import ./finding_dialog { FindingDialog }
 import ./findings_table { FindingsTable }
 import ./judges_table { JudgesTable }
+import ./naming { Judge }
 import ./parts { Profile, QuestionHeading }
 import ./spread { Legend, Spread }
 import ./words
 
-pub view ResultsView(paper: Summary, results: Report) {
+pub view ResultsView(paper: Summary, results: Report, judges: List<Judge>) {
   var opened_id: Text? = none
 
   <PassMark results={results} is_final={paper.stage is :finished}/>
@@ -41,10 +42,10 @@ pub view ResultsView(paper: Summary, results: Report) {
     </p>
   </section>
   if paper.is_chair {
-    <JudgesTable judges={results.judges} is_final={paper.stage is :finished}/>
+    <JudgesTable records={results.judges} judges={judges} is_final={paper.stage is :finished}/>
   }
   if results.findings.first_where(it => it.id == @opened_id) is some(finding) {
-    <FindingDialog finding={finding} on.close={@opened_id = none}/>
+    <FindingDialog finding={finding} judges={judges} on.close={@opened_id = none}/>
   }
 }
 
