@@ -11,11 +11,14 @@
 
 .flow > section { border-top: 1px solid var(--border) }
 .as-typed { white-space: pre-line; overflow-wrap: anywhere }
-.address { display: block; color: var(--muted-foreground) }
 .question-number { flex: none; min-width: 1.5rem; color: var(--primary-text); font: 700 1.15rem var(--font-heading) }
 .apart { justify-content: space-between }
 .top { align-items: start }
 .with-sidebar { display: grid; gap: 2rem; grid-template-columns: minmax(0, 1fr); align-items: start }
+
+/* An address has no spaces to break at, and any of these may hold one. */
+.address, .banner p, .reasons small, .judges td, dialog p { overflow-wrap: anywhere }
+.address { display: block; white-space: normal; color: var(--muted-foreground) }
 
 /* Each question has a card, with its wording on one side and its estimates on the other. */
 .cards { display: grid; gap: .75rem; padding: 0; list-style: none }

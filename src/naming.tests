@@ -1,6 +1,6 @@
 // How the chair tells the judges apart.
 import calls { Edit }
-import test_tabs { css }
+import test_tabs { BrowserTab, css }
 import unicode
 import server/scenarios { TestClient }
 import ./account
@@ -8,6 +8,7 @@ import ./board { Board, with_one_gap }
 import ./main { play }
 import ./panel
 import ./papers
+import ./people { invited }
 import ./report
 import ./rounds { close_round_one }
 import ./rows { Stage }
@@ -120,4 +121,46 @@ test "the panel has every address, and a warning or a reason only those of names
     tab.click("Cells")
     expect tab.texts(css(".reasons small")) == ["Ann (Bo@example.com) said 50", "Cy said 80"]
   })
+}
+
+test "a long address fits on a phone, wherever it's shown" {
+  set_time_limit(5m)
+  play(() => {
+    (board, (judge, _)) = (with_one_gap(), invited("w".repeat(64)))
+    rename(judge, "Ann")
+    tab = board.open(board.chair)
+    tab.resize(360, 740)
+    tab.type("Add a judge", "www")
+    expect_to_fit(tab, "[role=listbox]")
+    tab.press("enter")
+    expect_to_fit(tab, ".panel")
+
+    board.estimate(judge, [30])
+    _ = board.explain(judge, 1, "It's taught late.")
+    tab.click("Close round one")
+    expect_to_fit(tab, "dialog[open]")
+    tab.click("Close the round")
+    expect_to_fit(tab, ".banner")
+    tab.click("Close round two")
+    expect_to_fit(tab, "dialog[open]")
+    tab.click("Set the pass mark")
+    tab.scroll_by(css(".pass-mark"), 0.0, 20_000.0)
+    expect_to_fit(tab, ".judges")
+    tab.click("Cells")
+    expect_to_fit(tab, "dialog[open]")
+    tab.click("Close")
+
+    // With more room, the judges are rows and not cards.
+    tab.resize(800, 740)
+    tab.scroll_by(css(".pass-mark"), 0.0, 20_000.0)
+    expect_to_fit(tab, ".judges")
+    tab.resize(360, 740)
+    tab.visit("/people")
+    expect_to_fit(tab, ".list")
+  })
+}
+
+fn expect_to_fit(tab: BrowserTab, part: Str) {
+  expect tab.texts(css(part)).join(" ").contains("www@example.com")
+  expect not tab.overflows_horizontally(css("html, {part}, {part} :is(li, td, p, small)"))
 }

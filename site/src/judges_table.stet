@@ -17,10 +17,10 @@ fn row_for(record: JudgeRecord, judges: [Judge]) -> Row? {
 pub view JudgesTable(records: List<JudgeRecord>, judges: List<Judge>, is_final: Bool) {
   live columns = [
     column("name", "Judge"),
-    column("email", "Email"),
-    column("estimated", "Estimated"),
-    column("revised", "Revised", hidden: not is_final),
-    column("own_mark", "Their own mark"),
+    column("email", "Email", cell_class: "wrap"),
+    column("estimated", "Estimated", width: 112),
+    column("revised", "Revised", hidden: not is_final, width: 104),
+    column("own_mark", "Their own mark", width: 152),
   ]
   live table = data_table.table(
     records.filter_map(it => row_for(it, judges)),

@@ -69,7 +69,7 @@ view JudgePicker(paper_id: Text, judges: List<Judge>) {
     }
   >
     view row(person) {
-      <span>{person.name}</span> <small class="muted">" {person.email}"</small>
+      <span>{person.name}</span> <small class="address">" {person.email}"</small>
     }
   </Combobox>
   <small class="muted">

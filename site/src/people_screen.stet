@@ -53,7 +53,7 @@ view PersonRow(person: Person, is_admin: Bool) {
   <li tabindex="-1">
     <div>
       {person.name}
-      <small>
+      <small class="address">
         "{person.email} · {person.role.name}"
         if person.is_invited { ", invited" }
         if person.is_disabled { ", disabled" }
