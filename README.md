@@ -33,7 +33,7 @@ These rest on Stet's store and sign-in working as they say. They cover the calls
 - **The pass mark** (src/report_spec.stet, src/scoring.stet), both in a report and in the list of papers. It takes each of the paper's questions once, with its own points, and each judge's standing estimate once. That's their first, unless they revised it and round two has closed. The middle is the median, with at most half of the estimates on either side. The pass mark is the lowest whole number that reaches the exact weighted sum, and is never more than the paper is worth.
 - **The rest of a report** (src/report_spec.stet). Once round one has closed, nobody who may see the paper is refused it. Its estimates and reasons are those that were saved, with no revision shown or counted until round two has closed. Each question's lowest and highest estimate and its disagreement, the ranking of the most disputed, and each judge's own mark follow from those. That it has the questions in the chair's order, and lists every judge for the chair, is only tested.
 - **Who said what** (src/report_spec.stet). A report says which judge gave each estimate only to the paper's chair. Anyone else gets the same estimates and reasons in the same order, whichever of the other judges gave them. On a very small panel, or from a reason's wording, they can still work it out.
-- **Names and addresses** (src/panel.stet). Only a paper's chair is sent its judges' names and addresses, and each is the one that's saved for that judge. That none is missing, finding the names that are shared, and putting them beside the right estimates on the page, are only tested.
+- **Names and addresses** (src/panel.stet). A paper's lists of its judges' names and addresses are empty for anyone but its chair, and each entry is the one that's saved for that judge. The proof for addresses starts once the rows and accounts have been fetched. That nobody is missing, which names are shared, and what the page puts beside each estimate are only tested.
 - **The ways to a secret** (src/access.stet). Only four functions can open a saved question or estimate, and each needs a `Viewer`, which `access.viewer` gives only to the paper's chair, or to its panel once it has opened. They return someone else's estimate or revision only after its round has closed, and then they return just what was saved.
 - **No hint of a secret** (src/privacy.stet). In round one, and on a withdrawn paper, the six queries about that paper give the same reply or refusal whatever number and reason someone else has saved. Until round two closes, five of them are the same whether or not someone else has revised. For the sixth, the report, only what's said above is proved.
 
@@ -42,7 +42,7 @@ These rest on Stet's store and sign-in working as they say. They cover the calls
 - That a private row has the right owner, when it's opened, and that each question in a report has an estimate. No change can break either, but a row from another release that did would make the request panic.
 
 ## What's only tested
-- Everything on the page, with its figures and drawings compared with answers that were worked out by hand. That includes the download, that no printout of a paper has a judge's name or address, and that a slider shows what's saved.
+- Everything on the page, with its figures and drawings compared with answers that were worked out by hand. That includes the download, that no printout of a paper has a judge's name or address, that a long address fits on a phone, and that a slider shows what's saved.
 - That a question is saved with the points that the chair typed or pasted, that a reason is saved as it was typed, and that someone's list has all of their papers. The proofs start from what's saved.
 - Whole reports, from the first call to the last, against a plain model (src/model.tests).
 - That no other route, including the list of papers and the writes, hints at a hidden estimate, reason or revision, at who said what, or at who is on a panel. These tests name a few writes that they can't try, which the paper's stage refuses. Nothing checks how long a reply takes.
@@ -50,7 +50,7 @@ These rest on Stet's store and sign-in working as they say. They cover the calls
 - Copying a paper, roles, stale screens, lost replies, races, crashes and restarts.
 
 ## Speed
-The list of papers is worked out again after anyone's save. With 60 finished papers of 200 questions and 20 judges, it takes 0.4 to 0.8 seconds, and twelve open lists keep three cores busy during a round.
+The list of papers is worked out again after anyone's save. With 60 finished papers of 200 questions and 20 judges, it takes 0.4 to 0.8 seconds, and twelve open lists keep three cores busy during a round. Closing round one looks at every judge's every question, which takes 0.2 seconds for 5,000 questions and 20 judges.
 
 ## Finding your way
 src/ is the server. Start with rows.stet, rules.stet and access.stet. facts.stet, report_spec.stet and privacy.stet are only for the proofs, and never run. site/src/ is the page, where paper_screen.stet chooses a view for each stage.

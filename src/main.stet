@@ -28,10 +28,11 @@ claim never uses private_rows.read_as except [
   access.own_revision,
 ]
 
-// These are the only ways to lock someone out or let them back in, and each claims who may do it.
+// Only these functions disable, enable or delete an account, and each claims who may call it.
 claim never uses members.disable except [people.set_disabled]
 claim never uses members.enable except [people.set_disabled]
 claim never uses members.withdraw_invitation except [people.withdraw]
+claim never uses members.remove_account except [people.withdraw]
 
 fn main() {
   system.private_file_modes()  // so that this machine's other users can't read what it saves
