@@ -4,8 +4,8 @@
 There are none.
 
 ## Who may see and do what
-- **A judge** sees the papers whose panel they're on, once round one has opened. They give and revise their own estimates. When a round has closed they see its estimates and reasons, without names.
-- **A chair** starts papers, invites judges, and deletes a judge's invitation unless it's disabled. On their own papers they list the questions, choose the panel, and open and close the rounds. They see how far each judge has got, and when a round has closed, who said what. They can be a judge of another chair's paper.
+- **A judge** sees the papers whose panel they're on, once round one has opened. They give and revise their own estimates. When a round has closed they see its estimates and reasons, without names. Once round one has closed they also see their own mark, and how many candidates the marks would pass.
+- **A chair** starts papers, invites judges, and deletes a judge's invitation unless it's disabled. On their own papers they list the questions, choose the panel, open and close the rounds, and enter the candidates' scores. They see how far each judge has got, and when a round has closed, who said what. They can be a judge of another chair's paper.
 - **An admin** is a chair who also gives out roles, disables and enables accounts, and deletes disabled invitations. That shows them nobody else's papers.
 - **Anyone else** sees nothing. Accounts are by invitation.
 
@@ -26,6 +26,10 @@ There are none.
 14. Nobody but an admin can lock someone out of their account, or let a disabled person back in.
 15. Round one never closes with a judge missing more estimates than when the chair was warned.
 16. A paper shows its judges' names and addresses only to its chair, and never in a printout or a download.
+17. A candidate passes exactly when their score reaches the pass mark, in every count and in the pass list.
+18. Scores never change a pass mark, and until round one closes a judge learns nothing of them, not even that there are any.
+19. Only a paper's chair is ever told who its candidates are, or their order. The pass list is the only download or printout that identifies one, and only a finished paper has it.
+20. Only a paper's chair enters, replaces or removes its scores. A draft or a withdrawn paper has none.
 
 ## Other rules
 - A question is worth a whole number of points, from 1 to 1,000. An estimate is a whole number from 0 to 100.
@@ -33,7 +37,7 @@ There are none.
 - There's no smallest panel: one judge is enough, and so is one estimate for a question. Nothing stops a chair from inviting a second address of their own as a judge.
 - The chair may close round one before every judge has finished, after a warning. Each middle comes from the estimates that were given, and a judge can't fill a gap in round two.
 - The close goes by each judge's number of missing estimates, and not by which they are. Someone who wasn't on the panel at the warning counts as having lacked none, and someone who was keeps their number, even if they're taken off and put back. A refused close says why, and trying again gives a fresh warning.
-- In a pasted spreadsheet, the points are in the last column that any row fills. If a row has none there, nothing is added.
+- In a pasted spreadsheet, the points or the scores are in the last column that any row fills. If a row has none there, nothing is saved. On a line with no tabs, they follow the last comma and space. Blank rows are skipped, but count in a row's number.
 - An estimate may have a reason of up to 500 characters, which is hidden for as long as the estimate is. Clearing an estimate clears its reason.
 - A question's estimates are listed from low to high. A tie goes by the first estimate and then by the reasons, and of two that are just the same, the reader's own comes last.
 - A revision has to differ from the first estimate. Throughout round two, the spread and the provisional pass mark are round one's.
@@ -41,7 +45,7 @@ There are none.
 - A question's disagreement is how far its estimates lie from its middle, on average. Its points don't count.
 - Up to three questions are named as the most disputed. Disagreement is compared to one decimal place, and a tie goes to the question that's worth more, and then to the earlier one.
 - A withdrawn paper has no pass mark, and its estimates stay hidden for good.
-- A copy of a paper has its details, its questions and the judges whose accounts aren't disabled, but no estimates.
+- A copy of a paper has its details, its questions and the judges whose accounts aren't disabled, but no estimates or scores.
 - A chair may run a paper again, by copying a finished one, or by leaving round two open and starting another. The first stays visible to its panel, and nothing links the two.
 - Nobody takes over from a chair who leaves. Their papers wait until an admin gives them back their account and role.
 - The list of papers works each pass mark out afresh, and none is saved.
@@ -50,3 +54,14 @@ There are none.
 - A disabled person's address can't be invited again, and no button or message offers a chair what only an admin may do.
 - A judge whose account is disabled stays on their panels, and their estimates still count.
 - Nobody is mailed when a round opens or closes. A screen that's open changes by itself.
+
+### Scores
+- A candidate has a number or name of 1 to 40 characters, and a whole score from 0 to the paper's worth, or "absent" in any case. Nobody is listed twice, ignoring case and spaces at the ends, so 007 and 7 are two people. A list has at least one score and at most 10,000 candidates.
+- A list with a wrong row changes nothing. The message gives the first such row's number and why, but never its candidate.
+- The chair may enter scores in either round or after them, and replaces or removes the whole list after a confirmation. That's refused if the list has changed since their screen showed it.
+- Absent candidates are counted apart. A share is a percentage of those who sat, to one decimal place, with halves rounded up.
+- The nearby marks go from three below the pass mark to three above, within 0 and the paper's worth. Throughout round two, they and the chart go by the provisional mark, and say so.
+- A bar of the chart covers up to a twentieth of the paper's worth, rounded up. The bars are counted out from the mark, so none mixes passes with fails, and those at the ends may cover fewer scores.
+- Where a judge revises, the counts show at once, and the nearby marks and the chart are behind a button. A printout has them all.
+- A judge has an own mark only if they estimated every question. The one that they see follows their revisions at once, and the chair's table goes by first estimates until round two closes. Own marks aren't printed or downloaded.
+- The pass list is a CSV file, in the order pasted. A name that a spreadsheet would change or run, such as 007, has a ' before it.
