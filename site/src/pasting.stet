@@ -1,7 +1,7 @@
 // Adding many questions at once, from a spreadsheet or a document.
 import calls
-import extra/data_table/clipboard_text
 import widgets/dialog
+import ../../share/pasted_rows
 import ../../src/questions
 import ../../src/rows { Points, QuestionText, Wording }
 
@@ -40,45 +40,10 @@ pub view PasteDialog(paper_id: Text, on.close) {
 }
 
 fn read_questions(pasted: Str) -> List<Wording> {
-  table_rows = clipboard_text.read(pasted)
-
-  // The points are in the same column for every row, so a row that leaves it blank has none.
-  points_column = table_rows
-      .filter(cells => not is_line(cells))
-      .filter_map(cells => cells.find_last_where(cell => not cell.is_blank()))
-      .max()
-    else 0
-
-  var wordings = List<Wording>()
-  for i, cells in table_rows {
-    if cells.all(cell => cell.is_blank()) { continue }
-    wording = if is_line(cells) {
-      read_line(cells[cells.size - 1])
-    } else {
-      read_cells(cells, points_column)
-    }
-
-    problem = "Row {i + 1} needs a question of up to 2,000 characters, and then its points, from 1 to 1,000."
-    wordings.push(wording else fail calls.invalid(problem, field: "pasted"))
-  }
-
-  wordings
-}
-
-// A line from a document has no tabs, apart from any that indent it.
-fn is_line(cells: [Text]) -> Bool {
-  cells.find_where(cell => not cell.is_blank()) == cells.size - 1
-}
-
-fn read_line(line: Str) -> Wording? {
-  // A space has to follow the comma, so that a question that ends in "1,500" isn't worth 500.
-  parts = line.split_text(", ").list()
-  wording_of(parts[..parts.size - 1].join(", "), try parts.last())
-}
-
-fn read_cells(cells: [Text], points_column: Size) -> Wording? {
-  points = try cells.get(points_column)
-  wording_of(cells[..points_column].filter(cell => not cell.is_blank()).join(" "), points)
+  pasted_rows.read(pasted).map(row => {
+    problem = "Row {row.number} needs a question of up to 2,000 characters, and then its points, from 1 to 1,000."
+    wording_of(row.text, row.value) else fail calls.invalid(problem, field: "pasted")
+  })
 }
 
 fn wording_of(text: Str, points: Str) -> Wording? {

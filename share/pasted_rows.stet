@@ -1,0 +1,54 @@
+// How a pasted list is laid out, whether it's from a spreadsheet or a document.
+import extra/data_table/clipboard_text
+
+// `value` is a question's points or a candidate's score, and `text` is what comes before it. Either
+// may be blank. `number` counts from 1, and includes the blank rows.
+pub data Row { number: Int, text: Text, value: Text }
+
+// Leaves out the rows that are blank.
+pub fn read(pasted: Str) -> List<Row> {
+  table_rows = clipboard_text.read(pasted)
+
+  // The value is in the same column for every row, so a row that leaves it blank has none.
+  last_filled = table_rows
+    .filter(cells => not is_line(cells))
+    .filter_map(cells => cells.find_last_where(cell => not cell.is_blank()))
+  value_column = max(1, last_filled.max() else 1)
+
+  var rows = List<Row>()
+  for i, cells in table_rows {
+    if cells.all(cell => cell.is_blank()) { continue }
+    (text, value) = if is_line(cells) {
+      split_line(cells[cells.size - 1])
+    } else {
+      split_cells(cells, value_column)
+    }
+
+    rows.push(Row { number: i + 1, text, value })
+  }
+
+  rows
+}
+
+// A line from a document has no tabs, apart from any that indent it.
+fn is_line(cells: [Text]) -> Bool {
+  cells.find_where(cell => not cell.is_blank()) == cells.size - 1
+}
+
+fn split_line(line: Str) -> (Text, Text) {
+  // A space has to follow the comma, so that a question that ends in "1,500" isn't worth 500.
+  parts = line.split_text(", ").list()
+  if parts.size < 2 { return (line, "") }
+  (parts[..parts.size - 1].join(", "), parts[parts.size - 1])
+}
+
+fn split_cells(cells: [Text], value_column: Size) -> (Text, Text) {
+  before = cells[..min(value_column, cells.size)]
+  (before.filter(cell => not cell.is_blank()).join(" "), cells.get(value_column) else "")
+}
+
+expect read("Okafor, Ada, 11\n\n12\t\nK3,5") == [
+  Row { number: 1, text: "Okafor, Ada", value: "11" },
+  Row { number: 3, text: "12", value: "" },
+  Row { number: 4, text: "K3,5", value: "" },
+]
