@@ -5,7 +5,7 @@ import server/backend { User }
 import server/private_rows
 import ./facts
 import ./roles { Role }
-import ./rows { Estimate, Paper, Question, Seat, Stage }
+import ./rows { Estimate, Paper, Question, ScoreList, Seat, Stage }
 import ./state { EstimateKey, SeatKey, State }
 
 // Someone who may see a paper. Only this module can make one, so a query can't skip the test.
@@ -170,4 +170,19 @@ pub fn own_revision(db: State, by: Viewer, question_id: Str) -> Estimate? {
 
   stored = try db.revisions.get((by.paper_id, question_id, by.user_id))
   stored.read(private_rows.read_as(by.user_id)) else panic("an estimate's owner is its judge")
+}
+
+// ## Scores
+
+// Only the chair is told who the candidates are, and in what order.
+pub fn score_list(db: State, by: Viewer) -> Frozen<ScoreList>? {
+  claim if by.user_id == by.paper.chair_id {
+    result == facts.inside(db.score_lists.row(by.paper_id))
+  } else {
+    result is none
+  }
+
+  if not by.is_chair() { return none }
+  stored = try db.score_lists.get(by.paper_id)
+  stored.read(private_rows.read_as(by.paper_id)) else panic("a score list's owner is its paper")
 }

@@ -1,9 +1,10 @@
-import calls { Edit }
+import calls { Edit, Seen }
 import server/access_test { Customer }
 import server/scenarios { TestClient, anonymous }
 import server/two_worlds
 import ./account { joined, signed_in }
 import ./board { in_round_one, in_round_two }
+import ./candidates
 import ./estimates
 import ./rounds { close_round_one, open_round_one }
 import ./rows { Stage }
@@ -32,7 +33,7 @@ test "each route for accounts keeps users apart" with scenarios {
     :shared("/_calls/account/join"),
     :shared("/_calls/reset/*"),
     :untested("/_calls/papers/* /_calls/questions/* /_calls/panel/*"),
-    :untested("/_calls/rounds/* /_calls/estimates/* /_calls/report/*"),
+    :untested("/_calls/rounds/* /_calls/estimates/* /_calls/report/* /_calls/candidates/*"),
   ])
 }
 
@@ -210,6 +211,24 @@ test "only a paper's chair can tell who else is on its panel" with scenarios {
   })
 }
 
+test "nobody but the chair can tell that there are scores while round one is open" with scenarios {
+  set_time_limit(15m)
+  two_worlds.run(play, worlds => {
+    board = in_round_one()
+    board.estimate(board.ann, [50, 50, 50])
+    entering = Server.candidates.enter(board.id, Seen.of(none), "K1, 5")
+    _ = worlds.secretly(
+      owner: board.chair,
+      outsiders: [board.ann, signed_in("admin")],
+      () => board.chair.post_call(entering),
+    )
+
+    // These would be refused in another way if the saved list were looked at first.
+    _ = board.ann.post_call(entering)
+    _ = board.ann.post_call(Server.candidates.remove(board.id, Seen.of(none)))
+  })
+}
+
 test "only a chair can tell what a member's email address is" with scenarios {
   set_time_limit(15m)
   two_worlds.run(play, worlds => {
@@ -252,7 +271,10 @@ fn set_up_panel(name: Str) -> Customer {
   chair.send(Server.panel.add(open_id, leaver_id))
   Customer {
     leavers: [(leaver, chair.new_call(Server.panel.remove(open_id, leaver_id)))],
-    refused: [(copy judge, "/_calls/rounds/* /_calls/questions/* except /_calls/questions/list")],
+    refused: [
+      (copy judge, "/_calls/rounds/* /_calls/questions/* except /_calls/questions/list"),
+      (copy judge, "/_calls/candidates/* except /_calls/candidates/receipt"),
+    ],
     people: [chair, judge],
   }
 }
@@ -278,6 +300,8 @@ fn paper_at(
   open_round_one(chair, id)
   for question in listed { judge.send(Server.estimates.set(question.id, id, 40)) }
   _ = judge.send(Server.estimates.explain(listed[0].id, id, Edit.of("", "{title} is hard.")))
+  chair.send(Server.candidates.remove(id, Seen.of(none)))
+  chair.send(Server.candidates.enter(id, Seen.of(none), "{title} Okafor, 3"))
   if stage is :withdrawn { chair.send(Server.rounds.withdraw(id)) }
   if not stage.is_past_round_one() { return id }
 

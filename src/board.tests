@@ -1,7 +1,8 @@
 // The people and the paper that most scenes start from.
-import calls { Edit }
+import calls { Edit, Seen }
 import test_tabs { BrowserTab }
 import server/scenarios { Reply, TestClient }
+import ./candidates
 import ./estimates
 import ./panel
 import ./papers
@@ -84,6 +85,24 @@ pub fn with_one_gap() -> Board {
   board.estimate(board.bo, [50, 50])
   board.estimate(board.cy, [80, 90])
   board
+}
+
+// The same, once Ann has given 20 for the second too. The middles are 50 and 50, so the pass mark is
+// 10 of 20, and the judges' own marks are 4, 10 and 17.
+pub fn with_no_gap() -> Board {
+  board = with_one_gap()
+  board.estimate(board.ann, [20, 20])
+  board
+}
+
+// Seven sat, and scored 0, 9, 10, 10, 11, 12 and 20.
+pub const eight_candidates =
+  "007, 9\n7, 10\nOkafor, Ada, 11\nK4, 12\nK5, Absent\nK6, 0\nK7, 20\nK8, 10\n"
+
+// Enters scores as a chair whose screen is up to date.
+pub fn Board.enter(self, pasted: Str) {
+  seen = Seen.of(@chair.send(Server.candidates.receipt(@id)))
+  @chair.send(Server.candidates.enter(@id, seen, pasted))
 }
 
 pub fn Board.report(self, person: TestClient) -> Report {

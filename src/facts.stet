@@ -1,7 +1,7 @@
 // What the saved rows say, for claims to compare the code with. None of this runs, so it may look
 // inside any row. It calls none of the code that it's used to check.
 import server/private_rows { Private }
-import ./rows { Count, Stage }
+import ./rows { Candidate, Count, Stage }
 import ./state { EstimateKey, State }
 
 // What's in a row, if there is one.
@@ -70,4 +70,10 @@ pub spec fn exact_total(db: State, paper_id: Str, stage: Stage) -> Int {
 
 pub spec fn pass_mark(db: State, paper_id: Str, stage: Stage) -> Int {
   (exact_total(db, paper_id, stage) + 999) / 1_000
+}
+
+// In the order that they were pasted.
+pub spec fn candidates(db: State, paper_id: Str) -> [Candidate] {
+  saved = inside(db.score_lists.row(paper_id)) else return []
+  saved.candidates
 }

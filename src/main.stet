@@ -26,6 +26,7 @@ claim never uses private_rows.read_as except [
   access.first_estimate,
   access.revision,
   access.own_revision,
+  access.score_list,
 ]
 
 // Only these functions disable, enable or delete an account, and each claims who may call it.

@@ -79,6 +79,7 @@ export mutation close_second(user: User, edit db: State, edit tx: Tx, paper_id: 
 // This is only allowed in round one, so a chair can't throw out estimates that they've seen.
 export mutation withdraw(user: User, edit db: State, edit tx: Tx, paper_id: Text) {
   chair = access.chair(db, user, paper_id, [:first_round])
+  db.score_lists.remove(paper_id)
   advance(edit db, chair, :withdrawn, tx.now)
 }
 

@@ -3,6 +3,7 @@ import server/backend
 import server/http
 import ./account
 import ./account_mail
+import ./candidates
 import ./papers
 import ./people
 import ./report
@@ -30,6 +31,7 @@ pub fn add(edit router: backend.Router) {
   rounds.add_routes(edit router)
   estimates.add_routes(edit router)
   report.add_routes(edit router)
+  candidates.add_routes(edit router)
   reset.add_routes(edit router)
   backend.add_sign_out(edit router, database)
   router.background(() => account_mail.send_codes(database))

@@ -36,3 +36,12 @@ pub type Count = Int where 0 <= it <= 100, "Enter a whole number from 0 to 100."
 pub type Reason = Text where it.char_count() <= 500, "Keep your reason to 500 characters."
 
 pub data Estimate { count: Count, reason: Reason = "" }
+
+// A candidate's number will do as their name.
+pub type CandidateName = Text where 1 <= it.char_count() <= 40
+
+// Someone who was absent has no score.
+pub data Candidate { name: CandidateName, score: Int? }
+
+// A paper's candidates, in the order that they were pasted.
+pub data ScoreList { candidates: List<Candidate>, entered: Moment }

@@ -9,7 +9,7 @@ pub State is saved_state.Stored {
   // This runs after every change, and if a rule is broken, nothing is saved. Each `proved require`
   // shows that no mutation can break its rule, even one that's added later.
   fn rules(before: State, after: State, edit tx: saved_state.Tx) {
-    State { names, papers, questions, seats, estimates, revisions } = after
+    State { names, papers, questions, seats, estimates, revisions, score_lists } = after
 
     only_own_name = names.all_changes(before.names, (member_id, _, _) => member_id == tx.user_id)
     tx.guard_rule(
@@ -91,10 +91,26 @@ pub State is saved_state.Stored {
     kept_covered = tx.keeps_rule("round one leaves no question without an estimate", all_estimated)
     proved require kept_covered
 
+    chairs_scores = score_lists.all_changes(before.score_lists, (paper_id, _, new_list) => {
+      paper = papers.get(paper_id) else return false
+      paper.chair_id == tx.user_id and (new_list is none or paper.stage is not :draft | :withdrawn)
+    })
+
+    kept_scores = tx.keeps_rule("only the chair enters scores, once a paper opens", chairs_scores)
+    proved require kept_scores
+
+    none_left = papers.all_changes(before.papers, (id, _, new_paper) => {
+      new_paper?.stage != :withdrawn or not score_lists.has(id)
+    })
+
+    kept_none = tx.keeps_rule("withdrawing a paper deletes its scores", none_left)
+    proved require kept_none
+
     // access.stet goes by a row's key, so it couldn't open one that had another owner.
     right_owners = questions.all_changes(before.questions, (key, _, row) => is_owned_by(row, key.0))
       and estimates.all_changes(before.estimates, (key, _, row) => is_owned_by(row, key.2))
       and revisions.all_changes(before.revisions, (key, _, row) => is_owned_by(row, key.2))
+      and score_lists.all_changes(before.score_lists, (id, _, row) => is_owned_by(row, id))
     kept_owners = tx.keeps_rule("a private row has the owner that its key names", right_owners)
     proved require kept_owners
   }

@@ -7,7 +7,7 @@ import server/private_rows { Private }
 import server/saved_state
 import server/store
 import ./roles { Role }
-import ./rows { Estimate, Paper, Question, Seat, Stage }
+import ./rows { Estimate, Paper, Question, ScoreList, Seat, Stage }
 
 // A form shows the message that follows each `where`.
 pub type UserName = Text
@@ -35,10 +35,13 @@ pub EstimateIndexes is store.Indexes<EstimateKey, Private<Estimate>> {
   fn add_keys(edit self, key: EstimateKey, _row: Private<Estimate>) { @seat.add((key.0, key.2)) }
 }
 
-// Only access.stet can look inside these rows. A question's owner is its paper, and an estimate's
-// is its judge.
+// Only access.stet can look inside these rows. The owner of a question or a score list is its
+// paper, and an estimate's is its judge.
 pub type Questions = store.Table<QuestionKey, Private<Question>>
 pub type Estimates = store.Table<EstimateKey, Private<Estimate>, store.InMemory, EstimateIndexes>
+
+// By paper. A list is Frozen so that reading it doesn't copy ten thousand names.
+pub type ScoreLists = store.Table<Text, Private<Frozen<ScoreList>>>
 
 pub type State {
   // By user id. Show these to others, and not email addresses.
@@ -50,6 +53,7 @@ pub type State {
   // Each round has a table of its own, so a revision never overwrites a first estimate.
   pub estimates: Estimates = store.Table(),
   pub revisions: store.Table<EstimateKey, Private<Estimate>> = store.Table(),
+  pub score_lists: ScoreLists = store.Table(),
 }
 
 pub State is store.Tables

@@ -1,6 +1,6 @@
 // These tests break each rule in rules.stet on purpose. The mutations never do, so nothing else
 // would notice if a rule were weakened or removed.
-import ./rows { Details, Wording }
+import ./rows { Candidate, Details, Wording }
 
 // Ann and Bo are on the panel of a paper with one question, which only Ann has estimated.
 fn sample_state(stage: Stage) -> State {
@@ -138,6 +138,28 @@ test "round one leaves no question without an estimate" {
   expect not is_allowed(open, "chair", db => db.papers.put("paper", paper_at(:second_round)))
 }
 
+fn enter_scores(edit db: State, owner: Str = "paper") {
+  saved = ScoreList { candidates: [Candidate { name: "K1", score: 1 }], entered: Moment.epoch() }
+  db.score_lists.put("paper", Private(owner, Frozen.of(saved)))
+}
+
+test "only the chair enters scores, once a paper opens" {
+  expect stages_allowing("chair", db => enter_scores(edit db))
+    == [:first_round, :second_round, :finished]
+  expect stages_allowing("ann", db => enter_scores(edit db)) == []
+
+  var scored = sample_state(:finished)
+  enter_scores(edit scored)
+  expect is_allowed(scored, "chair", db => db.score_lists.remove("paper"))
+  expect not is_allowed(scored, "ann", db => db.score_lists.remove("paper"))
+}
+
+test "withdrawing a paper deletes its scores" {
+  var scored = sample_state(:first_round)
+  enter_scores(edit scored)
+  expect not is_allowed(scored, "chair", db => db.papers.put("paper", paper_at(:withdrawn)))
+}
+
 test "a private row has the owner that its key names" {
   key: EstimateKey = ("paper", "q1", "ann")
   bos = Private("bo", Estimate { count: 50 })
@@ -146,4 +168,5 @@ test "a private row has the owner that its key names" {
 
   stray = Private("another", Question { position: 0, wording: Wording { text: "Why?", points: 2 } })
   expect stages_allowing("chair", db => db.questions.put(("paper", "q2"), stray)) == []
+  expect stages_allowing("chair", db => enter_scores(edit db, "another")) == []
 }

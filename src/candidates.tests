@@ -1,0 +1,153 @@
+import tasks
+import server/scenarios { anonymous, kill, start }
+import ./account { signed_in }
+import ./board { Board, eight_candidates, finished, with_no_gap }
+import ./main { play }
+import ./papers
+import ./people { invited }
+import ./rounds
+
+with scenarios
+
+const the_eight: List<Text> = [
+  "007 9", "7 10", "Okafor, Ada 11", "K4 12", "K5 Absent", "K6 0", "K7 20", "K8 10",
+]
+
+fn spelled(listed: [Candidate]) -> List<Text> {
+  listed.map(it => "{it.name} {it.score.map(score => "{score}") else "Absent"}")
+}
+
+fn saved_list(board: Board) -> List<Text> {
+  spelled(board.chair.send(Server.candidates.list(board.id)))
+}
+
+// ## Reading what was pasted
+
+test "a list is read from lines or from a spreadsheet, with a name of up to 40 characters" {
+  expect spelled(read_list(eight_candidates, 20)) == the_eight
+  long = "é".repeat(40)
+  expect spelled(read_list("17\tAda\t 5 \t\r\n\t\t\t\n\u{a0}{long} \t\taBSENT\t\n", 20))
+    == ["17 Ada 5", "{long} Absent"]
+}
+
+const no_score = "needs a score or \"absent\", in the last column or after a comma and a space."
+const no_name = "needs a candidate's number or name, of 1 to 40 characters."
+const bad_score = "has a score that isn't a whole number from 0 to 20, or \"absent\"."
+const repeated = "has the same candidate as row 1."
+
+test "the first wrong row is named, with why it's wrong" {
+  (row, why) = each(
+    ("K2, 21", bad_score),
+    ("K2, -1", bad_score),
+    ("K2, 9.5", bad_score),
+    ("K2, 99999999999999999999", bad_score),
+    ("K2, away", bad_score),
+    (" é1 , 6", repeated),
+    ("É1\u{a0}\tabsent", repeated),
+    ("K2, ", no_score),
+    ("K2,5", no_score),
+    ("K2\t", no_score),
+    ("12\t", no_score),
+    (", 5", no_name),
+    ("12345678901234567890123456789012345678901, 5", no_name),
+  )
+
+  expect read_list("É1, 5\n\n{row}\nÉ1, 5\nK3, 99", 20) fails e and e.message == "Row 3 {why}"
+}
+
+test "a list in which nobody has a score is refused" {
+  expect read_list(each("", "\n\t\n", "K1, absent"), 20) fails e
+    and e.message == "A list needs at least one candidate with a score."
+}
+
+// With so few names and so many scores, both kinds of mistake come up.
+type Drawn = Int where 0 <= it <= 22
+data Line { name: Drawn, is_upper: Bool, score: Drawn?, is_from_sheet: Bool }
+
+test "a list is saved as it was pasted, or refused at its first wrong row" (lines: List<Line>) {
+  var pasted = "Top, 20\n", wanted: List<Text> = ["Top 20"], first_wrong: Int? = none
+  for i, line in lines {
+    name = if line.is_upper { "K, {line.name}" } else { "k, {line.name}" }
+    score = line.score.map(it => "{it}") else "Absent"
+    pasted.add(if line.is_from_sheet { "{name}\t{score}\n" } else { "{name}, {score}\n" })
+    wanted.push("{name} {score}")
+    is_wrong = (line.score else 0) > 20 or lines[..i].any(it => it.name == line.name)
+    if is_wrong and first_wrong is none { first_wrong = i + 2 }
+  }
+
+  if first_wrong is some(number) {
+    expect read_list(pasted, 20) fails e and e.message.starts_with("Row {number} ")
+  } else {
+    expect spelled(read_list(pasted, 20)) == wanted
+  }
+}
+
+// ## Saving it
+
+test "only the paper's chair enters, removes or reads its scores" {
+  play(() => {
+    board = if each(true, false) { with_no_gap() } else { finished() }
+    board.enter("K1, 5")
+    seen = Seen.of(board.chair.send(Server.candidates.receipt(board.id)))
+    for (person, status) in [
+      (anonymous(), 401),
+      (copy board.ann, 403),
+      (invited("Other", :chair).0, 404),
+      (signed_in("admin"), 404),
+    ] {
+      expect person.post_call(Server.candidates.enter(board.id, seen, "K2, 6")).status() == status
+      expect person.post_call(Server.candidates.remove(board.id, seen)).status() == status
+      expect person.post_call(Server.candidates.list(board.id)).status() == status
+    }
+
+    expect board.ann.send(Server.candidates.receipt(board.id)) is none
+    expect saved_list(board) == ["K1 5"]
+  })
+}
+
+test "a wrong list changes nothing, and withdrawing the paper deletes the right one" {
+  play(() => {
+    board = with_no_gap()
+    board.enter(eight_candidates)
+    for row in ["K2, 21", "K2, -1", "K2, 9.5", " k1 , 6", "{"K".repeat(41)}, 5", "K2\t"] {
+      expect board.enter("K1, 5\n{row}") fails e and e.message.starts_with("Row 2 ")
+    }
+
+    expect board.enter("K1, absent") fails e and e.kind is :invalid
+    kill()
+    start([])
+    expect saved_list(board) == the_eight
+
+    board.chair.send(Server.rounds.withdraw(board.id))
+    expect saved_list(board) == []
+    expect board.enter(eight_candidates) fails e and e.message.contains("has withdrawn")
+  })
+}
+
+test "a copy has no scores, and is refused them while it's a draft" {
+  play(() => {
+    var board = finished()
+    board.enter("K1, 5")
+    board.id = board.chair.send(Server.papers.duplicate(board.id))
+    expect saved_list(board) == []
+    expect board.enter("K1, 5") fails e and e.message.contains("hasn't opened yet")
+  })
+}
+
+test "of two lists that race each other, only one is saved, and neither outlives a withdrawal" {
+  is_withdrawn = each(true, false)
+  play(() => {
+    board = with_no_gap()
+    statuses = simulate(only: [], () => tasks.map_index(if is_withdrawn { 3 } else { 2 }, i => {
+      if i == 2 {
+        return board.chair.post_call(Server.rounds.withdraw(board.id)).status()
+      }
+
+      board.chair.post_call(Server.candidates.enter(board.id, Seen.of(none), "K, {i}")).status()
+    }))
+
+    accepted = [0, 1].filter(i => statuses[i] == 200)
+    expect accepted.size == 1 or (is_withdrawn and accepted.is_empty())
+    expect saved_list(board) == if is_withdrawn { [] } else { ["K {accepted[0]}"] }
+  })
+}
