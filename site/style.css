@@ -43,6 +43,9 @@
 @media print {
   .findings { zoom: .85 }
   .screen-only, .shell > header { display: none }
+
+  /* A notice may quote a pasted list of candidates that wasn't saved. */
+  #notices { display: none }
 }
 
 .sign-in { width: 100%; max-width: 24rem; margin-inline: auto }

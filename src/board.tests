@@ -87,8 +87,8 @@ pub fn with_one_gap() -> Board {
   board
 }
 
-// The same, once Ann has given 20 for the second too. The middles are 50 and 50, so the pass mark is
-// 10 of 20, and the judges' own marks are 4, 10 and 17.
+// The same, once Ann has given 20 for the second too. The middles are 50 and 50, so the pass mark
+// is 10 of 20, and the judges' own marks are 4, 10 and 17.
 pub fn with_no_gap() -> Board {
   board = with_one_gap()
   board.estimate(board.ann, [20, 20])

@@ -1,5 +1,6 @@
 import tasks
-import server/scenarios { anonymous, kill, start }
+import test_tabs { BrowserTab, css }
+import server/scenarios { anonymous, becomes_true, kill, start, wait }
 import ./account { signed_in }
 import ./board { Board, eight_candidates, finished, with_no_gap }
 import ./main { play }
@@ -149,5 +150,118 @@ test "of two lists that race each other, only one is saved, and neither outlives
     accepted = [0, 1].filter(i => statuses[i] == 200)
     expect accepted.size == 1 or (is_withdrawn and accepted.is_empty())
     expect saved_list(board) == if is_withdrawn { [] } else { ["K {accepted[0]}"] }
+  })
+}
+
+// ## Through the page
+
+pub fn paste_scores(tab: BrowserTab, pasted: Str) {
+  is_replacing = tab.is_visible("Replace scores")
+  tab.click(if is_replacing { "Replace scores" } else { "Paste scores" })
+  tab.type("One candidate on each line", pasted)
+  tab.click("Save the scores")
+  if is_replacing { tab.click("Replace them") }
+}
+
+fn shown_list(tab: BrowserTab) -> List<Text> {
+  tab.texts(css(".candidates td")).chunks(3).map(cells => cells[1..].join(" "))
+}
+
+test "the chair pastes a list and finds it saved, and a judge's screen stays as it was"
+    with test_tabs {
+  play(() => {
+    board = with_no_gap()
+    (desk, home) = (board.open(board.chair), board.open(board.ann))
+    wait(5s)
+    before = (home.screen(), home.received_text())
+    paste_scores(desk, eight_candidates)
+    expect desk.is_visible("8 candidates saved")
+    desk.click("See the list")
+    expect shown_list(desk) == the_eight
+    desk.type("Find a candidate", "okaf")
+    expect becomes_true(2s, () => shown_list(desk) == ["Okafor, Ada 11"])
+    wait(5s)
+    expect (home.screen(), home.received_text()) == before
+  })
+}
+
+test "a list is replaced or removed only once the chair has confirmed it" with test_tabs {
+  play(() => {
+    board = with_no_gap()
+    board.enter(eight_candidates)
+    (tab, other_tab) = (board.open(board.chair), board.open(board.chair))
+    other_tab.click("See the list")
+    tab.click("Replace scores")
+    tab.type("One candidate on each line", "K1, 5\nK2\t")
+    tab.click("Save the scores")
+    tab.click("Replace them")
+    expect tab.is_visible("Row 2 {no_score}")
+    tab.type("One candidate on each line", "K1, 5")
+    tab.click("Save the scores")
+    expect tab.is_visible("The saved list of 8 candidates will be lost.")
+    tab.press("escape")
+    expect saved_list(board) == the_eight
+
+    tab.click("Save the scores")
+    tab.click("Replace them")
+    expect tab.is_visible("1 candidate saved")
+    expect becomes_true(5s, () => shown_list(other_tab) == ["K1 5"])
+
+    tab.click("Remove scores")
+    tab.click("Cancel")
+    expect saved_list(board) == ["K1 5"]
+    tab.click("Remove scores")
+    tab.click("Remove them")
+    expect saved_list(board) == [] and tab.is_visible("Paste scores")
+  })
+}
+
+test "a list that was saved while the chair was being asked isn't lost" with test_tabs {
+  play(() => {
+    board = with_no_gap()
+    board.enter(eight_candidates)
+    tab = board.open(board.chair)
+    tab.click("Remove scores")
+    board.enter("K1, 5")
+    wait(each(0s, 5s))
+    tab.click("Remove them")
+    expect saved_list(board) == ["K1 5"]
+  })
+}
+
+test "a printout names no candidate, whatever the chair has open" with test_tabs {
+  set_time_limit(5m)
+  steps = each(0..3)
+  play(() => {
+    board = finished()
+    board.enter("Okafor, Ada, 11\nK4, 12")
+    tab = board.open(board.chair)
+    if steps == 0 {
+      tab.click("See the list")
+      expect shown_list(tab) == ["Okafor, Ada 11", "K4 12"]
+    } else {
+      tab.click("Replace scores")
+      tab.type("One candidate on each line", "Okafor, Ada, 12\nK4, 12")
+      if steps == 2 { tab.click("Save the scores") }
+    }
+
+    tab.set_printing(true)
+    expect not tab.screen().contains("Okafor") and not tab.screen().contains("K4")
+    expect tab.screen().contains("How it adds up")
+  })
+}
+
+test "nor does the notice of a list that the chair was still pasting" with test_tabs {
+  set_time_limit(5m)
+  play(() => {
+    board = with_no_gap()
+    tab = board.open(board.chair)
+    tab.click("Paste scores")
+    tab.type("One candidate on each line", "Okafor, Ada, 12")
+    board.chair.send(Server.rounds.withdraw(board.id))
+    expect becomes_true(5s, () => tab.is_visible("This paper has been withdrawn"))
+    expect tab.screen().contains("Okafor")
+    tab.set_printing(true)
+    expect not tab.screen().contains("Okafor")
   })
 }

@@ -1,4 +1,5 @@
 // One paper. What it shows depends on its stage, and on whether the user chairs or judges it.
+import ../../src/candidates
 import ../../src/papers
 import ../../src/questions
 import ../../src/panel
@@ -13,6 +14,7 @@ import ./naming
 import ./parts { Banner }
 import ./results_view { ResultsView }
 import ./revision_sheet { RevisionSheet }
+import ./scores_bar { ScoresBar }
 import ./stages { Steps }
 
 view PaperScreen(id: Text) at "/papers/{id}" in Shell {
@@ -22,6 +24,7 @@ view PaperScreen(id: Text) at "/papers/{id}" in Shell {
   live addresses = await Server.panel.addresses(id)
   live entries = await Server.estimates.mine(id)
   live results = await Server.report.get(id)
+  live receipt = await Server.candidates.receipt(id)
   live judges = naming.with_addresses(@seated, @addresses)
 
   <title>{@paper.details.title}</title>
@@ -36,6 +39,9 @@ view PaperScreen(id: Text) at "/papers/{id}" in Shell {
     }
   </header>
   if @paper.stage != :withdrawn { <Steps current={@paper.stage}/> }
+  if @paper.is_chair and @paper.stage is not :draft | :withdrawn {
+    <ScoresBar paper_id={id} receipt={@receipt}/>
+  }
   match @paper.stage {
     :draft => <DraftView paper={@paper} listed={@listed} judges={@judges}/>
     :first_round if @paper.is_chair => <FirstRoundProgress

@@ -1,3 +1,5 @@
 // Phrases that several screens use.
 
 pub fn points(count: Int) -> Text { count.with_noun("point", "points") }
+
+pub fn candidates(count: Int) -> Text { count.with_noun("candidate", "candidates") }
