@@ -61,13 +61,7 @@ fn check_papers(plans: [Plan]) {
       room.chair.send(Server.rounds.close_second(ids[finished - 1]))
     }
 
-    for i, plan in plans {
-      room.check(
-        ids[i],
-        if i < finished { plan } else { unrevised(plan) },
-        is_finished: i < finished,
-      )
-    }
+    for i, plan in plans { room.check(ids[i], plan, is_finished: i < finished) }
   }
 }
 
@@ -106,11 +100,13 @@ fn Room.revise(self, id: Str, plan: [Item]) {
   }
 }
 
-fn Room.check(self, id: Str, plan: [Item], is_finished: Bool) {
+fn Room.check(self, id: Str, plan: List<Item>, is_finished: Bool) {
+  shown = if is_finished { copy plan } else { unrevised(plan) }
   for reader in [none, some(0), some(3)] {
     person = if reader is some(seat) { @judges[seat].0 } else { @chair }
     report = person.send(Server.report.get(id)) else panic("round one has closed")
-    check_report(report, plan, @judges.map(it => it.1), reader)
+    check_report(report, shown, @judges.map(it => it.1), reader)
+    expect report.own_mark == if reader is some(seat) { own_mark(plan, seat) } else { none }
 
     listings = person.send(Server.papers.list()).filter(it => it.paper.id == id)
     outcome = papers.Outcome { pass_mark: report.pass_mark, total_points: report.total_points }
@@ -135,11 +131,10 @@ fn check_report(report: Report, plan: [Item], judge_ids: [Text], reader: Int?) {
 
   expect report.judges.size == if reader is none { judge_names.size } else { 0 }
   for seat, judge in report.judges.sorted_by(it => judge_ids.find(it.id) else -1) {
-    shares = plan.filter_map(item => item.said[seat].map(it => 10 * item.points * it.standing()))
-    expect judge.id == judge_ids[seat] and judge.estimated == shares.size
+    expect judge.id == judge_ids[seat]
+    expect judge.estimated == plan.count(item => item.said[seat] is not none)
     expect judge.revised == plan.count(item => item.said[seat]?.revision() is not none)
-    expect judge.own_mark
-      == if shares.size == plan.size { some(whole_points(shares.sum())) } else { none }
+    expect judge.own_mark == own_mark(plan, seat)
   }
 }
 
@@ -228,6 +223,11 @@ fn most_disputed(plan: [Item]) -> List<Int> {
   }
 
   named
+}
+
+fn own_mark(plan: [Item], seat: Int) -> Int? {
+  shares = plan.filter_map(item => item.said[seat].map(it => 10 * item.points * it.standing()))
+  if shares.size == plan.size { whole_points(shares.sum()) } else { none }
 }
 
 fn thousandths(plan: [Item]) -> Int { plan.sum(item => item.points * item.middle()) }

@@ -38,13 +38,16 @@ pub data Report {
   exact_total: ExactPoints,
   pass_mark: Int,
   first_pass_mark: Int,
+
+  // Only `get` fills this in, since the list of papers has no use for it.
+  own_mark: Int? = none,  // The reader's, which counts their revisions as soon as they're made.
 }
 
 export query get(user: User, db: State, paper_id: Text) -> Report? {
   claim if access.viewer(db, user, paper_id) returns viewer {
     succeeds
       and if result is some(report) {
-        report.is_true_for(db, viewer)
+        report.is_true_for(db, viewer) and is_own_mark(report.own_mark, db, viewer, report.findings)
       } else {
         viewer.paper.stage is :draft | :first_round | :withdrawn
       }
@@ -54,7 +57,10 @@ export query get(user: User, db: State, paper_id: Text) -> Report? {
     report.is_anonymous()
   }
 
-  seen_by(db, access.viewer(db, user, paper_id))
+  viewer = access.viewer(db, user, paper_id)
+  var report = try seen_by(db, viewer)
+  report.own_mark = own_mark(db, viewer, report.findings)
+  report
 }
 
 // Returns none until round one has closed.
@@ -177,6 +183,20 @@ fn judge_record(db: State, viewer: Viewer, listed: [Question], judge_id: Str) ->
     revised,
     own_mark: if alone.size == listed.size { scoring.pass_mark(alone) } else { none },
   }
+}
+
+// Returns none unless the reader estimated every question, so a chair has none.
+fn own_mark(db: State, viewer: Viewer, findings: [Finding]) -> Int? {
+  claim is_own_mark(result, db, viewer, findings)
+
+  var alone = List<Weighted>()
+  for finding in findings {
+    first = try access.first_estimate(db, viewer, finding.id, viewer.user_id)
+    count = scoring.standing(first.count, access.own_revision(db, viewer, finding.id)?.count)
+    alone.push(Weighted { points: finding.wording.points, middle: scoring.middle([count]) })
+  }
+
+  scoring.pass_mark(alone)
 }
 
 fn add_up(take findings: List<Finding>, take judges: List<JudgeRecord>) -> Report {

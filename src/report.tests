@@ -2,7 +2,7 @@ import calls { Edit }
 import test_tabs { BrowserTab, css }
 import server/scenarios
 import ./account { signed_in }
-import ./board { Board, finished, in_round_one, in_round_two }
+import ./board { Board, finished, in_round_one, in_round_two, with_one_gap }
 import ./main { play }
 import ./people { invited }
 import ./rounds { close_round_one }
@@ -227,6 +227,28 @@ test "only the chair sees where each judge alone would put the pass mark" with t
     expect board.report(board.ann).judges.is_empty()
     expect board.ann.send(Server.panel.list(board.id)).is_empty()
     expect board.ann.send(Server.panel.addresses(board.id)).is_empty()
+  })
+}
+
+test "a judge who estimated every question sees their own mark follow their revisions"
+    with test_tabs {
+  play(() => {
+    board = with_one_gap()
+    close_round_one(board.chair, board.id)
+    (desk, anns, bos) = (board.open(board.chair), board.open(board.ann), board.open(board.bo))
+    expect bos.texts(css(".own-mark")) == ["Your own mark is 10."]
+    bos.click("Revise question 1")
+    bos.type("Your revised estimate", "63")
+    bos.click("Make it final")
+    expect bos.texts(css(".own-mark")) == ["Your own mark is 12."]
+
+    board.chair.send(Server.rounds.close_second(board.id))
+    expect scenarios.becomes_true(
+      5s,
+      () => [desk, anns, bos].all(it => it.is_visible("The pass mark")),
+    )
+    expect bos.texts(css(".own-mark")) == ["Your own mark is 12."]
+    expect anns.count(css(".own-mark")) == 0 and desk.count(css(".own-mark")) == 0
   })
 }
 

@@ -93,6 +93,17 @@ spec fn own_total(db: State, viewer: Viewer, judge_id: Str, listed: [Question]) 
   )
 }
 
+// The reader's own revisions count as they will once the paper is finished.
+pub spec fn is_own_mark(shown: Int?, db: State, viewer: Viewer, findings: [Finding]) -> Bool {
+  (paper_id, judge_id) = (viewer.paper_id, viewer.user_id)
+  has_all = every it in findings { db.estimates.has((paper_id, it.id, judge_id)) }
+  mark = shown else return not has_all
+  hundredths = findings.sum(
+    it => it.wording.points * facts.standing(db, (paper_id, it.id, judge_id), :finished)
+  )
+  has_all and mark == (hundredths + 99) / 100
+}
+
 // Up to three questions whose estimates differ are named, in order, and none that's left out
 // outranks one of them.
 spec fn are_most_disputed(named: [Finding], findings: [Finding]) -> Bool {

@@ -7,6 +7,7 @@ import ./finding_dialog { FindingDialog }
 import ./findings_table { FindingsTable }
 import ./judges_table { JudgesTable }
 import ./naming { Judge }
+import ./own_mark { OwnMark }
 import ./parts { Profile, QuestionHeading }
 import ./spread { Legend, Spread }
 import ./words
@@ -79,6 +80,7 @@ view PassMark(results: Report, is_final: Bool) {
           </div>
         }
       </dl>
+      <OwnMark results={results}/>
     </div>
   </div>
 }

@@ -3,6 +3,7 @@ import widgets/tabs
 import ../../src/estimates { Entry }
 import ../../src/report { Finding, Report }
 import ./finding_card { FindingCard }
+import ./own_mark { OwnMark }
 import ./parts { Banner, Profile }
 import ../../src/papers { Summary }
 import ./revising { Revision }
@@ -48,6 +49,7 @@ pub view RevisionSheet(paper: Summary, results: Report, entries: List<Entry>) {
     </ul>
   </tabs.Panel>
   <div class="bottom-bar">
+    <OwnMark results={results}/>
     <b>"{entries.count(it => it.revised is not none)} revised"</b>
     if paper.is_my_turn {
       <button class="primary end" on.click={await Server.estimates.set_done(paper.id, true)}>
