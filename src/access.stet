@@ -186,3 +186,27 @@ pub fn score_list(db: State, by: Viewer) -> Frozen<ScoreList>? {
   stored = try db.score_lists.get(by.paper_id)
   stored.read(private_rows.read_as(by.paper_id)) else panic("a score list's owner is its paper")
 }
+
+// All that a judge may learn of the candidates. `sat` has the scores from low to high.
+pub data Scores { sat: List<Int>, absent: Int, entered: Moment }
+
+// Returns none until round one has closed, whether or not there are scores.
+pub fn scores(db: State, by: Viewer) -> Scores? {
+  claim (result is not none)
+    == (by.paper.stage is :second_round | :finished and db.score_lists.has(by.paper_id))
+  claim if result is some(found) {
+    found.sat == facts.scores(db, by.paper_id).sorted()
+      and found.absent == facts.absent(db, by.paper_id)
+      and found.entered == facts.entered(db, by.paper_id)
+  }
+
+  if not by.paper.stage.is_past_round_one() { return none }
+  stored = try db.score_lists.get(by.paper_id)
+  saved =
+    stored.read(private_rows.read_as(by.paper_id)) else panic("a score list's owner is its paper")
+  Scores {
+    sat: saved.candidates.filter_map(it => it.score).sorted(),
+    absent: saved.candidates.count(it => it.score is none),
+    entered: saved.entered,
+  }
+}

@@ -229,6 +229,24 @@ test "nobody but the chair can tell that there are scores while round one is ope
   })
 }
 
+test "a judge can't tell who the candidates are, or their order" with scenarios {
+  set_time_limit(15m)
+  two_worlds.run(play, worlds => {
+    board = in_round_two()
+    _ = worlds.secretly_either(
+      owner: board.chair,
+      outsiders: [board.ann],
+      () => board.chair.post_call(
+        Server.candidates.enter(board.id, Seen.of(none), "Ada, 5\nBen, absent\nCal, 9")
+      ),
+      () => board.chair.post_call(
+        Server.candidates.enter(board.id, Seen.of(none), "Dee, absent\nEli, 9\nFay, 5")
+      ),
+    )
+    board.chair.send(Server.rounds.close_second(board.id))
+  })
+}
+
 test "only a chair can tell what a member's email address is" with scenarios {
   set_time_limit(15m)
   two_worlds.run(play, worlds => {

@@ -77,3 +77,16 @@ pub spec fn candidates(db: State, paper_id: Str) -> [Candidate] {
   saved = inside(db.score_lists.row(paper_id)) else return []
   saved.candidates
 }
+
+// One for each candidate who sat.
+pub spec fn scores(db: State, paper_id: Str) -> [Int] {
+  candidates(db, paper_id).filter_map(it => it.score)
+}
+
+pub spec fn absent(db: State, paper_id: Str) -> Int {
+  candidates(db, paper_id).count(it => it.score is none)
+}
+
+pub spec fn entered(db: State, paper_id: Str) -> Moment? {
+  inside(db.score_lists.row(paper_id))?.entered
+}

@@ -27,6 +27,7 @@ claim never uses private_rows.read_as except [
   access.revision,
   access.own_revision,
   access.score_list,
+  access.scores,
 ]
 
 // Only these functions disable, enable or delete an account, and each claims who may call it.

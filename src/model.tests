@@ -1,8 +1,10 @@
 // Runs two generated papers through the server side by side, and compares their whole reports with
 // a plain model. The model shares no code with the server or with its claims.
-import calls { Edit }
+import calls { Edit, Seen }
 import server/scenarios { TestClient }
+import ./candidates
 import ./estimates { Answer }
+import ./impact { Impact, Passing }
 import ./main { play }
 import ./panel
 import ./papers
@@ -11,6 +13,7 @@ import ./questions
 import ./report { Finding, Opinion, Report }
 import ./rounds { close_round_one, open_round_one }
 import ./rows { Count, Details, Points, Wording }
+import ./scoring { Tenths }
 
 const judge_names: List<Text> = ["Ann", "Bo", "Cy", "Di", "Ed", "Flo"]
 
@@ -55,13 +58,18 @@ fn check_papers(plans: [Plan]) {
   ids = plans.map(plan => room.run_round_one(plan))
   for i, plan in plans { room.revise(ids[i], plan) }
 
+  // Only the first paper has scores.
+  room.enter_scores(ids[0], scores_for(plans[0]))
+
   // One paper finishes at a time, so each is also read while the other is at another stage.
   for finished in 0..=plans.size {
     if finished > 0 {
       room.chair.send(Server.rounds.close_second(ids[finished - 1]))
     }
 
-    for i, plan in plans { room.check(ids[i], plan, is_finished: i < finished) }
+    for i, plan in plans {
+      room.check(ids[i], plan, is_finished: i < finished, has_scores: i == 0)
+    }
   }
 }
 
@@ -100,13 +108,32 @@ fn Room.revise(self, id: Str, plan: [Item]) {
   }
 }
 
-fn Room.check(self, id: Str, plan: List<Item>, is_finished: Bool) {
+fn Room.enter_scores(self, id: Str, scores: [Int?]) {
+  var pasted = ""
+  for i, score in scores {
+    pasted.add("K{i}, {score.map(it => "{it}") else "absent"}\n")
+  }
+
+  @chair.send(Server.candidates.enter(id, Seen.of(none), pasted))
+}
+
+fn Room.check(self, id: Str, plan: List<Item>, is_finished: Bool, has_scores: Bool) {
   shown = if is_finished { copy plan } else { unrevised(plan) }
   for reader in [none, some(0), some(3)] {
     person = if reader is some(seat) { @judges[seat].0 } else { @chair }
     report = person.send(Server.report.get(id)) else panic("round one has closed")
     check_report(report, shown, @judges.map(it => it.1), reader)
     expect report.own_mark == if reader is some(seat) { own_mark(plan, seat) } else { none }
+    expect (report.impact is not none) == has_scores
+    if report.impact is some(figures) {
+      own_marks = if reader is none {
+        report.judges.filter_map(it => it.own_mark)
+      } else {
+        [report.own_mark].filter_map(it => it)
+      }
+
+      check_impact(figures, shown, scores_for(plan), own_marks)
+    }
 
     listings = person.send(Server.papers.list()).filter(it => it.paper.id == id)
     outcome = papers.Outcome { pass_mark: report.pass_mark, total_points: report.total_points }
@@ -163,7 +190,42 @@ fn check_finding(finding: Finding, item: Item, judge_ids: [Text], reader: Int?) 
   }
 }
 
+fn check_impact(figures: Impact, plan: [Item], scores: [Int?], own_marks: [Int]) {
+  (sat, worth) = (scores.filter_map(it => it), plan.sum(it => it.points))
+  mark = whole_points(thousandths(plan))
+  expect figures.sat == sat.size and figures.absent == scores.size - sat.size
+  expect figures.at_mark == passing(sat, mark)
+  expect figures.at_first_mark == passing(sat, whole_points(thousandths(unrevised(plan))))
+  expect figures.at_own_marks == own_marks.map(it => passing(sat, it))
+  nearby = [-3, -2, -1, 0, 1, 2, 3].map(step => mark + step).filter(it => 0 <= it <= worth)
+  expect figures.nearby == nearby.map(it => passing(sat, it))
+
+  passing_bars = figures.bars.filter(bar => bar.highest >= mark)
+  expect passing_bars.sum(bar => bar.count) == figures.at_mark.count
+  expect figures.bars.sum(bar => bar.count) == sat.size
+}
+
 // ## The model
+
+// Two are absent, and the rest score at the ends of the paper and all round both of its marks.
+fn scores_for(plan: [Item]) -> List<Int?> {
+  worth = plan.sum(it => it.points)
+  marks = [thousandths(plan), thousandths(unrevised(plan))].map(whole_points)
+  near = marks.flat_map(mark => [2, -1, 0, 4, -3, 0, 1].map(step => mark + step))
+  [none, some(worth), some(0), none] + near.filter(it => 0 <= it <= worth).map(it => some(it))
+}
+
+// The share counts up for as long as the next tenth is at least as near.
+fn passing(scores: [Int], mark: Int) -> Passing {
+  count = scores.size - scores.count(score => score < mark)
+  var tenths = 0
+  while ((tenths + 1) * scores.size - 1_000 * count).abs()
+      <= (tenths * scores.size - 1_000 * count).abs() {
+    tenths += 1
+  }
+
+  Passing { mark, count, share: Tenths.units(tenths) }
+}
 
 fn Given.answer(self) -> Answer {
   Answer { count: @count, reason: if @why is :blank { "" } else { "It's taught {@why.name}." } }

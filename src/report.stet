@@ -5,6 +5,7 @@ import server/backend { User }
 import ./access { Viewer }
 import ./estimates { Answer }
 import ./facts
+import ./impact { Impact, Marks }
 import ./questions { Question }
 import ./rows { Count, Estimate, Stage, Wording }
 import ./scoring { ExactPoints, Middle, Tenths, Weighted }
@@ -39,15 +40,18 @@ pub data Report {
   pass_mark: Int,
   first_pass_mark: Int,
 
-  // Only `get` fills this in, since the list of papers has no use for it.
-  own_mark: Int? = none,  // The reader's, which counts their revisions as soon as they're made.
+  // Only `get` fills these in, so that they don't slow the list of papers.
+  own_mark: Int? = none,   // The reader's, which counts their revisions as soon as they're made.
+  impact: Impact? = none,  // This is none if the paper has no scores.
 }
 
 export query get(user: User, db: State, paper_id: Text) -> Report? {
   claim if access.viewer(db, user, paper_id) returns viewer {
     succeeds
       and if result is some(report) {
-        report.is_true_for(db, viewer) and is_own_mark(report.own_mark, db, viewer, report.findings)
+        report.is_true_for(db, viewer)
+          and is_own_mark(report.own_mark, db, viewer, report.findings)
+          and is_impact(report.impact, db, paper_id, report.marks())
       } else {
         viewer.paper.stage is :draft | :first_round | :withdrawn
       }
@@ -60,7 +64,33 @@ export query get(user: User, db: State, paper_id: Text) -> Report? {
   viewer = access.viewer(db, user, paper_id)
   var report = try seen_by(db, viewer)
   report.own_mark = own_mark(db, viewer, report.findings)
+  report.impact = impact_of(db, viewer, report.marks())
   report
+}
+
+fn Report.marks(self) -> Marks {
+  claim result.pass_mark == @pass_mark and result.first_pass_mark == @first_pass_mark
+  claim result.worth == @total_points
+  claim if @own_mark is some(mark) { result.own_marks.has(mark) }
+  claim every judge in @judges {
+    if judge.own_mark is some(mark) { result.own_marks.has(mark) }
+  }
+
+  var own_marks = @judges.filter_map(it => it.own_mark)
+  if @own_mark is some(mark) { own_marks.push(mark) }
+  Marks {
+    pass_mark: @pass_mark,
+    first_pass_mark: @first_pass_mark,
+    own_marks,
+    worth: @total_points,
+  }
+}
+
+fn impact_of(db: State, viewer: Viewer, marks: Marks) -> Impact? {
+  require viewer.paper.stage.is_past_round_one()
+  claim is_impact(result, db, viewer.paper_id, marks)
+
+  impact.work_out(try access.scores(db, viewer), marks)
 }
 
 // Returns none until round one has closed.

@@ -104,6 +104,14 @@ pub spec fn is_own_mark(shown: Int?, db: State, viewer: Viewer, findings: [Findi
   has_all and mark == (hundredths + 99) / 100
 }
 
+// A paper has these figures just when it has scores, and they're those of the saved list.
+pub spec fn is_impact(shown: Impact?, db: State, paper_id: Str, marks: Marks) -> Bool {
+  figures = shown else return not db.score_lists.has(paper_id)
+  figures.is_true_for(facts.scores(db, paper_id), marks)
+    and figures.absent == facts.absent(db, paper_id)
+    and figures.entered == facts.entered(db, paper_id)
+}
+
 // Up to three questions whose estimates differ are named, in order, and none that's left out
 // outranks one of them.
 spec fn are_most_disputed(named: [Finding], findings: [Finding]) -> Bool {

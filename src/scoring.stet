@@ -57,6 +57,8 @@ pub fn pass_mark(questions: [Weighted]) -> Int {
   exact_total(questions).units.ceil_div(1_000)
 }
 
+pub fn passes(score: Int, mark: Int) -> Bool { score >= mark }
+
 // How far the estimates lie from their middle on average, to the nearest tenth. Unlike the range,
 // this tells a split panel from one stray estimate.
 pub fn disagreement(counts: [Count]) -> Tenths {
