@@ -1,3 +1,17 @@
+import test_tabs { BrowserTab, css }
+import server/scenarios { becomes_true, wait }
+import ./board { Board, eight_candidates, with_no_gap }
+import ./candidates { paste_scores }
+import ./estimates
+import ./main { play }
+import ./panel
+import ./papers
+import ./questions
+import ./rounds { close_round_one, open_round_one }
+import ./rows { Details, Wording }
+
+with scenarios
+
 expect passing([10] + List.filled(15, 9), 10) == Passing { mark: 10, count: 1, share: 6.3 }
 expect passing([0, 1, 2], 2).share == 33.3 and passing([0, 1, 2], 1).share == 66.7
 
@@ -18,4 +32,138 @@ test "a paper of 1,000 points has bars of 50 scores, which part at the mark" {
   expect chart.size == 21
   expect chart.filter(it => it.count > 0).map(it => "{it.lowest}-{it.highest}: {it.count}")
     == ["0-36: 1", "437-486: 1", "487-536: 2", "537-586: 1", "987-1000: 1"]
+}
+
+// ## Through the page
+
+// The provisional mark is 10. Bo's revision will raise it to 12.
+fn scored_in_round_two() -> Board {
+  board = with_no_gap()
+  board.enter(eight_candidates)
+  close_round_one(board.chair, board.id)
+  board
+}
+
+pub fn scored_and_finished() -> Board {
+  board = scored_in_round_two()
+  board.revise(board.bo, 1, 63)
+  board.chair.send(Server.rounds.close_second(board.id))
+  board
+}
+
+fn nearby_rows(tab: BrowserTab) -> List<Text> {
+  tab.texts(css(".nearby td")).chunks(3).map(cells => cells.join(" "))
+}
+
+fn time_shown(tab: BrowserTab) -> Text {
+  tab.texts(css(".impact hgroup p")).last()?.cut_text("Scores entered ").1 else panic("no time")
+}
+
+test "in round two, the chair and a judge see what the provisional mark would pass" with test_tabs {
+  play(() => {
+    board = scored_in_round_two()
+    board.revise(board.bo, 1, 63)
+    (desk, home) = (board.open(board.chair), board.open(board.ann))
+    home.click("Chart and nearby marks")
+    for tab in [desk, home] {
+      expect tab.is_visible("The provisional mark of 10 would pass 5, or 71.4%")
+      expect tab.screen().contains("7 sat, and 1 was absent. Scores entered Mar 1, 2027")
+      expect tab.is_visible("Near the provisional mark") and not tab.screen().contains("one's mark")
+      expect nearby_rows(tab) == [
+        "7 6 85.7%", "8 6 85.7%", "9 6 85.7%", "10 5 71.4%", "11 3 42.9%", "12 2 28.6%",
+        "13 1 14.3%",
+      ]
+    }
+  })
+}
+
+test "a finished paper shows what both marks pass, and a chart that parts at the pass mark"
+    with test_tabs {
+  play(() => {
+    board = scored_and_finished()
+    tab = board.open(if each(true, false) { board.chair } else { board.cy })
+    expect tab.texts(css(".sum")) == ["Total 11.300, rounded up to 12"]
+    expect tab.is_visible("The pass mark of 12 passes 2, or 28.6%")
+    expect tab.is_visible("Round one's mark of 10 would pass 5, or 71.4%.")
+    expect nearby_rows(tab) == [
+      "9 6 85.7%", "10 5 71.4%", "11 3 42.9%", "12 2 28.6%", "13 1 14.3%", "14 1 14.3%",
+      "15 1 14.3%",
+    ]
+
+    expect tab.count(css(".slot")) == 21 and tab.is_visible("Mark 12")
+    expect tab.attribute(css(".slot:has(.mark-line)"), "title") == "1 scored 12"
+    expect tab.count(css(".slot .bar")) == 6 and tab.count(css(".bar.passes")) == 2
+    expect (tab.attribute(css(`.slot[title="2 scored 10"] .bar`), "style") else "").contains("100")
+    expect (tab.attribute(css(`.slot[title="1 scored 20"] .passes`), "style") else "").contains(
+      "50"
+    )
+  })
+}
+
+test "a judge's open screen follows the scores as they're replaced and removed" with test_tabs {
+  play(() => {
+    board = scored_and_finished()
+    wait(1h)
+    (desk, home) = (board.open(board.chair), board.open(board.cy))
+    first_time = time_shown(home)
+    paste_scores(desk, eight_candidates.replace("Ada, 11", "Ada, 12"))
+    expect becomes_true(5s, () => home.is_visible("The pass mark of 12 passes 3, or 42.9%"))
+    expect first_time.contains(" 9:0") and time_shown(home).contains(" 10:0")
+    expect home.texts(css(".mark")) == ["12 of 20 points"]
+
+    desk.click("Remove scores")
+    desk.click("Remove them")
+    expect becomes_true(5s, () => home.count(css(".impact")) + desk.count(css(".impact")) == 0)
+    expect home.texts(css(".own-mark")) == ["Your own mark is 17."]
+  })
+}
+
+test "a printout has the counts, the nearby marks and the chart, even if they're folded away"
+    with test_tabs {
+  set_time_limit(5m)
+  is_finished = each(true, false)
+  play(() => {
+    board = if is_finished { scored_and_finished() } else { scored_in_round_two() }
+    tab = board.open(board.ann)
+    expect tab.is_visible("The scores") == is_finished
+    tab.set_printing(true)
+    expect tab.screen().contains("5, or 71.4%") and tab.screen().contains("7 sat, and 1 was absent")
+    expect nearby_rows(tab).size == 7 and tab.is_visible(css(".plot"))
+    expect not tab.screen().contains("Your own mark")
+  })
+}
+
+// One question is worth 1,000 points, and the provisional mark is this many hundredths of that.
+fn on_a_long_paper(estimate: Int) -> Board {
+  var board = with_no_gap()
+  board.id = board.chair.send(Server.papers.create(Details { title: "Biology", profile: "" }))
+  board.chair.send(Server.questions.add(board.id, [Wording { text: "Essay", points: 1_000 }]))
+  board.chair.send(Server.panel.add(board.id, board.judge_ids[0]))
+  open_round_one(board.chair, board.id)
+  board.question_ids = board.chair.send(Server.questions.list(board.id)).map(it => it.id)
+  board.estimate(board.ann, [estimate])
+  close_round_one(board.chair, board.id)
+  board.enter(List.filled_by(300, i => "K{i}, {i * 37 % 501 + i * i % 499}").join("\n"))
+  board
+}
+
+test "on a phone, a judge's first question stays near, and a chart of 1,000 points is readable"
+    with test_tabs {
+  set_time_limit(5m)
+  estimate = each(0, 1, 48, 99, 100)
+  play(() => {
+    board = on_a_long_paper(estimate)
+    tab = board.open(board.ann)
+    tab.resize(360, 740)
+    expect tab.bounding_box(css(".impact")).height < 190.0
+    tab.click("Chart and nearby marks")
+    expect not tab.overflows_horizontally(css("html"))
+    expect tab.bounding_boxes(css(".slot")).all(box => box.width >= 10.0)
+    card = tab.bounding_box(css(".impact"))
+    labels = tab.bounding_boxes(css(".tick, .scale, .mark-line b"))
+    for i, label in labels {
+      expect card.x <= label.x and label.x + label.width <= card.x + card.width
+      expect labels[..i].all(other => not other.overlaps(label))
+    }
+  })
 }

@@ -5,6 +5,7 @@ import ../../src/report { Finding, Report }
 import ./finding_card { Figures }
 import ./finding_dialog { FindingDialog }
 import ./findings_table { FindingsTable }
+import ./impact_view { ImpactView }
 import ./judges_table { JudgesTable }
 import ./naming { Judge }
 import ./own_mark { OwnMark }
@@ -16,6 +17,9 @@ pub view ResultsView(paper: Summary, results: Report, judges: List<Judge>) {
   var opened_id: Text? = none
 
   <PassMark results={results} is_final={paper.stage is :finished}/>
+  if results.impact is some(impact) {
+    <ImpactView impact={impact} is_final={paper.stage is :finished}/>
+  }
   <Profile text={paper.details.profile}/>
   <section>
     <header>

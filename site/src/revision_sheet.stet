@@ -3,6 +3,7 @@ import widgets/tabs
 import ../../src/estimates { Entry }
 import ../../src/report { Finding, Report }
 import ./finding_card { FindingCard }
+import ./impact_view { ImpactView }
 import ./own_mark { OwnMark }
 import ./parts { Banner, Profile }
 import ../../src/papers { Summary }
@@ -22,6 +23,7 @@ pub view RevisionSheet(paper: Summary, results: Report, entries: List<Entry>) {
     title="Round one puts the pass mark at {results.pass_mark} of {results.total_points}"
     detail="Compare your estimates with the panel's. You may revise each one once, and any that you leave will stand. A question's disagreement is how far its estimates lie from the middle, on average."
   />
+  if results.impact is some(impact) { <ImpactView impact={impact} is_final={false} can_fold/> }
   <Profile text={paper.details.profile}/>
   <div class="row apart">
     <tabs.Tabs

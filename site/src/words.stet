@@ -1,5 +1,12 @@
 // Phrases that several screens use.
+import locale
+import ../../src/impact { Passing }
 
 pub fn points(count: Int) -> Text { count.with_noun("point", "points") }
 
 pub fn candidates(count: Int) -> Text { count.with_noun("candidate", "candidates") }
+
+pub fn share(passed: Passing) -> Text { "{locale.number(passed.share, decimals: 1)}%" }
+
+// As in "5, or 71.4%".
+pub fn passing(passed: Passing) -> Text { "{locale.number(passed.count)}, or {share(passed)}" }
