@@ -25,7 +25,6 @@
 .cards > li { display: grid; grid-template-columns: minmax(0, 1fr); gap: .6rem 2rem; align-items: start; margin: 0 }
 
 .bottom-bar { position: sticky; bottom: 4.5rem; display: flex; flex-wrap: wrap; gap: .5rem .75rem; align-items: center; padding: .7rem 1.25rem; border: 1px solid var(--border); border-radius: var(--radius); background: var(--card); box-shadow: 0 4px 20px #0002 }
-.bottom-bar .own-mark { flex-basis: 100%; max-width: none }
 
 @media (width > 60rem) {
   .cards > li { grid-template-columns: minmax(0, 1fr) 26rem }
@@ -35,6 +34,7 @@
 
 @media (max-width: 60rem) {
   .sidebar-first > :last-child { order: -1 }
+  .bottom-bar .own-mark { order: -1; flex-basis: 100%; max-width: none; font-size: .85rem }
 }
 
 @media screen {

@@ -158,7 +158,7 @@ test "of two lists that race each other, only one is saved, and neither outlives
 pub fn paste_scores(tab: BrowserTab, pasted: Str) {
   is_replacing = tab.is_visible("Replace scores")
   tab.click(if is_replacing { "Replace scores" } else { "Paste scores" })
-  tab.type("One candidate on each line", pasted)
+  tab.paste("One candidate on each line", pasted)
   tab.click("Save the scores")
   if is_replacing { tab.click("Replace them") }
 }

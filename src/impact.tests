@@ -77,6 +77,90 @@ test "in round two, the chair and a judge see what the provisional mark would pa
   })
 }
 
+// Each judge's name, own mark, count and share.
+fn judge_rows(tab: BrowserTab) -> List<Text> {
+  rows = tab.texts(css(".judges td")).chunks(tab.count(css(".judges td")) / 3)
+  rows.map(cells => "{cells[0]} {cells[cells.size - 3..].join(" ")}".trim())
+}
+
+test "a judge's own count follows their revision, and the chair's table waits for the close"
+    with test_tabs {
+  play(() => {
+    board = with_no_gap()
+    close_round_one(board.chair, board.id)
+    (desk, anns, bos) = (board.open(board.chair), board.open(board.ann), board.open(board.bo))
+    expect not desk.screen().contains("Would pass")
+    paste_scores(desk, eight_candidates)
+    expect becomes_true(5s, () => {
+      anns.is_visible("Your own mark is 4, which would pass 6, or 85.7%.")
+        and bos.is_visible("Your own mark is 10, which would pass 5, or 71.4%.")
+    })
+
+    wait(1s)
+    bos.click("Revise question 1")
+    bos.type("Your revised estimate", "63")
+    bos.click("Make it final")
+    expect bos.is_visible("Your own mark is 12, which would pass 2, or 28.6%.")
+    wait(5s)
+    expect [desk, anns, bos].all(
+      it => it.is_visible("The provisional mark of 10 would pass 5, or 71.4%")
+    )
+    expect judge_rows(desk) == ["Ann 4 6 85.7%", "Bo 10 5 71.4%", "Cy 17 1 14.3%"]
+
+    desk.click("Close round two")
+    desk.click("Set the pass mark")
+    expect judge_rows(desk) == ["Ann 4 6 85.7%", "Bo 12 2 28.6%", "Cy 17 1 14.3%"]
+  })
+}
+
+// Ann and Bo have changed their estimates to 0, and Cy has cleared his second.
+pub fn scored_with_a_mark_of_0() -> Board {
+  board = with_no_gap()
+  for judge in [board.ann, board.bo] { board.estimate(judge, [0, 0]) }
+  board.cy.send(Server.estimates.set(board.question_ids[1], board.id, none))
+  close_round_one(board.chair, board.id)
+  board.chair.send(Server.rounds.close_second(board.id))
+  board.enter(eight_candidates)
+  board
+}
+
+test "a mark of 0 passes all who sat, and a judge with a gap has no count" with test_tabs {
+  play(() => {
+    board = scored_with_a_mark_of_0()
+    (desk, home) = (board.open(board.chair), board.open(board.cy))
+    expect home.is_visible("The pass mark of 0 passes 7, or 100.0%")
+    expect nearby_rows(home) == ["0 7 100.0%", "1 6 85.7%", "2 6 85.7%", "3 6 85.7%"]
+    expect home.count(css(".own-mark")) == 0
+    expect judge_rows(desk) == ["Ann 0 7 100.0%", "Bo 0 7 100.0%", "Cy"]
+  })
+}
+
+test "a share that ends in a half is rounded up" with test_tabs {
+  play(() => {
+    board = with_no_gap()
+    close_round_one(board.chair, board.id)
+    tab = board.open(board.chair)
+    paste_scores(tab, List.filled_by(16, i => "K{i}, {if i == 0 { 10 } else { 9 }}").join("\n"))
+    expect tab.is_visible("The provisional mark of 10 would pass 1, or 6.3%")
+  })
+}
+
+test "a spreadsheet of 10,000 candidates is counted, and one more is refused" with test_tabs {
+  set_time_limit(5m)
+  play(() => {
+    board = with_no_gap()
+    close_round_one(board.chair, board.id)
+    tab = board.open(board.chair)
+    pasted = List.filled_by(10_000, i => "K{i + 1}\t{(i + 1) % 21}\n").join("")
+    paste_scores(tab, pasted)
+    expect tab.is_visible("The provisional mark of 10 would pass 5,236, or 52.4%")
+    paste_scores(tab, "{pasted}K10001\t5")
+    expect tab.is_visible("Row 10001 is one too many, since a list has at most 10,000 candidates.")
+    tab.click("Cancel")
+    expect tab.is_visible("10,000 candidates saved")
+  })
+}
+
 test "a finished paper shows what both marks pass, and a chart that parts at the pass mark"
     with test_tabs {
   play(() => {

@@ -59,7 +59,7 @@ view NearbyMarks(impact: Impact, mark_name: Str) {
   live rows = impact.nearby.map(it => Row {
     mark: it.mark,
     count: locale.number(it.count),
-    share: words.share(it),
+    share: words.share(it.share),
   })
 
   live table = data_table.table(@rows, row => "{row.mark}", @columns)

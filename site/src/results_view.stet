@@ -47,7 +47,7 @@ pub view ResultsView(paper: Summary, results: Report, judges: List<Judge>) {
     </p>
   </section>
   if paper.is_chair {
-    <JudgesTable records={results.judges} judges={judges} is_final={paper.stage is :finished}/>
+    <JudgesTable results={results} judges={judges} is_final={paper.stage is :finished}/>
   }
   if results.findings.first_where(it => it.id == @opened_id) is some(finding) {
     <FindingDialog finding={finding} judges={judges} on.close={@opened_id = none}/>

@@ -51,8 +51,8 @@ pub view RevisionSheet(paper: Summary, results: Report, entries: List<Entry>) {
     </ul>
   </tabs.Panel>
   <div class="bottom-bar">
-    <OwnMark results={results}/>
     <b>"{entries.count(it => it.revised is not none)} revised"</b>
+    <OwnMark results={results}/>
     if paper.is_my_turn {
       <button class="primary end" on.click={await Server.estimates.set_done(paper.id, true)}>
         "Tell the chair I'm done"

@@ -116,7 +116,7 @@ view ListDialog(paper_id: Text, on.close) {
   }))
 
   live columns = [
-    column("place", "No.", width: 72, searchable: false),
+    column("place", "Order", width: 84, searchable: false),
     column("name", "Candidate", cell_class: "wrap"),
     column("score", "Score", width: 88, searchable: false),
   ]
