@@ -217,6 +217,34 @@ test "a printout has the counts, the nearby marks and the chart, even if they're
   })
 }
 
+test "the report's download ends with the counts and shares, and names no candidate"
+    with test_tabs {
+  play(() => {
+    board = scored_and_finished()
+    tab = board.open(if each(true, false) { board.chair } else { board.cy })
+    tab.click("Download")
+    expect tab.downloads()[0].text().replace("\u{202f}", " ").lines()[3..] == [
+      ",Total,,,,20,,11.300",
+      ",Pass mark,,,,,,12",
+      ",,,,,,,",
+      ",Sat,7,,,,,",
+      ",Absent,1,,,,,",
+      `,Scores entered,"Mar 1, 2027, 9:00 AM",,,,,`,
+      ",,,,,,,",
+      ",,Mark,Would pass,Share,,,",
+      ",The pass mark,12,2,28.6%,,,",
+      ",Round one's mark,10,5,71.4%,,,",
+      ",A nearby mark,9,6,85.7%,,,",
+      ",A nearby mark,10,5,71.4%,,,",
+      ",A nearby mark,11,3,42.9%,,,",
+      ",A nearby mark,12,2,28.6%,,,",
+      ",A nearby mark,13,1,14.3%,,,",
+      ",A nearby mark,14,1,14.3%,,,",
+      ",A nearby mark,15,1,14.3%,,,",
+    ]
+  })
+}
+
 // One question is worth 1,000 points, and the provisional mark is this many hundredths of that.
 fn on_a_long_paper(estimate: Int) -> Board {
   var board = with_no_gap()

@@ -2,6 +2,8 @@
 import browser
 import csv
 import icons { Icon }
+import locale
+import ../../src/impact { Impact, Passing }
 import ../../src/report { Report }
 
 pub view ExportButtons(title: Str, results: Report) {
@@ -33,5 +35,25 @@ fn to_csv(results: Report) -> Text {
 
   sheet.write_row(["", "Total", "", "", "", "{results.total_points}", "", "{results.exact_total}"])
   sheet.write_row(["", "Pass mark", "", "", "", "", "", "{results.pass_mark}"])
+  if results.impact is some(impact) { write_impact(edit sheet, impact) }
   "\u{feff}{sheet.take_text()}"  // Without that first mark, Excel misreads accented letters.
 }
+
+fn write_impact(edit sheet: csv.Writer, impact: Impact) {
+  sheet.write_row(padded([]))
+  sheet.write_row(padded(["Sat", "{impact.sat}"]))
+  sheet.write_row(padded(["Absent", "{impact.absent}"]))
+  sheet.write_row(padded(["Scores entered", locale.date_time(impact.entered)]))
+  sheet.write_row(padded([]))
+  sheet.write_row(padded(["", "Mark", "Would pass", "Share"]))
+  sheet.write_row(passing_row("The pass mark", impact.at_mark))
+  sheet.write_row(passing_row("Round one's mark", impact.at_first_mark))
+  for near in impact.nearby { sheet.write_row(passing_row("A nearby mark", near)) }
+}
+
+fn passing_row(label: Str, passed: Passing) -> List<Text> {
+  padded([label, "{passed.mark}", "{passed.count}", "{passed.share}%"])
+}
+
+// Starts a row under the questions' wording, and makes it as wide as theirs.
+fn padded(cells: [Text]) -> List<Text> { List.filled_by(8, i => cells.get(i - 1) else "") }
