@@ -12,6 +12,7 @@ import ./main { play }
 import ./people { invited }
 import ./questions { new_draft }
 import ./panel
+import ./pass_list
 import ./report
 import ./papers
 
@@ -33,7 +34,8 @@ test "each route for accounts keeps users apart" with scenarios {
     :shared("/_calls/account/join"),
     :shared("/_calls/reset/*"),
     :untested("/_calls/papers/* /_calls/questions/* /_calls/panel/*"),
-    :untested("/_calls/rounds/* /_calls/estimates/* /_calls/report/* /_calls/candidates/*"),
+    :untested("/_calls/rounds/* /_calls/estimates/* /_calls/report/*"),
+    :untested("/_calls/candidates/* /_calls/pass_list/*"),
   ])
 }
 
@@ -291,7 +293,7 @@ fn set_up_panel(name: Str) -> Customer {
     leavers: [(leaver, chair.new_call(Server.panel.remove(open_id, leaver_id)))],
     refused: [
       (copy judge, "/_calls/rounds/* /_calls/questions/* except /_calls/questions/list"),
-      (copy judge, "/_calls/candidates/* except /_calls/candidates/receipt"),
+      (copy judge, "/_calls/pass_list/* /_calls/candidates/* except /_calls/candidates/receipt"),
     ],
     people: [chair, judge],
   }
@@ -327,6 +329,10 @@ fn paper_at(
   chair.send(Server.rounds.close_first(id, Map.of([leaver_id], it => (Text(it), listed.size))))
   expect chair.send(Server.report.get(id)) is not none
   judge.send(Server.estimates.revise(listed[0].id, id, 50, "{title} is easier."))
-  if stage is :finished { chair.send(Server.rounds.close_second(id)) }
+  if stage is :finished {
+    chair.send(Server.rounds.close_second(id))
+    expect chair.send(Server.pass_list.get(id)).lines.size == 1
+  }
+
   id
 }

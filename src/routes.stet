@@ -5,6 +5,7 @@ import ./account
 import ./account_mail
 import ./candidates
 import ./papers
+import ./pass_list
 import ./people
 import ./report
 import ./estimates
@@ -32,6 +33,7 @@ pub fn add(edit router: backend.Router) {
   estimates.add_routes(edit router)
   report.add_routes(edit router)
   candidates.add_routes(edit router)
+  pass_list.add_routes(edit router)
   reset.add_routes(edit router)
   backend.add_sign_out(edit router, database)
   router.background(() => account_mail.send_codes(database))

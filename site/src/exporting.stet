@@ -4,6 +4,7 @@ import csv
 import icons { Icon }
 import locale
 import ../../src/impact { Impact, Passing }
+import ../../src/pass_list { PassList, Verdict }
 import ../../src/report { Report }
 
 pub view ExportButtons(title: Str, results: Report) {
@@ -36,8 +37,11 @@ fn to_csv(results: Report) -> Text {
   sheet.write_row(["", "Total", "", "", "", "{results.total_points}", "", "{results.exact_total}"])
   sheet.write_row(["", "Pass mark", "", "", "", "", "", "{results.pass_mark}"])
   if results.impact is some(impact) { write_impact(edit sheet, impact) }
-  "\u{feff}{sheet.take_text()}"  // Without that first mark, Excel misreads accented letters.
+  file_text(sheet)
 }
+
+// Without that first mark, Excel misreads accented letters.
+fn file_text(take sheet: csv.Writer) -> Text { "\u{feff}{sheet.take_text()}" }
 
 fn write_impact(edit sheet: csv.Writer, impact: Impact) {
   sheet.write_row(padded([]))
@@ -57,3 +61,37 @@ fn passing_row(label: Str, passed: Passing) -> List<Text> {
 
 // Starts a row under the questions' wording, and makes it as wide as theirs.
 fn padded(cells: [Text]) -> List<Text> { List.filled_by(8, i => cells.get(i - 1) else "") }
+
+// ## The pass list
+
+pub view PassListButton(paper_id: Text) {
+  <button
+    class="small"
+    on.click={
+      listed = await Server.pass_list.get(paper_id)
+      Files.download(File([pass_list_csv(listed)], "{listed.title} pass list.csv"))
+    }
+  >
+    <Icon name={icons.download}/>"Pass list"
+  </button>
+}
+
+table result_of(verdict: Verdict) -> Str {
+  :passed => "Pass"
+  :failed => "Fail"
+  :absent => "Absent"
+}
+
+fn pass_list_csv(listed: PassList) -> Text {
+  var sheet = csv.Writer.for_people(',', [:words, :words])
+  sheet.write_row(["Paper", listed.title, ""])
+  sheet.write_row(["Pass mark", "{listed.pass_mark}", ""])
+  sheet.write_row(["", "", ""])
+  sheet.write_row(["Candidate", "Score", "Result"])
+  for line in listed.lines {
+    score = line.candidate.score.map(it => "{it}") else ""
+    sheet.write_row([line.candidate.name, score, result_of(line.verdict)])
+  }
+
+  file_text(sheet)
+}

@@ -40,7 +40,7 @@ view PaperScreen(id: Text) at "/papers/{id}" in Shell {
   </header>
   if @paper.stage != :withdrawn { <Steps current={@paper.stage}/> }
   if @paper.is_chair and @paper.stage is not :draft | :withdrawn {
-    <ScoresBar paper_id={id} receipt={@receipt}/>
+    <ScoresBar paper_id={id} receipt={@receipt} is_final={@paper.stage is :finished}/>
   }
   match @paper.stage {
     :draft => <DraftView paper={@paper} listed={@listed} judges={@judges}/>

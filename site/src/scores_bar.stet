@@ -6,9 +6,10 @@ import locale
 import extra/data_table { column }
 import widgets/dialog
 import ../../src/candidates { Receipt }
+import ./exporting { PassListButton }
 import ./words
 
-pub view ScoresBar(paper_id: Text, receipt: Receipt?) {
+pub view ScoresBar(paper_id: Text, receipt: Receipt?, is_final: Bool) {
   live decision = calls.deciding_on(receipt)
   var is_pasting = false
   var is_looking = false
@@ -50,6 +51,7 @@ pub view ScoresBar(paper_id: Text, receipt: Receipt?) {
           <b>"{words.candidates(saved.count)} saved"</b>
           <span class="muted">" · {locale.date_time(saved.entered)}"</span>
         </p>
+        if is_final { <PassListButton paper_id={paper_id}/> }
         <button class="small" on.click={@is_looking = true}>"See the list"</button>
         <button class="small ghost" on.click={@is_pasting = true}>"Replace scores"</button>
         <button class="small ghost" on.click={remove()}>"Remove scores"</button>

@@ -1,0 +1,84 @@
+import csv
+import test_tabs { BrowserTab }
+import server/scenarios { anonymous, becomes_true }
+import ./account { signed_in }
+import ./board { eight_candidates, with_no_gap }
+import ./impact { scored_and_finished, scored_with_a_mark_of_0 }
+import ./main { play }
+import ./people { invited }
+import ./rounds { close_round_one }
+
+with scenarios
+
+fn downloaded(tab: BrowserTab) -> List<Text> {
+  tab.click("Pass list")
+  text = (tab.downloads().last() else panic("nothing was downloaded")).text()
+  csv.rows(text, ',').map(cells => cells.join("|"))
+}
+
+test "the chair downloads each candidate's result, in the order pasted" with test_tabs {
+  play(() => {
+    board = scored_and_finished()
+    tab = board.open(board.chair)
+    expect downloaded(tab) == [
+      "Paper|Biology|",
+      "Pass mark|12|",
+      "||",
+      "Candidate|Score|Result",
+      "'007|9|Fail",  // Without that mark, a spreadsheet would show two candidates as 7.
+      "7|10|Fail",
+      "Okafor, Ada|11|Fail",
+      "K4|12|Pass",
+      "K5||Absent",
+      "K6|0|Fail",
+      "K7|20|Pass",
+      "K8|10|Fail",
+    ]
+    expect tab.downloads()[0].name == "Biology pass list.csv"
+
+    board.enter("=1+1, 12")
+    expect downloaded(tab)[4..] == ["'=1+1|12|Pass"]
+  })
+}
+
+test "with a mark of 0, a score of 0 passes and an absence doesn't" with test_tabs {
+  play(() => {
+    board = scored_with_a_mark_of_0()
+    expect downloaded(board.open(board.chair))[8..10] == ["K5||Absent", "K6|0|Pass"]
+  })
+}
+
+test "there's no pass list before a paper has finished, or without scores" with test_tabs {
+  play(() => {
+    board = with_no_gap()
+    board.enter(eight_candidates)
+    for is_closed in [false, true] {
+      if is_closed { close_round_one(board.chair, board.id) }
+      expect board.chair.send(Server.pass_list.get(board.id)) fails e and e.kind is :invalid
+      expect not board.open(board.chair).is_visible("Pass list")
+    }
+
+    board.chair.send(Server.rounds.close_second(board.id))
+    tab = board.open(board.chair)
+    expect tab.is_visible("Pass list")
+    tab.click("Remove scores")
+    tab.click("Remove them")
+    expect board.chair.send(Server.pass_list.get(board.id)) fails e and e.kind is :invalid
+    expect not tab.is_visible("Pass list")
+  })
+}
+
+test "nobody else gets the pass list, or is sent a candidate's name" with test_tabs {
+  play(() => {
+    board = scored_and_finished()
+    outsiders = [anonymous(), board.cy, invited("Other", :chair).0, signed_in("admin")]
+    expect outsiders.map(it => Int(it.post_call(Server.pass_list.get(board.id)).status()))
+      == [401, 403, 404, 404]
+
+    tab = board.open(board.cy)
+    board.enter(eight_candidates.replace("Ada, 11", "Ada, 12"))
+    expect becomes_true(5s, () => tab.is_visible("The pass mark of 12 passes 3, or 42.9%"))
+    expect not tab.is_visible("Pass list") and not tab.is_visible("See the list")
+    expect not tab.received_text().contains("Okafor") and not tab.received_text().contains("K4")
+  })
+}
