@@ -48,6 +48,8 @@ export mutation enter(
   seen: Seen<Receipt?>,
   pasted: Text,
 ) {
+  claim is_only_scores_change(old db, db, paper_id)
+
   chair = access.chair(db, user, paper_id, scored_stages)
   seen.check_unchanged(receipt_for(db, chair))
   worth = access.questions(db, chair).sum(((_, question)) => question.wording.points)
@@ -56,8 +58,17 @@ export mutation enter(
 }
 
 export mutation remove(user: User, edit db: State, paper_id: Text, seen: Seen<Receipt?>) {
+  claim is_only_scores_change(old db, db, paper_id)
+  claim if succeeds { not db.score_lists.has(paper_id) }
+
   seen.check_unchanged(receipt_for(db, access.chair(db, user, paper_id, scored_stages)))
   db.score_lists.remove(paper_id)
+}
+
+// A pass mark follows from the other tables alone, so no such change can move one.
+spec fn is_only_scores_change(before: State, after: State, paper_id: Str) -> Bool {
+  identical(after, State { ..before, score_lists: after.score_lists })
+    and after.score_lists.differs_only_at(before.score_lists, paper_id)
 }
 
 // ## Reading what was pasted

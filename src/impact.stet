@@ -104,3 +104,9 @@ spec fn is_chart(shown: [Bar], scores: [Int], mark: Int, worth: Int) -> Bool {
         and bar.count == scores.count(score => bar.lowest <= score <= bar.highest)
     }
 }
+
+// What's true of the scores in one order is true of them in any other.
+pub proof fn order_is_ignored(figures: Impact, one: [Int], other: [Int], marks: Marks) {
+  require is_permutation(one, other) and figures.is_true_for(one, marks)
+  claim figures.is_true_for(other, marks)
+}

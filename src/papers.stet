@@ -56,6 +56,10 @@ export query list(user: User, db: State) -> List<Listing> {
     every listing in result { is_outcome(listing.outcome, db, listing.paper.id) }
   }
 
+  // So it's no slower however many candidates there are.
+  claim never uses access.score_list
+  claim never uses access.scores
+
   access.paper_ids(db, user).map(id => {
     viewer = access.viewer(db, user, id)
     Listing { paper: summarize(db, viewer), outcome: outcome(db, viewer) }

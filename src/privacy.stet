@@ -1,19 +1,30 @@
-// Proves that a hidden estimate makes no difference to the queries about its paper, or to their
-// refusals. Nothing calls this code. List each new query about a paper in `Query`.
+// Proves that a hidden estimate or score makes no difference to the queries about its paper, or to
+// their refusals. Nothing calls this code. List each new query about a paper in `Query`.
 import calls { CallError }
 import error
 import server/backend { User }
 import server/members { Members }
 import server/private_rows { Private }
+import ./candidates
 import ./estimates
 import ./panel
 import ./papers
+import ./pass_list
 import ./questions
 import ./report
-import ./rows { Estimate }
+import ./rows { Candidate, Estimate, ScoreList }
 import ./state { EstimateKey, SeatKey, State }
 
-pub type Query = summary | listed | judges | addresses(Members) | entries | results
+pub type Query =
+  | summary
+  | listed
+  | judges
+  | addresses(Members)
+  | entries
+  | results
+  | receipt
+  | candidates
+  | pass_list
 
 type Reply =
   | summary(papers.Summary)
@@ -22,6 +33,9 @@ type Reply =
   | addresses(Map<Text, Text>)
   | entries(List<estimates.Entry>)
   | results(report.Report?)
+  | receipt(candidates.Receipt?)
+  | candidates(List<Candidate>)
+  | pass_list(pass_list.PassList)
   | refused(CallError)
   | failed(error.Error)
 
@@ -33,6 +47,9 @@ fn ask(user: User, db: State, paper_id: Text, query: Query) -> Reply {
     :addresses(accounts) => :addresses(panel.addresses_in(user, db, accounts, paper_id))
     :entries => :entries(estimates.mine(user, db, paper_id))
     :results => :results(report.get(user, db, paper_id))
+    :receipt => :receipt(candidates.receipt(user, db, paper_id))
+    :candidates => :candidates(candidates.list(user, db, paper_id))
+    :pass_list => :pass_list(pass_list.get(user, db, paper_id))
   }
 }
 
@@ -87,6 +104,27 @@ pub fn revision_stays_hidden(
 
   before = reply_to(user, db, paper_id, query)
   db.revisions.put(key, Private(judge_id, revised))
+  after = reply_to(user, db, paper_id, query)
+  proof_only(identical(before, after))
+}
+
+// This covers whether there are scores at all, for anyone but the chair. Once round one has closed
+// the report has their figures, and `report.get` claims that those follow from counts alone.
+pub fn scores_stay_hidden(
+  edit db: State,
+  user: User,
+  query: Query,
+  paper_id: Text,
+  saved: Frozen<ScoreList>,
+) -> ProofOnly<Bool> fails nothing {
+  claim result
+
+  has_closed = db.papers.get(paper_id)?.stage is some(:second_round | :finished)
+  if db.papers.get(paper_id)?.chair_id == user.id { return proof_only(true) }
+  if query is :results and has_closed { return proof_only(true) }
+
+  before = reply_to(user, db, paper_id, query)
+  db.score_lists.put(paper_id, Private(paper_id, saved))
   after = reply_to(user, db, paper_id, query)
   proof_only(identical(before, after))
 }

@@ -76,6 +76,10 @@ fn Report.marks(self) -> Marks {
     if judge.own_mark is some(mark) { result.own_marks.has(mark) }
   }
 
+  claim every mark in result.own_marks {
+    @own_mark == mark or @judges.any(it => it.own_mark == mark)
+  }
+
   var own_marks = @judges.filter_map(it => it.own_mark)
   if @own_mark is some(mark) { own_marks.push(mark) }
   Marks {
@@ -90,7 +94,10 @@ fn impact_of(db: State, viewer: Viewer, marks: Marks) -> Impact? {
   require viewer.paper.stage.is_past_round_one()
   claim is_impact(result, db, viewer.paper_id, marks)
 
-  impact.work_out(try access.scores(db, viewer), marks)
+  scores = try access.scores(db, viewer)
+  figures = impact.work_out(scores, marks)
+  proof impact.order_is_ignored(figures, scores.sat, facts.scores(db, viewer.paper_id), marks)
+  figures
 }
 
 // Returns none until round one has closed.
@@ -220,7 +227,14 @@ fn own_mark(db: State, viewer: Viewer, findings: [Finding]) -> Int? {
   claim is_own_mark(result, db, viewer, findings)
 
   var alone = List<Weighted>()
-  for finding in findings {
+  for done, finding in findings {
+    invariant every it in findings[..done] {
+      db.estimates.has((viewer.paper_id, it.id, viewer.user_id))
+    }
+
+    invariant alone.sum(it => it.points * it.middle.units)
+      == 10 * revised_total(db, viewer, findings[..done])
+
     first = try access.first_estimate(db, viewer, finding.id, viewer.user_id)
     count = scoring.standing(first.count, access.own_revision(db, viewer, finding.id)?.count)
     alone.push(Weighted { points: finding.wording.points, middle: scoring.middle([count]) })

@@ -93,15 +93,18 @@ spec fn own_total(db: State, viewer: Viewer, judge_id: Str, listed: [Question]) 
   )
 }
 
-// The reader's own revisions count as they will once the paper is finished.
 pub spec fn is_own_mark(shown: Int?, db: State, viewer: Viewer, findings: [Finding]) -> Bool {
-  (paper_id, judge_id) = (viewer.paper_id, viewer.user_id)
-  has_all = every it in findings { db.estimates.has((paper_id, it.id, judge_id)) }
+  has_all = every it in findings { db.estimates.has((viewer.paper_id, it.id, viewer.user_id)) }
   mark = shown else return not has_all
-  hundredths = findings.sum(
-    it => it.wording.points * facts.standing(db, (paper_id, it.id, judge_id), :finished)
+  has_all and mark == (revised_total(db, viewer, findings) + 99) / 100
+}
+
+// In hundredths of a point. The reader's revisions count as they will once the paper is finished.
+spec fn revised_total(db: State, viewer: Viewer, findings: [Finding]) -> Int {
+  findings.sum(
+    it => it.wording.points
+      * facts.standing(db, (viewer.paper_id, it.id, viewer.user_id), :finished)
   )
-  has_all and mark == (hundredths + 99) / 100
 }
 
 // A paper has these figures just when it has scores, and they're those of the saved list.
