@@ -63,6 +63,7 @@ test "someone who isn't on a paper can read none of it, even once it's finished"
         outsider.post_call(Server.panel.addresses(board.id)),
         outsider.post_call(Server.estimates.mine(board.id)),
         outsider.post_call(Server.report.get(board.id)),
+        outsider.post_call(Server.candidates.receipt(board.id)),
       ]
 
       expect replies.all(reply => reply.status() == 404)

@@ -53,8 +53,10 @@ pub view ScoresBar(paper_id: Text, receipt: Receipt?, is_final: Bool) {
         </p>
         if is_final { <PassListButton paper_id={paper_id}/> }
         <button class="small" on.click={@is_looking = true}>"See the list"</button>
-        <button class="small ghost" on.click={@is_pasting = true}>"Replace scores"</button>
-        <button class="small ghost" on.click={remove()}>"Remove scores"</button>
+        <div class="row">
+          <button class="small" on.click={@is_pasting = true}>"Replace scores"</button>
+          <button class="small" on.click={remove()}>"Remove scores"</button>
+        </div>
       } else {
         <p class="muted">"Enter the candidates' scores to see how many would pass."</p>
         <button class="small" on.click={@is_pasting = true}>
