@@ -65,3 +65,4 @@ There are none.
 - Where a judge revises, the counts show at once, and the nearby marks and the chart are behind a button. A printout has them all.
 - A judge has an own mark only if they estimated every question. The one that they see follows their revisions at once, and the chair's table goes by first estimates until round two closes. Own marks aren't printed or downloaded.
 - The pass list is a CSV file, in the order pasted. A name that a spreadsheet would change or run, such as 007, has a ' before it.
+- A printout leaves out the page's notices, since one may quote a list that wasn't saved.

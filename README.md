@@ -7,6 +7,8 @@ A web app with which an examination board sets a paper's pass mark from its judg
 3. **Round two.** The judges see the spread and each other's reasons, without names, and may revise each estimate once.
 4. **Finished.** Everyone on the paper sees the pass mark, its working and the most disputed questions, and can print or download them.
 
+Once a paper has opened, its chair can paste the candidates' scores. From round two on, the chair and the panel see how many the mark passes, the same for the marks near it, and a chart. Each judge sees their own mark, and how many that would pass. When the paper has finished, the chair can download a pass list.
+
 The chair tells judges of one name apart by their email addresses. Names that merely look alike, such as Ann and Anne, or one with a letter from another alphabet, aren't caught. So a warning or a reason shows those with no address.
 
 NOTES.md has the rules.
@@ -27,35 +29,43 @@ These rest on Stet's store and sign-in working as they say. They cover the calls
   - A paper's stage only moves forward. Round one opens only with a question and a judge, and doesn't close while a question has no estimate.
   - A paper's title, its description of the candidate and its questions are fixed once round one opens, and its panel once that closes.
   - Only its own judge gives a first estimate, in round one, or revises it, once, in round two. Each is saved as that judge's, and each question as its paper's.
+  - Only a paper's chair enters, replaces or removes its scores. A draft or a withdrawn paper takes none, and withdrawing one deletes them.
 - **Who is locked out** (src/people.stet, src/main.stet). A call that disables or enables an account, or deletes a disabled invitation, succeeds only for an admin. That a disabled person can't sign in, or be invited again, is only tested.
 - **Closing round one** (src/rounds.stet). The close is accepted only if no judge lacks more estimates than the page says the chair was warned of, and anyone whom the warning left out has given them all. That the page sends what it warned of, and that a fair close is accepted, is only tested.
 - **What's saved** (src/estimates.stet). When an estimate or a revision is accepted, the number that's saved is the one that was sent, and no other in that round changes. A revision differs from the first estimate, and giving a reason changes no number.
 - **The pass mark** (src/report_spec.stet, src/scoring.stet), both in a report and in the list of papers. It takes each of the paper's questions once, with its own points, and each judge's standing estimate once. That's their first, unless they revised it and round two has closed. The middle is the median, with at most half of the estimates on either side. The pass mark is the lowest whole number that reaches the exact weighted sum, and is never more than the paper is worth.
-- **The rest of a report** (src/report_spec.stet). Once round one has closed, nobody who may see the paper is refused it. Its estimates and reasons are those that were saved, with no revision shown or counted until round two has closed. Each question's lowest and highest estimate and its disagreement, the ranking of the most disputed, and each judge's own mark follow from those. That it has the questions in the chair's order, and lists every judge for the chair, is only tested.
+- **The rest of a report** (src/report_spec.stet). Once round one has closed, nobody who may see the paper is refused it. Its estimates and reasons are those that were saved, with no revision shown or counted until round two has closed, except that a judge's own mark counts theirs at once. Each question's lowest and highest estimate and its disagreement, the ranking of the most disputed, and each judge's own mark follow from those. That it has the questions in the chair's order, and lists every judge for the chair, is only tested.
+- **Who would pass** (src/impact.stet, src/report_spec.stet). A report has these figures just when the paper has scores. The numbers who sat and were absent, and the time of entry, are the saved list's. For the pass mark, round one's, each nearby mark and each own mark in the report, the count is of the scores at or above it, and the share is rounded with halves up. The chart has at most 22 bars, each score from 0 to the paper's worth counts in just one, and no bar mixes passes with fails.
+- **The pass list** (src/pass_list.stet). It's given only to the chair of a finished paper. It has the paper's title and pass mark, and the saved candidates in their order, and each passes just when their score reaches the mark. That the chair isn't refused it, and the file that the page makes of it, are only tested.
+- **Entering scores** (src/candidates.stet). Entering or removing a paper's scores changes no other row, so it moves no pass mark. A paste is accepted only with at least one score, at most 10,000 candidates, and every score from 0 to the worth that it's checked against. That this is the paper's worth, that each row is saved as it was pasted, and that nobody is listed twice are only tested.
+- **Who the candidates are** (src/access.stet). Only two functions can open a saved list. One gives it to the paper's chair alone. The other gives just the sorted scores, the number absent and the time of entry, and nothing until round one has closed. The list of papers uses neither. A judge who knows a candidate's score, or who watches a list being replaced, may still work something out from the counts.
 - **Who said what** (src/report_spec.stet). A report says which judge gave each estimate only to the paper's chair. Anyone else gets the same estimates and reasons in the same order, whichever of the other judges gave them. On a very small panel, or from a reason's wording, they can still work it out.
 - **Names and addresses** (src/panel.stet). A paper's lists of its judges' names and addresses are empty for anyone but its chair, and each entry is the one that's saved for that judge. The proof for addresses starts once the rows and accounts have been fetched. That nobody is missing, which names are shared, and what the page puts beside each estimate are only tested.
 - **The ways to a secret** (src/access.stet). Only four functions can open a saved question or estimate, and each needs a `Viewer`, which `access.viewer` gives only to the paper's chair, or to its panel once it has opened. They return someone else's estimate or revision only after its round has closed, and then they return just what was saved.
-- **No hint of a secret** (src/privacy.stet). In round one, and on a withdrawn paper, the six queries about that paper give the same reply or refusal whatever number and reason someone else has saved. Until round two closes, five of them are the same whether or not someone else has revised. For the sixth, the report, only what's said above is proved.
+- **No hint of a secret** (src/privacy.stet). In round one, and on a withdrawn paper, the nine queries about that paper give the same reply or refusal whatever number and reason someone else has saved. Until round two closes, all but the report are the same whether or not someone else has revised. For anyone but the chair, all nine are the same whether or not there are scores until round one closes, and all but the report are after that. Otherwise, only what's said above is proved of the report.
 
 ## What's checked at run time
 - That only a chair or an admin sets someone else's name, at each change.
-- That a private row has the right owner, when it's opened, and that each question in a report has an estimate. No change can break either, but a row from another release that did would make the request panic.
+- That a private row has the right owner, when it's opened, that each question in a report has an estimate, and that a list of candidates has a score. No route can break these, but a row from another release that did would make the request panic.
 
 ## What's only tested
-- Everything on the page, with its figures and drawings compared with answers that were worked out by hand. That includes the download, that no printout of a paper has a judge's name or address, that a long address fits on a phone, and that a slider shows what's saved.
+- Everything on the page, with its figures and drawings compared with answers that were worked out by hand. That includes the downloads, that no printout of a paper has a judge's name or address or a candidate's name, that a long address and a chart of 1,000 points fit on a phone, and that a slider shows what's saved.
 - That a question is saved with the points that the chair typed or pasted, that a reason is saved as it was typed, and that someone's list has all of their papers. The proofs start from what's saved.
 - Whole reports, from the first call to the last, against a plain model (src/model.tests).
-- That no other route, including the list of papers and the writes, hints at a hidden estimate, reason or revision, at who said what, or at who is on a panel. These tests name a few writes that they can't try, which the paper's stage refuses. Nothing checks how long a reply takes.
+- That no other route, including the list of papers and the writes, hints at a hidden estimate, reason or revision, at who said what, at who is on a panel, or at the scores. These tests name a few writes that they can't try, which the paper's stage refuses. Nothing checks how long a reply takes.
 - That the right writes are accepted, and that the wrong ones are refused with a message.
+- That the longest list of scores goes through the built server (test/largest_list.py).
 - Copying a paper, roles, stale screens, lost replies, races, crashes and restarts.
 
 ## Speed
 The list of papers is worked out again after anyone's save. With 60 finished papers of 200 questions and 20 judges, it takes 0.4 to 0.8 seconds, and twelve open lists keep three cores busy during a round. Closing round one looks at every judge's every question, which takes 0.2 seconds for 5,000 questions and 20 judges.
 
+Ten thousand candidates add about a millisecond to their paper's report, and nothing to the list of papers or to saving an estimate. Entering them takes 15 to 60 milliseconds, by the length of their names. While the chair looks through them, the server spends 10 to 20 milliseconds on that screen after anyone's save.
+
 ## Finding your way
 src/ is the server. Start with rows.stet, rules.stet and access.stet. facts.stet, report_spec.stet and privacy.stet are only for the proofs, and never run. site/src/ is the page, where paper_screen.stet chooses a view for each stage.
 
-The page uses Stet's look, data_table, sortable, combobox, dialog, tabs, avatar and icons. It leaves out data_table's grid for entering estimates, since each needs its whole question, a slider and a reason beside it. It leaves out MultiSelect for the panel, since each judge's row shows their progress and some can't be removed. It has no toasts or tooltips, since each save and each explanation shows in place. Stet has no part for charts, so the dot plots are drawn here.
+The page uses Stet's look, data_table, sortable, combobox, dialog, tabs, avatar and icons. It leaves out data_table's grid for entering estimates, since each needs its whole question, a slider and a reason beside it. It leaves out MultiSelect for the panel, since each judge's row shows their progress and some can't be removed. It has no toasts or tooltips, since each save and each explanation shows in place. Stet has no part for charts, so the dot plots and the chart of scores are drawn here.
 
 ## Putting it online
 Stet's pages are experimental.
