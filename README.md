@@ -38,10 +38,10 @@ These rest on Stet's store and sign-in working as they say. They cover the calls
 - **Who would pass** (src/impact.stet, src/report_spec.stet). A report has these figures just when the paper has scores. The numbers who sat and were absent, and the time of entry, are the saved list's. For the pass mark, round one's, each nearby mark and each own mark in the report, the count is of the scores at or above it, and the share is rounded with halves up. The chart has at most 22 bars, each score from 0 to the paper's worth counts in just one, and no bar mixes passes with fails.
 - **The pass list** (src/pass_list.stet). It's given only to the chair of a finished paper. It has the paper's title and pass mark, and the saved candidates in their order, and each passes just when their score reaches the mark. That the chair isn't refused it, and the file that the page makes of it, are only tested.
 - **Entering scores** (src/candidates.stet). Entering or removing a paper's scores changes no other row, so it moves no pass mark. A paste is accepted only with at least one score, at most 10,000 candidates, and every score from 0 to the worth that it's checked against. That this is the paper's worth, that each row is saved as it was pasted, and that nobody is listed twice are only tested.
-- **Who the candidates are** (src/access.stet). Only two functions can open a saved list. One gives it to the paper's chair alone. The other gives just the sorted scores, the number absent and the time of entry, and nothing until round one has closed. The list of papers uses neither. A judge who knows a candidate's score, or who watches a list being replaced, may still work something out from the counts.
+- **Who the candidates are** (src/access.stet). Two functions return anything of a saved list. One gives it to the paper's chair alone. The other gives just the sorted scores, the number absent and the time of entry, and nothing until round one has closed. The list of papers uses neither. A judge who knows a candidate's score, or who watches a list being replaced, may still work something out from the counts.
 - **Who said what** (src/report_spec.stet). A report says which judge gave each estimate only to the paper's chair. Anyone else gets the same estimates and reasons in the same order, whichever of the other judges gave them. On a very small panel, or from a reason's wording, they can still work it out.
 - **Names and addresses** (src/panel.stet). A paper's lists of its judges' names and addresses are empty for anyone but its chair, and each entry is the one that's saved for that judge. The proof for addresses starts once the rows and accounts have been fetched. That nobody is missing, which names are shared, and what the page puts beside each estimate are only tested.
-- **The ways to a secret** (src/access.stet). Only four functions can open a saved question or estimate, and each needs a `Viewer`, which `access.viewer` gives only to the paper's chair, or to its panel once it has opened. They return someone else's estimate or revision only after its round has closed, and then they return just what was saved.
+- **The ways to a secret** (src/access.stet). Only six functions can open a saved question, estimate or list of candidates, and each needs a `Viewer`, which `access.viewer` gives only to the paper's chair, or to its panel once it has opened. They return someone else's estimate or revision only after its round has closed, and then they return just what was saved.
 - **No hint of a secret** (src/privacy.stet). In round one, and on a withdrawn paper, the nine queries about that paper give the same reply or refusal whatever number and reason someone else has saved. Until round two closes, all but the report are the same whether or not someone else has revised. For anyone but the chair, all nine are the same whether or not there are scores until round one closes, and all but the report are after that. Otherwise, only what's said above is proved of the report.
 
 ## What's checked at run time
