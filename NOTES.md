@@ -1,12 +1,13 @@
 # Notes
 
 ## Open questions for the owner
-There are none.
+- **Should a judge of a paper ever be able to take it over?** The ticket lets any chair or admin have a paper, but rule 3 keeps its chair off its panel. So a hand-over to someone on that panel is refused at every stage, even once the paper has finished. They would learn who said what, and in round one the scores too.
+- **Should someone who has chaired a paper be kept off its panel?** For now the new chair may add them like anyone else, and they're then shown only what a judge is. But they may remember the panel, and any scores that they saw as its chair. Refusing them would mean saving who has chaired each paper.
 
 ## Who may see and do what
 - **A judge** sees the papers whose panel they're on, once round one has opened. They give and revise their own estimates. When a round has closed they see its estimates and reasons, without names. Once round one has closed they also see their own mark, and how many candidates the marks would pass.
-- **A chair** starts papers, invites judges, and deletes a judge's invitation unless it's disabled. On their own papers they list the questions, choose the panel, open and close the rounds, and enter the candidates' scores. They see how far each judge has got, and when a round has closed, who said what. They can be a judge of another chair's paper.
-- **An admin** is a chair who also gives out roles, disables and enables accounts, and deletes disabled invitations. That shows them nobody else's papers.
+- **A chair** starts papers, invites judges, and deletes a judge's invitation unless it's disabled. On their own papers they list the questions, choose the panel, open and close the rounds, and enter the candidates' scores, and they may hand a paper to another chair. They see how far each judge has got, and when a round has closed, who said what. They can be a judge of another chair's paper.
+- **An admin** is a chair who also gives out roles, disables and enables accounts, and deletes disabled invitations. That shows them nobody else's papers, and they can't take one from its chair.
 - **Anyone else** sees nothing. Accounts are by invitation.
 
 ## Rules that must always hold
@@ -30,6 +31,8 @@ There are none.
 18. Scores never change a pass mark, and until round one closes a judge learns nothing of them, not even that there are any.
 19. Only a paper's chair is ever told who its candidates are, or their order. The pass list is the only download or printout that identifies one, and only a finished paper has it.
 20. Only a paper's chair enters, replaces or removes its scores. A draft or a withdrawn paper has none.
+21. A paper always has exactly one chair, and only they can hand it over.
+22. Handing a paper over changes none of its estimates or scores, nor its pass mark.
 
 ## Other rules
 - A question is worth a whole number of points, from 1 to 1,000. An estimate is a whole number from 0 to 100.
@@ -47,13 +50,18 @@ There are none.
 - A withdrawn paper has no pass mark, and its estimates stay hidden for good.
 - A copy of a paper has its details, its questions and the judges whose accounts aren't disabled, but no estimates or scores.
 - A chair may run a paper again, by copying a finished one, or by leaving round two open and starting another. The first stays visible to its panel, and nothing links the two.
-- Nobody takes over from a chair who leaves. Their papers wait until an admin gives them back their account and role.
 - The list of papers works each pass mark out afresh, and none is saved.
 - People may change their names freely, and even a finished report follows. The chair always sees a judge's address with their name in the panel, the table of judges and a question's list of estimates. Anywhere else it's added if two on that panel share the name, ignoring case and spaces at its ends.
 - An invitation can't be deleted while that person is on a panel, so until they accept, any chair can learn that they're on one.
 - A disabled person's address can't be invited again, and no button or message offers a chair what only an admin may do.
 - A judge whose account is disabled stays on their panels, and their estimates still count.
 - Nobody is mailed when a round opens or closes. A screen that's open changes by itself.
+
+### Handing over
+- A chair may hand a paper over at any stage, after a warning that they'll lose it. It goes to someone else who is a chair or an admin, has accepted their invitation, isn't disabled and isn't on its panel. The page offers only those people, by name and address.
+- It takes effect at once. The new chair isn't asked, nobody is mailed, and the paper doesn't show who chaired it before. Only its chair changes, so the times shown for it stay.
+- The old chair is then like anyone else who isn't on the paper, until it's handed back or they're put on its panel. Its copies are papers of their own, and don't go with it.
+- A chair who is disabled or made a judge can't hand anything over. Their papers wait until an admin gives them back their account and role.
 
 ### Scores
 - A candidate has a number or name of 1 to 40 characters, and a whole score from 0 to the paper's worth, or "absent" in any case. Nobody is listed twice, ignoring case and spaces at the ends, so 007 and 7 are two people. A list has at least one score and at most 10,000 candidates.
