@@ -29,6 +29,7 @@
 @media (width > 60rem) {
   .cards > li { grid-template-columns: minmax(0, 1fr) 26rem }
   .bottom-bar { bottom: 1rem }
+  .bottom-bar .own-mark { margin: 0 }
   .with-sidebar { grid-template-columns: minmax(0, 1fr) 21rem }
 }
 

@@ -279,3 +279,17 @@ test "on a phone, a judge's first question stays near, and a chart of 1,000 poin
     }
   })
 }
+
+test "on a desktop, a judge's own mark lines up with the count of their revisions" with test_tabs {
+  set_time_limit(5m)
+  play(() => {
+    board = with_no_gap()
+    if each(false, true) { board.enter(eight_candidates) }
+    close_round_one(board.chair, board.id)
+    tab = board.open(board.bo)
+    tab.resize(1280, 800)
+    revised = tab.bounding_box(css(".bottom-bar > b", text: "0 revised"))
+    own_mark = tab.bounding_box(css(".bottom-bar .own-mark"))
+    expect own_mark.y == revised.y and own_mark.height == revised.height
+  })
+}
