@@ -22,6 +22,7 @@ test "each route keeps one chair's panel from another's" with scenarios {
   set_time_limit(15m)
   access_test.run(play, set_up_panel, [
     :shared_input("/_calls/panel/add", "judge_id"),  // A chair may choose anyone as a judge.
+    :shared_input("/_calls/papers/hand_over", "new_chair_id"),  // And any chair to take over.
     :untested("/_calls/account/*"),
     :untested("/_calls/people/*"),
     :untested("/_calls/reset/*"),
@@ -289,9 +290,11 @@ fn set_up_panel(name: Str) -> Customer {
   ids = Stage.all.map(stage => paper_at(stage, name, chair, judge, judge_id, leaver_id))
   open_id = ids[Int(Stage.first_round)]
   chair.send(Server.panel.add(open_id, leaver_id))
+  chair.send(Server.papers.hand_over(new_draft(chair, title: name), invited("next-{name}", :chair).1))
   Customer {
     leavers: [(leaver, chair.new_call(Server.panel.remove(open_id, leaver_id)))],
     refused: [
+      (copy judge, "/_calls/papers/hand_over"),
       (copy judge, "/_calls/rounds/* /_calls/questions/* except /_calls/questions/list"),
       (copy judge, "/_calls/pass_list/* /_calls/candidates/* except /_calls/candidates/receipt"),
     ],

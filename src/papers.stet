@@ -7,6 +7,7 @@ import ./account
 import ./facts
 import ./panel
 import ./report
+import ./roles { Role }
 import ./rows { Details, Paper, Seat, Stage }
 import ./state { State }
 
@@ -122,6 +123,33 @@ export mutation update(
   details = change.over(chair.paper.details)
   db.papers.put(paper_id, Paper { ..chair.paper, details })
   details
+}
+
+// Makes someone else the paper's chair. Everything else is saved under the paper, so it follows.
+export mutation hand_over(
+  user: User,
+  edit db: State,
+  edit tx: Tx,
+  paper_id: Text,
+  new_chair_id: Text,
+) {
+  chair = access.chair(db, user, paper_id, Stage.all)
+  if refusal(db, tx, chair, new_chair_id) is some(reason) { fail calls.invalid(reason) }
+  db.papers.put(paper_id, Paper { ..chair.paper, chair_id: new_chair_id })
+}
+
+// Returns why a chair may not hand their paper to this person, or none if they may.
+fn refusal(db: State, tx: Tx, chair: Viewer, person_id: Str) -> Text? {
+  if person_id == chair.user_id { return "You already chair this paper." }
+  person = tx.members.get(person_id) else return "That person's account has been removed."
+  if person.disabled { return "That person's account has been disabled." }
+  if person.role < Role.chair.rank() { return "Only a chair or an admin can take over a paper." }
+  if person.invited { return "That person hasn't accepted their invitation yet." }
+  if db.seats.has((chair.paper_id, person_id)) {
+    return "That person is on this paper's panel, so they can't chair it."
+  }
+
+  none
 }
 
 export mutation delete(user: User, edit db: State, seen: Seen<Summary>) {

@@ -52,6 +52,24 @@ test "a visitor, a judge and an admin are each refused what's only for the paper
   })
 }
 
+test "a chair who has handed a paper over can change none of it" {
+  play(() => {
+    var board = in_round_one()
+    board.estimate(board.ann, [10, 20, 30])
+    (eve, eve_id) = invited("Eve", :chair)
+    old_chair = replace(edit board.chair, eve)
+    old_chair.send(Server.papers.hand_over(board.id, eve_id))
+    expect (try_editing(board, old_chair) + try_chairing(board, old_chair)).all(it => it == 404)
+    expect [
+      old_chair.post_call(Server.papers.duplicate(board.id)),
+      old_chair.post_call(Server.papers.hand_over(board.id, eve_id)),
+      old_chair.post_call(Server.rounds.close_second(board.id)),
+      old_chair.post_call(Server.candidates.enter(board.id, Seen.of(none), "K1, 5")),
+      old_chair.post_call(Server.candidates.remove(board.id, Seen.of(none))),
+    ].all(reply => reply.status() == 404)
+  })
+}
+
 test "someone who isn't on a paper can read none of it, even once it's finished" with test_tabs {
   play(() => {
     board = finished()

@@ -18,9 +18,23 @@ pub State is saved_state.Stored {
     )
 
     only_own_papers = papers.all_old_rows(before.papers, paper => paper.chair_id == tx.user_id)
-      and papers.all_new_values(before.papers, paper => paper.chair_id, id => id == tx.user_id)
+      and papers.all_changes(before.papers, (_, old_paper, new_paper) => {
+        old_paper is not none or new_paper?.chair_id == tx.user_id
+      })
+
     kept_chairs = tx.keeps_rule("only its chair changes a paper", only_own_papers)
     proved require kept_chairs
+
+    is_fair_hand_over = papers.all_changes(before.papers, (id, old_paper, new_paper) => {
+      (some(was), some(paper)) = (old_paper, new_paper) else return true
+      paper.chair_id == was.chair_id
+        or (paper == Paper { ..was, chair_id: paper.chair_id }
+          and not seats.has((id, paper.chair_id)))
+    })
+
+    kept_hand_overs =
+      tx.keeps_rule("a paper is handed over as it is, never to its judge", is_fair_hand_over)
+    proved require kept_hand_overs
 
     moves_forward = papers.all_changes(before.papers, (_, old_paper, new_paper) => {
       old_paper?.stage == new_paper?.stage or is_step(old_paper?.stage, new_paper?.stage)

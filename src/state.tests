@@ -58,6 +58,25 @@ test "only its chair changes a paper" {
   expect stages_allowing("ann", db => db.papers.put("another", paper_at(:draft))) == []
 }
 
+fn hand_over(edit db: State, chair_id: Str) {
+  _ = db.papers.update("paper", paper => { paper.chair_id = chair_id })
+}
+
+test "a paper is handed over as it is, never to its judge" {
+  expect stages_allowing("chair", db => hand_over(edit db, "eve")) == Stage.all
+  expect stages_allowing(each("eve", "ann"), db => hand_over(edit db, "eve")) == []
+  expect stages_allowing("chair", db => hand_over(edit db, "bo")) == []
+  expect stages_allowing("chair", db => {
+    hand_over(edit db, "eve")
+    db.seats.put(("paper", "eve"), Seat {})
+  }) == []
+
+  expect stages_allowing("chair", db => db.papers.put("paper", paper_at(:finished, "eve")))
+    == [:finished]
+  later = Paper { ..paper_at(:finished, "eve"), since: Moment.epoch() + 1h }
+  expect stages_allowing("chair", db => db.papers.put("paper", later)) == []
+}
+
 test "a paper only moves forward" {
   expect stages_allowing("chair", db => db.papers.remove("paper")) == [:draft]
   expect stages_allowing("chair", db => db.papers.put("another", paper_at(:finished))) == []
