@@ -290,7 +290,9 @@ fn set_up_panel(name: Str) -> Customer {
   ids = Stage.all.map(stage => paper_at(stage, name, chair, judge, judge_id, leaver_id))
   open_id = ids[Int(Stage.first_round)]
   chair.send(Server.panel.add(open_id, leaver_id))
-  chair.send(Server.papers.hand_over(new_draft(chair, title: name), invited("next-{name}", :chair).1))
+  chair.send(
+    Server.papers.hand_over(new_draft(chair, title: name), invited("next-{name}", :chair).1)
+  )
   Customer {
     leavers: [(leaver, chair.new_call(Server.panel.remove(open_id, leaver_id)))],
     refused: [

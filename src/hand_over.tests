@@ -1,15 +1,17 @@
 // Handing a paper to another chair.
 import calls { Seen }
 import tasks
-import server/scenarios { TestClient, anonymous, checkpoint, kill, start, wait }
+import test_tabs { BrowserTab, css }
+import server/scenarios { TestClient, anonymous, becomes_true, checkpoint, kill, start, wait }
 import ./account { signed_in }
 import ./board { Board, with_no_gap }
 import ./candidates
 import ./estimates
 import ./main { play }
+import ./naming { expect_to_fit }
 import ./panel
 import ./papers
-import ./pass_list
+import ./pass_list { downloaded }
 import ./people { id_of, invited }
 import ./questions
 import ./report
@@ -103,7 +105,12 @@ test "a hand-over that can't be made is refused with the reason" {
     handing = Server.papers.hand_over(board.id, eve_id)
     expect [board.ann, eve, admin, anonymous()].map(it => Int(it.post_call(handing).status()))
       == [403, 404, 404, 401]
-    expect board.hand(admin, id_of(admin, "admin")) fails e and e.kind is :not_found
+    for id in [board.id, "no such paper"] {
+      expect admin.send(Server.papers.hand_over(id, id_of(admin, "admin"))) fails e
+        and e.kind is :not_found
+        and e.message == "Only a paper's present chair can hand it over."
+    }
+
     expect board.replies(dee) == before and dee.send(Server.papers.get(board.id)).is_chair
   })
 }
@@ -185,5 +192,173 @@ test "a paper has one chair, even if the server crashes or its disk fails as it'
     expect [dee, eve].sum(it => it.send(Server.papers.list()).size) == 1
     board.hand(same_call, eve_id)
     expect [dee, eve].map(it => it.send(Server.papers.list()).size) == [0, 1]
+  })
+}
+
+// ## Through the page
+
+// Stops at the question that asks whether they're sure.
+fn choose(tab: BrowserTab, name: Str) {
+  tab.click("Hand over")
+  tab.click(css("[role=option]", showing: "{name}@example.com"))
+}
+
+fn hand_by_page(tab: BrowserTab, name: Str) {
+  choose(tab, name)
+  tab.click("Hand it over")
+}
+
+const no_such_paper = "That paper doesn't exist, or you aren't on its panel."
+
+test "a paper moves from one chair's list to the other's, and open screens follow" with test_tabs {
+  set_time_limit(5m)
+  play(() => {
+    Office { board, dee, eve, .. } = new_office()
+    (desk, eves, anns) = (board.open(dee), eve.open_tab("/"), board.open(board.ann))
+    expect not anns.is_visible("Hand over")
+    choose(desk, "Eve")
+    expect desk.screen().contains("Eve (Eve@example.com) will be its chair at once")
+      and desk.screen().contains("You'll lose the paper")
+    desk.click("Cancel")
+    expect dee.send(Server.papers.get(board.id)).is_chair
+
+    hand_by_page(desk, "Eve")
+    expect desk.address() == "/" and desk.is_visible("You have no papers yet.")
+    expect becomes_true(1s, () => {
+      eves.is_visible("You chair this") and anns.screen().contains("Chaired by Eve")
+    })
+
+    expect board.open(dee).is_visible(no_such_paper)
+    kill()
+    start([])
+    expect board.open(dee).is_visible(no_such_paper) and dee.send(Server.papers.list()).is_empty()
+
+    tab = board.open(eve)
+    tab.click("Close round one")
+    tab.click("Close the round")
+    expect tab.is_visible("Provisional pass mark") and tab.is_visible("10 of 20 points")
+  })
+}
+
+test "an admin who takes over in round two closes it, and a revision counts" with test_tabs {
+  play(() => {
+    board = with_no_gap()
+    close_round_one(board.chair, board.id)
+    board.revise(board.bo, 1, 63)
+    hand_by_page(board.open(board.chair), "admin")
+
+    tab = board.open(signed_in("admin"))
+    expect tab.is_visible("Provisional pass mark") and tab.is_visible("10 of 20 points")
+    tab.click("Close round two")
+    tab.click("Set the pass mark")
+    expect tab.texts(css(".sum")) == ["Total 11.300, rounded up to 12"]
+    expect tab.texts(css(".judges td")).join(" ")
+      == "Ann Ann@example.com 2 0 4 Bo Bo@example.com 2 1 12 Cy Cy@example.com 2 0 17"
+  })
+}
+
+test "a finished paper keeps its mark and its times, and its pass list goes with it"
+    with test_tabs {
+  play(() => {
+    Office { board, dee, eve, .. } = new_office()
+    board.enter("K1, 9\nK2, 10\nK3, absent")
+    close_round_one(dee, board.id)
+    dee.send(Server.rounds.close_second(board.id))
+    wait(1h)
+    hand_by_page(board.open(dee), "Eve")
+
+    tab = board.open(eve)
+    expect tab.is_visible("The pass mark of 10 passes 1, or 50.0%")
+    expect tab.is_visible("Chaired by Eve · Set Mar 1, 2027, 9:00 AM")
+    expect tab.screen().contains("Scores entered Mar 1, 2027, 9:00 AM")
+    expect downloaded(tab)[4..] == ["K1|9|Fail", "K2|10|Pass", "K3||Absent"]
+    expect dee.send(Server.candidates.list(board.id)) fails e and e.kind is :not_found
+    expect dee.send(Server.pass_list.get(board.id)) fails e and e.kind is :not_found
+  })
+}
+
+test "a tab that's behind can't hand the paper on, or close its round" with test_tabs {
+  is_closing = each(false, true)
+  play(() => {
+    Office { board, dee, eve, .. } = new_office()
+    (first, second) = (board.open(dee), board.open(dee))
+    if is_closing { second.click("Close round one") } else { choose(second, "admin") }
+    second.set_network(:late_request(5s))
+    second.click(if is_closing { "Close the round" } else { "Hand it over" })
+    hand_by_page(first, "Eve")
+    wait(1m)
+
+    expect second.is_visible(no_such_paper)
+    paper = eve.send(Server.papers.get(board.id))
+    expect paper.is_chair and paper.stage is :first_round
+    expect signed_in("admin").send(Server.papers.list()).is_empty()
+  })
+}
+
+test "the old chair's other tab loses the paper, and says why it can't hand it on" with test_tabs {
+  play(() => {
+    Office { board, dee, eve_id, .. } = new_office()
+    tab = board.open(dee)
+    choose(tab, "admin")
+    board.hand(dee, eve_id)
+    expect becomes_true(1s, () => tab.is_visible(no_such_paper))
+    expect not tab.screen().contains("Enzymes")
+    tab.click("Hand it over")
+    expect tab.screen().contains("Only a paper's present chair can hand it over.")
+  })
+}
+
+test "a hand-over whose reply is lost isn't reported as refused" with test_tabs {
+  play(() => {
+    Office { board, dee, eve, .. } = new_office()
+    tab = board.open(dee)
+    choose(tab, "Eve")
+    tab.set_network(:lost_reply(1))
+    tab.click("Hand it over")
+    wait(1m)
+    expect tab.address() == "/" and not tab.screen().contains(no_such_paper)
+    expect eve.send(Server.papers.get(board.id)).is_chair
+  })
+}
+
+test "the page offers only those who could take over, and says why if that has changed"
+    with test_tabs {
+  play(() => {
+    Office { board, dee, eve_id, .. } = new_office()
+    admin = signed_in("admin")
+    admin.send(Server.people.set_disabled(invited("Left", :chair).1, true))
+    admin.send(Server.people.invite("New", "New@example.com", :chair))
+    dee.send(Server.panel.add(board.id, invited("Seated", :chair).1))
+    tab = board.open(dee)
+    tab.click("Hand over")
+    expect tab.texts(css("dialog [role=option]"))
+      == ["Admin admin@example.com", "Eve Eve@example.com"]
+    tab.type("New chair", "seated")
+    expect tab.is_visible("Nobody who could take it over was found.")
+    tab.type("New chair", "eve")
+    tab.press("enter")
+
+    admin.send(Server.people.set_disabled(eve_id, true))
+    tab.click("Hand it over")
+    expect tab.screen().contains("That person's account has been disabled.")
+    expect tab.is_visible("Close round one")
+  })
+}
+
+test "a long address fits on a phone as the paper is handed over, and isn't printed"
+    with test_tabs {
+  set_time_limit(5m)
+  play(() => {
+    board = with_no_gap().moved_to(:finished)
+    _ = invited("w".repeat(64), :chair)
+    tab = board.open(board.chair)
+    tab.resize(360, 740)
+    for step in [css("button", text: "Hand over"), css("[role=option]", showing: "www")] {
+      tab.click(step)
+      expect_to_fit(tab, "dialog[open]")
+      tab.set_printing(true)
+      expect not tab.screen().contains("www") and not tab.screen().contains("Hand")
+      tab.set_printing(false)
+    }
   })
 }

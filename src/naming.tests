@@ -160,7 +160,7 @@ test "a long address fits on a phone, wherever it's shown" {
   })
 }
 
-fn expect_to_fit(tab: BrowserTab, part: Str) {
+pub fn expect_to_fit(tab: BrowserTab, part: Str) {
   expect tab.texts(css(part)).join(" ").contains("www@example.com")
   expect not tab.overflows_horizontally(css("html, {part}, {part} :is(li, td, p, small)"))
 }

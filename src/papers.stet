@@ -133,7 +133,11 @@ export mutation hand_over(
   paper_id: Text,
   new_chair_id: Text,
 ) {
-  chair = access.chair(db, user, paper_id, Stage.all)
+  // The usual refusal speaks of the panel, which would puzzle someone who has just lost the paper.
+  chair = access.chair(db, user, paper_id, Stage.all) catch refused {
+    fail calls.CallError { ..refused, message: "Only a paper's present chair can hand it over." }
+  }
+
   if refusal(db, tx, chair, new_chair_id) is some(reason) { fail calls.invalid(reason) }
   db.papers.put(paper_id, Paper { ..chair.paper, chair_id: new_chair_id })
 }

@@ -10,7 +10,7 @@ import ./rounds { close_round_one }
 
 with scenarios
 
-fn downloaded(tab: BrowserTab) -> List<Text> {
+pub fn downloaded(tab: BrowserTab) -> List<Text> {
   tab.click("Pass list")
   text = (tab.downloads().last() else panic("nothing was downloaded")).text()
   csv.rows(text, ',').map(cells => cells.join("|"))

@@ -9,6 +9,7 @@ import ./chair_view { CopyButton, FirstRoundProgress, SecondRoundProgress }
 import ./draft_view { DraftView }
 import ./estimate_sheet { EstimateSheet }
 import ./exporting { ExportButtons }
+import ./handing_over { HandOverButton }
 import ./layout { Shell }
 import ./naming
 import ./parts { Banner }
@@ -33,6 +34,7 @@ view PaperScreen(id: Text) at "/papers/{id}" in Shell {
       <h1>{@paper.details.title}</h1>
       <p>"Chaired by {@paper.chair} · {stages.latest_event(@paper)}"</p>
     </hgroup>
+    if @paper.is_chair { <HandOverButton paper_id={id} judges={@judges}/> }
     if @paper.is_chair and @paper.stage is :finished | :withdrawn { <CopyButton paper_id={id}/> }
     if @paper.stage is :finished and @results is some(shown) {
       <ExportButtons title={@paper.details.title} results={shown}/>
