@@ -133,6 +133,29 @@ export mutation hand_over(
   paper_id: Text,
   new_chair_id: Text,
 ) {
+  claim succeeds
+    == ((old db).papers.row(paper_id)?.chair_id == user.id
+      and user.role >= Role.chair.rank()
+      and new_chair_id != user.id
+      and not (old db).seats.has((paper_id, new_chair_id))
+      and (old tx).members.get(new_chair_id) is some(person)
+      and person.role >= Role.chair.rank()
+      and not (person.invited or person.disabled))
+
+  claim if succeeds and (old db).papers.row(paper_id) is some(was) {
+    db.papers.row(paper_id) == Paper { ..was, chair_id: new_chair_id }
+  }
+
+  claim identical(db, State { ..old db, papers: db.papers })
+    and db.papers.differs_only_at(old db.papers, paper_id)
+  claim if fails { identical(db, old db) }
+
+  // No candidate's result turns on who chairs the paper.
+  claim every id: Text, stage: Stage {
+    facts.pass_mark(db, id, stage) == facts.pass_mark(old db, id, stage)
+      and facts.candidates(db, id) == facts.candidates(old db, id)
+  }
+
   // The usual refusal speaks of the panel, which would puzzle someone who has just lost the paper.
   chair = access.chair(db, user, paper_id, Stage.all) catch refused {
     fail calls.CallError { ..refused, message: "Only a paper's present chair can hand it over." }

@@ -113,8 +113,9 @@ pub State is saved_state.Stored {
     kept_scores = tx.keeps_rule("only the chair enters scores, once a paper opens", chairs_scores)
     proved require kept_scores
 
-    none_left = papers.all_changes(before.papers, (id, _, new_paper) => {
-      new_paper?.stage != :withdrawn or not score_lists.has(id)
+    none_left = papers.all_changes(before.papers, (id, old_paper, new_paper) => {
+      is_withdrawing = old_paper?.stage != :withdrawn and new_paper?.stage == :withdrawn
+      not is_withdrawing or not score_lists.has(id)
     })
 
     kept_none = tx.keeps_rule("withdrawing a paper deletes its scores", none_left)

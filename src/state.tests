@@ -166,6 +166,10 @@ test "only the chair enters scores, once a paper opens" {
   expect stages_allowing("chair", db => enter_scores(edit db))
     == [:first_round, :second_round, :finished]
   expect stages_allowing("ann", db => enter_scores(edit db)) == []
+  expect stages_allowing("chair", db => {
+    hand_over(edit db, "eve")
+    enter_scores(edit db)
+  }) == []
 
   var scored = sample_state(:finished)
   enter_scores(edit scored)
