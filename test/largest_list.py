@@ -1,6 +1,6 @@
 #!/usr/bin/env python3
 # Sends the longest list that's allowed through the built server, and reads it back after a restart.
-# It has 10,000 names of 40 characters, each of which takes four bytes.
+# It has 10,000 names of 40 characters, each of which takes four bytes. Then it's handed over.
 import contextlib, json, os, re, subprocess, time, urllib.request, uuid
 
 PASSWORD = "a-long-password"
@@ -41,12 +41,18 @@ def client():
     return call
 
 
+# Returns their id. It takes the first link in the log, so call it once for each start.
+def invite(admin, person, name, role):
+    email = f"{name.lower()}@example.com"
+    admin("people/invite", name=name, email=email, role=role)
+    person("reset/set_password", code=wait_for(r"/reset#(\w+)")[1], password=PASSWORD)
+    person("account/sign_in", email=email, password=PASSWORD)
+    return next(row["id"] for row in admin("people/list") if row["email"] == email)
+
+
 def finished_paper(chair, judge):
     chair("account/sign_in", email="chair@example.com", password=PASSWORD)
-    chair("people/invite", name="Ann", email="ann@example.com", role="judge")
-    judge("reset/set_password", code=wait_for(r"/reset#(\w+)")[1], password=PASSWORD)
-    judge("account/sign_in", email="ann@example.com", password=PASSWORD)
-    judge_id = next(person["id"] for person in chair("people/list") if not person["is_me"])
+    judge_id = invite(chair, judge, "Ann", "judge")
 
     paper = chair("papers/create", details={"title": "Biology", "profile": ""})
     chair("questions/add", paper_id=paper, wordings=[{"text": "Essay", "points": 1000}])
@@ -63,7 +69,7 @@ def main():
     # Each score from 0 to 999 comes up ten times, so a mark of 600 passes 4,000.
     listed = [{"name": chr(0x20000 + i) * 40, "score": i % 1000} for i in range(10_000)]
     pasted = "".join(f"{row['name']}\t{row['score']}\r\n" for row in listed)
-    chair, judge = client(), client()
+    chair, judge, eve = client(), client(), client()
     with server():
         paper = finished_paper(chair, judge)
         chair("candidates/enter", paper_id=paper, seen=None, pasted=pasted)
@@ -74,6 +80,11 @@ def main():
         lines = chair("pass_list/get", paper_id=paper)["lines"]
         assert [line["candidate"] for line in lines] == listed
         assert sum(line["verdict"] == "passed" for line in lines) == 4_000
+        chair("papers/hand_over", paper_id=paper, new_chair_id=invite(chair, eve, "Eve", "chair"))
+
+    with server():
+        assert eve("pass_list/get", paper_id=paper)["lines"] == lines
+        assert chair("papers/list") == []
 
 
 if __name__ == "__main__":
