@@ -145,6 +145,20 @@ test "an old chair who is put on the panel is sent only what any judge is" {
   })
 }
 
+test "a judge carries on across a hand-over, with a reason half written" with test_tabs {
+  play(() => {
+    Office { board, dee, eve, eve_id, .. } = new_office()
+    tab = board.open(board.ann)
+    tab.click("Add a reason for question 1")
+    tab.type("Your reason", "It's taught late.")
+    board.hand(dee, eve_id)
+    expect becomes_true(1s, () => tab.screen().contains("Chaired by Eve"))
+    tab.click("Save reason")
+    close_round_one(eve, board.id)
+    expect board.report(eve).findings[0].opinions[0].first.reason == "It's taught late."
+  })
+}
+
 test "a withdrawn paper and its copy are handed over apart" {
   play(() => {
     Office { board, dee, dee_id, eve, eve_id } = new_office()
