@@ -9,6 +9,8 @@ A web app with which an examination board sets a paper's pass mark from its judg
 
 Once a paper has opened, its chair can paste the candidates' scores. From round two on, the chair and the panel see how many the mark passes, the same for the marks near it, and a chart. Each judge sees their own mark, and how many that would pass. When the paper has finished, the chair can download a pass list.
 
+A chair who is leaving can hand each of their papers, at any stage, to another chair or an admin who isn't on its panel. They have to do so before their account is disabled or they're made a judge, since nobody else can.
+
 The chair tells judges of one name apart by their email addresses. Names that merely look alike, such as Ann and Anne, or one with a letter from another alphabet, aren't caught. So a warning or a reason shows those with no address.
 
 NOTES.md has the rules.
@@ -26,11 +28,13 @@ These rest on Stet's store and sign-in working as they say. They cover the calls
 
 - **No call to the server can break these** (src/rules.stet). They're about changes, so they say nothing of rows that another release saved.
   - Only a paper's chair changes it, its questions or who is on its panel, and can't put themselves there. A judge who has an estimate stays on the panel.
+  - Only its chair hands a paper over, and never to someone on its panel. Its details, its stage and the time that it reached that stage stay as they were.
   - A paper's stage only moves forward. Round one opens only with a question and a judge, and doesn't close while a question has no estimate.
   - A paper's title, its description of the candidate and its questions are fixed once round one opens, and its panel once that closes.
   - Only its own judge gives a first estimate, in round one, or revises it, once, in round two. Each is saved as that judge's, and each question as its paper's.
   - Only a paper's chair enters, replaces or removes its scores. A draft or a withdrawn paper takes none, and withdrawing one deletes them.
 - **Who is locked out** (src/people.stet, src/main.stet). A call that disables or enables an account, or deletes a disabled invitation, succeeds only for an admin. That a disabled person can't sign in, or be invited again, is only tested.
+- **Handing over** (src/papers.stet). A hand-over is accepted exactly when it comes from the paper's chair, while they're a chair or an admin, and names someone else who holds one of those roles, has accepted their invitation, isn't disabled and isn't on the panel. That person becomes its one chair, and none of the app's other data changes, so no estimate, score or pass mark does. A refused one changes nothing. The reasons given, that nobody is mailed, and that the paper moves between their lists are only tested.
 - **Closing round one** (src/rounds.stet). The close is accepted only if no judge lacks more estimates than the page says the chair was warned of, and anyone whom the warning left out has given them all. That the page sends what it warned of, and that a fair close is accepted, is only tested.
 - **What's saved** (src/estimates.stet). When an estimate or a revision is accepted, the number that's saved is the one that was sent, and no other in that round changes. A revision differs from the first estimate, and giving a reason changes no number.
 - **The pass mark** (src/report_spec.stet, src/scoring.stet), both in a report and in the list of papers. It takes each of the paper's questions once, with its own points, and each judge's standing estimate once. That's their first, unless they revised it and round two has closed. The middle is the median, with at most half of the estimates on either side. The pass mark is the lowest whole number that reaches the exact weighted sum, and is never more than the paper is worth.
@@ -54,13 +58,15 @@ These rest on Stet's store and sign-in working as they say. They cover the calls
 - Whole reports, from the first call to the last, against a plain model (src/model.tests).
 - That no other route, including the list of papers and the writes, hints at a hidden estimate, reason or revision, at who said what, at who is on a panel, or at the scores. These tests name a few writes that they can't try, which the paper's stage refuses. Nothing checks how long a reply takes.
 - That the right writes are accepted, and that the wrong ones are refused with a message.
-- That the longest list of scores goes through the built server (test/largest_list.py).
+- That the longest list of scores goes through the built server, and on to a new chair (test/largest_list.py).
 - Copying a paper, roles, stale screens, lost replies, races, crashes and restarts.
 
 ## Speed
 The list of papers is worked out again after anyone's save. With 60 finished papers of 200 questions and 20 judges, it takes 0.4 to 0.8 seconds, and twelve open lists keep three cores busy during a round. Closing round one looks at every judge's every question, which takes 0.2 seconds for 5,000 questions and 20 judges.
 
 Ten thousand candidates add about a millisecond to their paper's report, and nothing to the list of papers or to saving an estimate. Entering them takes 15 to 60 milliseconds, by the length of their names. While the chair looks through them, the server spends 10 to 20 milliseconds on that screen after anyone's save.
+
+A hand-over writes one row, and takes about 2 milliseconds for a paper of 5,000 questions and 10,000 candidates.
 
 ## Finding your way
 src/ is the server. Start with rows.stet, rules.stet and access.stet. facts.stet, report_spec.stet and privacy.stet are only for the proofs, and never run. site/src/ is the page, where paper_screen.stet chooses a view for each stage.
