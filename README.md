@@ -24,7 +24,12 @@ Open http://127.0.0.1:8081 and sign in as that admin, who can chair papers. Invi
 `stet prove` checks the proofs, and `stet test` runs the tests. Those and `--watch` need Node 22.15 or later.
 
 ## What's proved
-These rest on Stet's store and sign-in working as they say. They cover the calls that don't panic, and they stop at the server's reply.
+These rest on Stet's store and sign-in working as they say. They cover the calls that don't panic, and all have these limits:
+- They stop at the server's reply, so they don't cover what the page shows, prints or downloads.
+- They don't cover how a paste is split into rows. A question or a candidate that was misread there is counted as it was saved, and REVIEWS.md has pastes that are misread.
+- "The chair" is whoever chairs the paper now. An earlier chair still knows what they saw, and can be put on the panel in round one.
+
+With those limits, this is proved:
 
 - **No call to the server can break these** (src/rules.stet). They're about changes, so they say nothing of rows that another release saved.
   - Only a paper's chair changes it, its questions or who is on its panel, and can't put themselves there. A judge who has an estimate stays on the panel.
@@ -33,20 +38,31 @@ These rest on Stet's store and sign-in working as they say. They cover the calls
   - A paper's title, its description of the candidate and its questions are fixed once round one opens, and its panel once that closes.
   - Only its own judge gives a first estimate, in round one, or revises it, once, in round two. Each is saved as that judge's, and each question as its paper's.
   - Only a paper's chair enters, replaces or removes its scores. A draft or a withdrawn paper takes none, and withdrawing one deletes them.
-- **Who is locked out** (src/people.stet, src/main.stet). A call that disables or enables an account, or deletes a disabled invitation, succeeds only for an admin. That a disabled person can't sign in, or be invited again, is only tested.
-- **Handing over** (src/papers.stet). A hand-over is accepted exactly when it comes from the paper's chair, while they're a chair or an admin, and names someone else who holds one of those roles, has accepted their invitation, isn't disabled and isn't on the panel. That person becomes its one chair, and none of the app's other data changes, so no estimate, score or pass mark does. A refused one changes nothing. The reasons given, that nobody is mailed, and that the paper moves between their lists are only tested.
-- **Closing round one** (src/rounds.stet). The close is accepted only if no judge lacks more estimates than the page says the chair was warned of, and anyone whom the warning left out has given them all. That the page sends what it warned of, and that a fair close is accepted, is only tested.
+- **Who is locked out** (src/people.stet, src/main.stet). Only an admin can disable or enable an account, or delete a disabled invitation. It's only tested that a disabled person can't sign in or be invited again, that only an admin changes roles, and that an account in use can't be deleted.
+- **Handing over** (src/papers.stet).
+  - Only a paper's chair can hand it over, and only while they hold the role of chair or admin.
+  - They can give it to anyone else who holds one of those roles, has accepted their invitation, isn't disabled and isn't on the panel, and to nobody else.
+  - That person becomes its one chair. Nothing else about any paper changes, so no estimate, score or pass mark does. A refused hand-over changes no paper.
+  - The reason given for a refusal, that nobody is mailed, and that the paper moves between their lists are only tested.
+- **Closing round one** (src/rounds.stet). The page tells the server how many missing estimates the chair was warned of, for each judge. The round stays open if any judge lacks more than that, or if one who wasn't in the warning lacks any. That the page sends what it really warned of, and that the round does close otherwise, are only tested.
 - **What's saved** (src/estimates.stet). When an estimate or a revision is accepted, the number that's saved is the one that was sent, and no other in that round changes. A revision differs from the first estimate, and giving a reason changes no number.
-- **The pass mark** (src/report_spec.stet, src/scoring.stet), both in a report and in the list of papers. It takes each of the paper's questions once, with its own points, and each judge's standing estimate once. That's their first, unless they revised it and round two has closed. The middle is the median, with at most half of the estimates on either side. The pass mark is the lowest whole number that reaches the exact weighted sum, and is never more than the paper is worth.
-- **The rest of a report** (src/report_spec.stet). Once round one has closed, nobody who may see the paper is refused it. Its estimates and reasons are those that were saved, with no revision shown or counted until round two has closed, except that a judge's own mark counts theirs at once. Each question's lowest and highest estimate and its disagreement, the ranking of the most disputed, and each judge's own mark follow from those. That it has the questions in the chair's order, and lists every judge for the chair, is only tested.
+- **The pass mark** (src/report_spec.stet, src/scoring.stet), both in a report and in the list of papers. It counts each of the paper's questions once, with its own points, and one estimate from each judge who gave one. That's their first, unless they revised it and round two has closed. The middle is the median, with at most half of the estimates on either side. Each question adds its points times its middle out of a hundred. The pass mark is that exact sum rounded up once, and is never more than the paper is worth.
+- **The rest of a report** (src/report_spec.stet).
+  - Once round one has closed, the chair and every judge can get the report. Its estimates and reasons are those that were saved.
+  - It shows and counts no revision until round two has closed, except in the own mark of the judge who is reading it.
+  - Each question's lowest and highest estimate and its disagreement, the three most disputed questions, and each judge's own mark are worked out rightly. The order of a judge's "Most disputed" tab isn't proved, and can differ in a tie.
+  - That it has the questions in the chair's order, and lists every judge for the chair, is only tested.
 - **Who would pass** (src/impact.stet, src/report_spec.stet). A report has these figures just when the paper has scores. The numbers who sat and were absent, and the time of entry, are the saved list's. For the pass mark, round one's, each nearby mark and each own mark in the report, the count is of the scores at or above it, and the share is rounded with halves up. The chart has at most 22 bars, each score from 0 to the paper's worth counts in just one, and no bar mixes passes with fails.
 - **The pass list** (src/pass_list.stet). It's given only to the chair of a finished paper. It has the paper's title and pass mark, and the saved candidates in their order, and each passes just when their score reaches the mark. That the chair isn't refused it, and the file that the page makes of it, are only tested.
-- **Entering scores** (src/candidates.stet). Entering or removing a paper's scores changes no other row, so it moves no pass mark. A paste is accepted only with at least one score, at most 10,000 candidates, and every score from 0 to the worth that it's checked against. That this is the paper's worth, that each row is saved as it was pasted, and that nobody is listed twice are only tested.
-- **Who the candidates are** (src/access.stet). Two functions return anything of a saved list. One gives it to the paper's chair alone. The other gives just the sorted scores, the number absent and the time of entry, and nothing until round one has closed. The list of papers uses neither. A judge who knows a candidate's score, or who watches a list being replaced, may still work something out from the counts.
-- **Who said what** (src/report_spec.stet). A report says which judge gave each estimate only to the paper's chair. Anyone else gets the same estimates and reasons in the same order, whichever of the other judges gave them. On a very small panel, or from a reason's wording, they can still work it out.
-- **Names and addresses** (src/panel.stet). A paper's lists of its judges' names and addresses are empty for anyone but its chair, and each entry is the one that's saved for that judge. The proof for addresses starts once the rows and accounts have been fetched. That nobody is missing, which names are shared, and what the page puts beside each estimate are only tested.
-- **The ways to a secret** (src/access.stet). Only six functions can open a saved question, estimate or list of candidates, and each needs a `Viewer`, which `access.viewer` gives only to the paper's chair, or to its panel once it has opened. They return someone else's estimate or revision only after its round has closed, and then they return just what was saved.
-- **No hint of a secret** (src/privacy.stet). In round one, and on a withdrawn paper, the nine queries about that paper give the same reply or refusal whatever number and reason someone else has saved. Until round two closes, all but the report are the same whether or not someone else has revised. For anyone but the chair, all nine are the same whether or not there are scores until round one closes, and all but the report are after that. Otherwise, only what's said above is proved of the report.
+- **Entering scores** (src/candidates.stet). Entering or removing a paper's scores changes nothing else about any paper, so it moves no pass mark. The check of a pasted list lets through at most 10,000 candidates, at least one of them with a score, and no score below 0 or above the top score that it's given. It's only tested that this top score is the paper's worth, that the checked list is the one saved, and that nobody is listed twice.
+- **Who the candidates are** (src/access.stet). Only a paper's chair is given the candidates' names, or their order. What a judge is told comes from just the scores without names, the number absent and the time of entry, and only once round one has closed. A judge who knows a candidate's score, or who watches a list being replaced, may still work something out from the counts.
+- **Who said what** (src/report_spec.stet). Only the paper's chair is told who gave each estimate in a report. A judge is told which are their own, and the order of the rest gives no clue to whose they are. On a very small panel, or from a reason's wording, they can still work it out.
+- **Names and addresses** (src/panel.stet). Only a paper's chair gets the list of its judges' names and addresses, and each is the one that's saved for that judge. Fetching the saved panel and accounts for the addresses, that nobody is missing, which names are shared, and what the page puts beside each estimate are only tested.
+- **Who can read a paper** (src/access.stet, src/main.stet). A saved question, estimate or list of candidates is opened only for the paper's chair, or for its panel once round one has opened. Someone else's estimate or revision is opened only after its round has closed. The server has just six functions that open these, and each is proved to give what was saved.
+- **No hint of a secret** (src/privacy.stet). There are nine ways to ask the server about one paper, of which the report is one. The list of papers isn't among them.
+  - In round one, and on a withdrawn paper, no reply or refusal depends on the number or the reason that someone else has saved. The chair can see how many estimates each judge has given.
+  - Until round two closes, the eight besides the report don't depend on whether someone else has revised.
+  - For anyone but the chair, those eight never depend on the scores, or on whether there are any. Nor does the report, until round one closes.
 
 ## What's checked at run time
 - That only a chair or an admin sets someone else's name, at each change.
@@ -54,7 +70,7 @@ These rest on Stet's store and sign-in working as they say. They cover the calls
 
 ## What's only tested
 - Everything on the page, with its figures and drawings compared with answers that were worked out by hand. That includes the downloads, that no printout of a paper has a judge's name or address or a candidate's name, that a long address and a chart of 1,000 points fit on a phone, and that a slider shows what's saved.
-- That a question is saved with the points that the chair typed or pasted, that a reason is saved as it was typed, and that someone's list has all of their papers. The proofs start from what's saved.
+- That a question is saved with the points that the chair typed or pasted, and a candidate as they were pasted, though some pastes with quotes or apostrophes go wrong (REVIEWS.md). Also that a reason is saved as it was typed, and that someone's list has all of their papers.
 - Whole reports, from the first call to the last, against a plain model (src/model.tests).
 - That no other route, including the list of papers and the writes, hints at a hidden estimate, reason or revision, at who said what, at who is on a panel, or at the scores. These tests name a few writes that they can't try, which the paper's stage refuses. Nothing checks how long a reply takes.
 - That the right writes are accepted, and that the wrong ones are refused with a message.
