@@ -44,3 +44,48 @@ I tried each of these. Most are deliberate, or named in README.md or NOTES.md, b
 - **On a paper of up to 20 points, the chart gives a judge every score,** without names. With few candidates, that may be enough to tell whose is whose.
 - **Any chair can rename a judge who hasn't accepted yet,** by inviting the address again. The new name shows on other chairs' panels.
 - **A very long draft can't be opened.** With 1,000 questions of 2,000 characters, or 5,000 of 350, opening round one gets "the request is too large", though every question was accepted. It opens with 500 of 2,000, so a real paper is unlikely to meet this.
+
+## 2027-01-08, a second look (d5fc9bf)
+
+The code is the same as for the review above, so its bugs are still open. This time I used the built server from Chromium, with keys, a mouse and emulated touch. I tried mixing typing and sliders, scrolling over sliders, double clicks, removing and moving questions, Back, closing a tab, an outage in mid-round, a session that ends, and being demoted or disabled with a screen open. I also printed reports of up to 250 questions to PDF, revised on a paper of 300, tried 23 more pastes, odd and repeated invitations, 40 races between two admins, and restarts with other admin settings, and opened data that was saved before scores were added (a4e30be). I found nothing wrong with accounts, the upgrade or the rows of a long printout. I didn't try backups, a real mail relay or another browser.
+
+### Bugs, worst first
+I saw each of these through the page.
+
+1. **A judge's correction has the "Saved" tick beside it while it isn't saved, so the old estimate sets the pass mark.**
+   - Input: a paper has two questions of 10 points. Ann, its one judge, has saved 20 and 20. She types 90 over the second, and leaves the cursor in the field. The chair closes round one.
+   - Right: 90 is saved and the provisional mark is 11, or else her screen shows that it isn't saved yet. Rule 7 goes by what she has saved, and the tick is how she knows.
+   - Seen: even after a minute, she has 90 with a green tick, "2 of 2 saved" and "You've finished this round." The server has 20. The chair sees "Judges finished: 1 of 1", and the mark is 4. Ann is told that 90 may not have been saved only once the round has closed.
+   - If she reloads instead, the 90 is lost with no notice. If she closes the tab, she's warned only on her next visit.
+
+2. **Typing an estimate and then using its slider loses the estimate, or shows one number and saves another.**
+   - Input: in round one, with 20 saved, type 70 in a question's field. Without leaving the field, press the middle of that question's slider.
+   - Right: 50 is saved and shown, as it is when nothing was typed first.
+   - Seen on a touch screen: 50 is saved, but the field still says 70, with the tick and no notice. It changes to 50 only when she leaves the field.
+   - Seen with a mouse: neither is saved, and both go back to 20, or to blank if there was no estimate. A notice says "That wasn't saved, because this has changed since you opened it", though nobody else did anything. Dragging the slider gets the same notice, although its number is saved.
+
+3. **A question's indentation is dropped on the judges' screens and in the report, which can change what it asks.**
+   - Input: add this question, and then a second whose last line isn't indented. Open round one.
+
+         What does this print?
+         for i in range(3):
+             pass
+             print(i)
+
+   - Right: the judges see each as it was typed. One prints 0, 1 and 2, and the other just 2.
+   - Seen: every line starts at the margin, so the two look exactly alike. Runs of spaces shrink to one too, and the report and its printout do the same. The saved wording and the download keep them.
+
+4. **After removing a question, the chair's first try at removing any later one is refused.**
+   - Input: in a draft of six questions, remove question 1. Wait 20 seconds, and then remove the one that's now question 4, and confirm.
+   - Right: it's removed, since the screen is up to date and nobody else has touched the draft.
+   - Seen: it stays, with "That wasn't saved, because this has changed since you opened it." A second try works, and the next question that was renumbered is refused in turn. Removing them from the bottom up works at once.
+
+### For the owner to decide
+I tried each of these too.
+
+- **A spreadsheet's total or extra column is taken in with no warning.** A last row `Total→5` becomes a question, which doubles the paper's worth, or else a candidate. With columns for the score and then a percentage, `K1→5→50` is saved as "K1 5" with 50, if the paper is worth that much. NOTES.md does say that the last column counts, but nothing is shown before it's saved.
+- **Emptying an estimate's field deletes its reason, with no warning or way back.** NOTES.md has the rule, but a judge who clears a number, clicks elsewhere and then types a new one loses what they wrote.
+- **The chair isn't told which question is keeping round one open.** If nobody has estimated one, the warning offers to close without those estimates, and the close is then refused with no question's number.
+- **A judge who has asked for more time can be cut off unannounced.** If they press "I need more time" while the chair is confirming the close of round two, the warning doesn't change, and the close is final. Round one's close would be refused for a new gap.
+- **A click and Enter in the empty "Add a judge" box seats the first person listed,** with no confirmation. In my run that was the admin. In round one they can read the questions at once, and can't be taken off once they've given an estimate.
+- **A candidate can be listed twice if the names differ invisibly,** as by a non-breaking, doubled or zero-width space. Both rows are saved, each with its own score.
