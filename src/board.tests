@@ -10,7 +10,7 @@ import ./people { invited }
 import ./questions { new_draft }
 import ./report { Report }
 import ./rounds { close_round_one, open_round_one }
-import ./rows { Count, Details, Reason, Wording }
+import ./rows { Count, Details, Points, Reason, Wording }
 
 pub data Board {
   chair: TestClient,
@@ -68,19 +68,24 @@ pub fn finished() -> Board {
   board
 }
 
+// Returns the id of a new draft with these questions.
+pub fn draft_of(chair: TestClient, texts: [Str], points: Points = 10) -> Text {
+  id = chair.send(Server.papers.create(Details { title: "Biology", profile: "" }))
+  chair.send(Server.questions.add(id, texts.map(text => Wording { text, points })))
+  id
+}
+
+// There are two questions of 10 points. Ann is the one judge, and has given 20 for each.
+pub fn with_one_judge() -> Board {
+  board = open_paper(seats: 1, chair => draft_of(chair, ["Cells", "Enzymes"]))
+  board.estimate(board.ann, [20, 20])
+  board
+}
+
 // There are two questions of 10 points, and Di isn't on the panel. Ann has given 20 for the first
 // and nothing for the second, Bo 50 and 50, and Cy 80 and 90.
 pub fn with_one_gap() -> Board {
-  board = open_paper(seats: 3, chair => {
-    id = chair.send(Server.papers.create(Details { title: "Biology", profile: "" }))
-    chair.send(Server.questions.add(id, ["Cells", "Enzymes"].map(text => Wording {
-      text,
-      points: 10,
-    })))
-
-    id
-  })
-
+  board = open_paper(seats: 3, chair => draft_of(chair, ["Cells", "Enzymes"]))
   board.estimate(board.ann, [20])
   board.estimate(board.bo, [50, 50])
   board.estimate(board.cy, [80, 90])

@@ -1,6 +1,6 @@
 import test_tabs { BrowserTab, css }
 import server/scenarios { becomes_true, wait }
-import ./board { Board, in_round_one, in_round_two }
+import ./board { Board, in_round_one, in_round_two, with_one_judge }
 import ./main { play }
 import ./panel
 import ./rounds { close_round_one }
@@ -44,7 +44,7 @@ fn drag_through(tab: BrowserTab, counts: [Count], drag: Drag = :mouse) {
   box = tab.bounding_box(slider)
   for i, count in counts {
     x = 8.0 + (box.width - 16.0) * F64(count) / 100.0  // The thumb is 16 pixels wide.
-    y = if i == counts.size - 1 { box.height + 10.0 } else { box.height / 2.0 }
+    y = if i > 0 and i == counts.size - 1 { box.height + 10.0 } else { box.height / 2.0 }
     if drag is :mouse {
       tab.point_at(slider, x, y)
       if i == 0 { tab.pointer_down() }
@@ -183,6 +183,97 @@ test "the chair watches how far each judge has got" with test_tabs {
     expect tab.is_visible("Take Ann off the panel") and not tab.is_visible("Take Cy off the panel")
     expect board.chair.send(Server.panel.remove(board.id, board.judge_ids[2])) fails e
       and e.message.contains("they stay on the panel")
+  })
+}
+
+// ## While the cursor is in a field
+
+const first_field = "Estimate for question 1"
+const second_field = "Estimate for question 2"
+
+fn ticks(tab: BrowserTab) -> List<Bool> {
+  [1, 2].map(number => tab.count(css(".cards > li:nth-child({number}) .saved svg")) == 1)
+}
+
+fn says_finished(tab: BrowserTab) -> Bool { tab.is_visible("You've finished this round.") }
+
+fn notices(tab: BrowserTab) -> Text { tab.texts(css("#notices")).join("") }
+
+test "a correction is saved with the cursor still in its field, and only then has its tick"
+    with test_tabs {
+  play(() => {
+    board = with_one_judge()
+    tab = board.open(board.ann)
+    tab.type(second_field, "90")
+    expect ticks(tab) == [true, false] and tab.is_visible("1 of 2 saved") and not says_finished(tab)
+    wait(5s)
+    expect ticks(tab) == [true, true] and says_finished(tab) and tab.is_focused(second_field)
+    expect board.open(board.ann).value(second_field) == "90"
+    close_round_one(board.chair, board.id)
+    expect board.report(board.chair).pass_mark == 11
+  })
+}
+
+test "a correction that's typed offline has no tick until the network is back" with test_tabs {
+  (outage, is_left) = (each(5s, 10m), each(false, true))
+  play(() => {
+    board = with_one_judge()
+    tab = board.open(board.ann)
+    tab.set_network(:offline)
+    tab.type(second_field, "90")
+    if is_left { tab.press("enter") }
+    wait(outage)
+    expect tab.value(second_field) == "90" and ticks(tab) == [true, false]
+    expect not says_finished(tab) and anns_counts(board) == [some(20), some(20)]
+
+    tab.set_network(:ok)
+    expect becomes_true(1m, () => says_finished(tab))
+    expect ticks(tab) == [true, true] and anns_counts(board) == [some(20), some(90)]
+  })
+}
+
+test "a field that's empty or isn't a number has no tick, and changes nothing while she's in it"
+    with test_tabs {
+  play(() => {
+    board = with_one_judge()
+    _ = board.explain(board.ann, 1, "It's taught late.")
+    tab = board.open(board.ann)
+    tab.type(first_field, "")
+    wait(1m)
+    expect ticks(tab) == [false, true] and not says_finished(tab)
+    expect board.ann.send(Server.estimates.mine(board.id))[0].first
+      == Answer { count: 20, reason: "It's taught late." }
+
+    tab.press("7")
+    wait(1m)
+    tab.press("5")
+    wait(5s)
+    expect tab.value(first_field) == "75" and ticks(tab) == [true, true]
+    expect board.ann.send(Server.estimates.mine(board.id))[0].first
+      == Answer { count: 75, reason: "It's taught late." }
+
+    tab.type(second_field, "abc")
+    wait(1m)
+    expect tab.value(second_field) == "abc" and ticks(tab) == [true, false]
+    expect not says_finished(tab) and notices(tab) == ""
+    close_round_one(board.chair, board.id)
+    results = board.report(board.chair)
+    expect "{results.exact_total}" == "9.500" and results.pass_mark == 10
+  })
+}
+
+test "a slider that's pressed straight after typing has the last word" with test_tabs {
+  set_time_limit(5m)
+  (drag, pause) = (each(Drag.mouse, Drag.finger), each(0s, 5s))
+  play(() => {
+    board = with_one_judge()
+    tab = board.open(board.ann)
+    tab.type(first_field, "70")
+    wait(pause)
+    drag_through(tab, [50], drag: drag)
+    wait(5s)
+    expect tab.value(first_field) == "50" and anns_counts(board) == [some(50), some(20)]
+    expect says_finished(tab) and notices(tab) == ""
   })
 }
 
