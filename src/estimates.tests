@@ -277,6 +277,68 @@ test "a slider that's pressed straight after typing has the last word" with test
   })
 }
 
+type Place = Int where 0 <= it <= 1
+
+type Step =
+  | enter(Place, Count)
+  | empty(Place)
+  | mistype(Place)
+  | leave
+  | slide(Place, Count)
+  | save_elsewhere(Place, Count)
+  | switch_network
+  | pause
+  | walk_away
+
+test "whatever a judge does, a tick is only beside the number that's saved" (steps: List<Step>)
+    with test_tabs {
+  set_time_limit(5m)
+  play(() => {
+    board = with_one_judge()
+    (tab, fields) = (board.open(board.ann), [first_field, second_field])
+    var is_online = true, has_stayed_online = true
+    var typing: (Place, Text)? = none  // What she has typed in the field that she's in.
+    for step in steps {
+      match step {
+        :enter(place, count) => typing = (place, "{count}")
+        :empty(place) => typing = (place, "")
+        :mistype(place) => typing = (place, "101")
+        :leave | :slide(_, _) | :save_elsewhere(_, _) => typing = none
+        else => {}
+      }
+
+      match step {
+        :enter(_, _) | :empty(_) | :mistype(_) => if typing is some((place, text)) {
+          tab.type(fields[place], text)
+        }
+        :leave => tab.focus(css("#progress"))
+        :slide(place, count) => tab.type("Slider for question {place + 1}", "{count}")
+        :save_elsewhere(place, count) => if is_online and has_stayed_online {
+          board.ann.send(Server.estimates.set(board.question_ids[place], board.id, count))
+          wait(1s)
+        }
+        :switch_network => {
+          (is_online, has_stayed_online) = (not is_online, false)
+          tab.set_network(if is_online { :ok } else { :offline }, optional: true)
+        }
+        :pause => wait(5s)
+        :walk_away => wait(2m)
+      }
+
+      (shown, saved) = (fields.map(it => tab.value(it)), anns_counts(board))
+      is_saved = [0, 1].map(i => saved[i] is some(count) and shown[i] == "{count}")
+      expect [0, 1].all(i => is_saved[i] or not ticks(tab)[i])
+      expect says_finished(tab) == (ticks(tab) == [true, true])
+      if typing is some((place, text)) { expect shown[place] == text }
+
+      // Given time and a network, every number that's shown gets saved and ticked.
+      if (step is :pause and has_stayed_online) or (step is :walk_away and is_online) {
+        expect ticks(tab) == shown.map(text => text is not "" | "101")
+      }
+    }
+  })
+}
+
 // ## Round two
 
 test "a judge revises an estimate once, even if the reply is lost" with test_tabs {
