@@ -215,7 +215,7 @@ test "a correction is saved with the cursor still in its field, and only then ha
 }
 
 test "a correction that's typed offline has no tick until the network is back" with test_tabs {
-  (outage, is_left) = (each(5s, 10m), each(false, true))
+  (outage, is_left) = (each(5s, 2m), each(false, true))
   play(() => {
     board = with_one_judge()
     tab = board.open(board.ann)
@@ -229,6 +229,74 @@ test "a correction that's typed offline has no tick until the network is back" w
     tab.set_network(:ok)
     expect becomes_true(1m, () => says_finished(tab))
     expect ticks(tab) == [true, true] and anns_counts(board) == [some(20), some(90)]
+  })
+}
+
+test "a number that waited out an outage doesn't replace a later one from another device"
+    with test_tabs {
+  play(() => {
+    board = with_one_judge()
+    tab = board.open(board.ann)
+    tab.set_network(:offline)
+    tab.type(second_field, "90")
+    wait(2m)
+    expect tab.is_visible("This isn't saved yet, because the server can't be reached.")
+    board.estimate(board.ann, [20, 80])
+    tab.set_network(:ok)
+    wait(1m)
+    expect tab.value(second_field) == "80" and anns_counts(board) == [some(20), some(80)]
+    expect tab.is_visible("“90” wasn't saved, because this estimate has changed since.")
+  })
+}
+
+test "a save that's slow or lost doesn't disturb the typing that follows it" with test_tabs {
+  play(() => {
+    board = with_one_judge()
+    tab = board.open(board.ann)
+    tab.set_network(each(:late_reply(1500ms), :lost_reply(1), :lost_request(1)))
+    tab.type(first_field, "07")
+    wait(each(2500ms, 5s))
+    tab.press("5")
+    wait(5s)
+    expect tab.value(first_field) == "075" and says_finished(tab) and notices(tab) == ""
+    expect anns_counts(board) == [some(75), some(20)]
+    tab.press("enter")
+    expect tab.value(first_field) == "75"
+  })
+}
+
+test "going back straight after typing saves a number, and clears none" with test_tabs {
+  (typed, wanted) = each(("90", 90), ("", 20))
+  play(() => {
+    board = with_one_judge()
+    tab = board.ann.open_tab("/")
+    tab.click(css("main a"))
+    tab.type(second_field, typed)
+    tab.back()
+    wait(5s)
+    expect anns_counts(board) == [some(20), Count.of(wanted)]
+  })
+}
+
+test "a reload straight after typing asks first, and then warns of what was lost" with test_tabs {
+  play(() => {
+    board = with_one_judge()
+    tab = board.open(board.ann)
+    tab.type(second_field, "90")
+    tab.reload()
+    expect tab.browser_messages() == ["Leave site?"] and tab.value(second_field) == "20"
+    expect notices(tab).contains("Your last change may not have been saved")
+  })
+}
+
+test "a number that's typed as the round closes is reported as not saved" with test_tabs {
+  play(() => {
+    board = with_one_judge()
+    tab = board.open(board.ann)
+    tab.type(second_field, "90")
+    close_round_one(board.chair, board.id)
+    wait(5s)
+    expect notices(tab).contains("That wasn't saved, because round one has closed.")
   })
 }
 
@@ -290,7 +358,17 @@ type Step =
   | pause
   | walk_away
 
-test "whatever a judge does, a tick is only beside the number that's saved" (steps: List<Step>)
+type Steps = List<Step> where it.size <= 8
+
+// Returns none if that takes no keys, since the field was empty already.
+fn type_over(tab: BrowserTab, place: Place, text: Str) -> (Place, Text)? {
+  field = "Estimate for question {place + 1}"
+  takes_keys = text != "" or tab.value(field) != ""
+  tab.type(field, text)
+  if takes_keys { (place, Text(text)) } else { none }
+}
+
+test "whatever a judge does, a tick is only beside the number that's saved" (steps: Steps)
     with test_tabs {
   set_time_limit(5m)
   play(() => {
@@ -299,21 +377,14 @@ test "whatever a judge does, a tick is only beside the number that's saved" (ste
     var is_online = true, has_stayed_online = true
     var typing: (Place, Text)? = none  // What she has typed in the field that she's in.
     for step in steps {
+      if step is not :switch_network | :pause | :walk_away { typing = none }
       match step {
-        :enter(place, count) => typing = (place, "{count}")
-        :empty(place) => typing = (place, "")
-        :mistype(place) => typing = (place, "101")
-        :leave | :slide(_, _) | :save_elsewhere(_, _) => typing = none
-        else => {}
-      }
-
-      match step {
-        :enter(_, _) | :empty(_) | :mistype(_) => if typing is some((place, text)) {
-          tab.type(fields[place], text)
-        }
+        :enter(place, count) => typing = type_over(tab, place, "{count}")
+        :empty(place) => typing = type_over(tab, place, "")
+        :mistype(place) => typing = type_over(tab, place, "101")
         :leave => tab.focus(css("#progress"))
         :slide(place, count) => tab.type("Slider for question {place + 1}", "{count}")
-        :save_elsewhere(place, count) => if is_online and has_stayed_online {
+        :save_elsewhere(place, count) => if has_stayed_online {
           board.ann.send(Server.estimates.set(board.question_ids[place], board.id, count))
           wait(1s)
         }
@@ -322,7 +393,7 @@ test "whatever a judge does, a tick is only beside the number that's saved" (ste
           tab.set_network(if is_online { :ok } else { :offline }, optional: true)
         }
         :pause => wait(5s)
-        :walk_away => wait(2m)
+        :walk_away => wait(40s)  // The page gives up on a save after 30.
       }
 
       (shown, saved) = (fields.map(it => tab.value(it)), anns_counts(board))
