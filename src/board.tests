@@ -100,6 +100,15 @@ pub fn with_no_gap() -> Board {
   board
 }
 
+// A finished paper has one question of 15 points. Its one estimate is 60, so the pass mark is 9.
+pub fn with_a_mark_of_9() -> Board {
+  board = open_paper(seats: 1, chair => draft_of(chair, ["Cells"], points: 15))
+  board.estimate(board.ann, [60])
+  close_round_one(board.chair, board.id)
+  board.chair.send(Server.rounds.close_second(board.id))
+  board
+}
+
 // Seven sat, and scored 0, 9, 10, 10, 11, 12 and 20.
 pub const eight_candidates =
   "007, 9\n7, 10\nOkafor, Ada, 11\nK4, 12\nK5, Absent\nK6, 0\nK7, 20\nK8, 10\n"

@@ -2,7 +2,8 @@ import csv
 import test_tabs { BrowserTab }
 import server/scenarios { anonymous, becomes_true }
 import ./account { signed_in }
-import ./board { eight_candidates, with_no_gap }
+import ./board { eight_candidates, with_a_mark_of_9, with_no_gap }
+import ./candidates { paste_scores }
 import ./impact { scored_and_finished, scored_with_a_mark_of_0 }
 import ./main { play }
 import ./people { invited }
@@ -80,5 +81,21 @@ test "nobody else gets the pass list, or is sent a candidate's name" with test_t
     expect becomes_true(5s, () => tab.is_visible("The pass mark of 12 passes 3, or 42.9%"))
     expect not tab.is_visible("Pass list") and not tab.is_visible("See the list")
     expect not tab.received_text().contains("Okafor") and not tab.received_text().contains("K4")
+  })
+}
+
+test "candidates under a ditto mark each have their own result" with test_tabs {
+  play(() => {
+    board = with_a_mark_of_9()
+    tab = board.open(board.chair)
+    paste_scores(tab, "Okafor\tAda\t11\n\"\tBen\t4\n\"\tChi\t12\nSmith\tDi\t9")
+    expect tab.is_visible("The pass mark of 9 passes 3, or 75.0%")
+    results: List<Text> = ["Okafor Ada|11|Pass", `" Ben|4|Fail`, `" Chi|12|Pass`, "Smith Di|9|Pass"]
+    expect downloaded(tab)[4..] == results
+
+    paste_scores(tab, "Ada\t11\nBen\t\"\nChi\t\"")
+    expect tab.screen().contains("Row 2 has a score that isn't a whole number")
+    tab.click("Cancel")
+    expect downloaded(tab)[4..] == results
   })
 }

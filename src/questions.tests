@@ -1,5 +1,6 @@
 import test_tabs { BrowserTab, css }
 import server/scenarios { TestClient, wait }
+import ./board { draft_of }
 import ./main { play }
 import ./people { invited }
 import ./rows { Details }
@@ -61,6 +62,28 @@ test "a pasted list is added whole, or not at all" with test_tabs {
     tab.click("Add them")
     expect listed(tab) == ["Cells", "Enzymes", "An essay on Biology", "Osmosis", "Genes"]
     expect tab.is_visible("25 points in all")
+  })
+}
+
+fn paste_questions(tab: BrowserTab, pasted: Str) {
+  tab.click("Paste a list")
+  tab.paste("One question on each line", pasted)
+  tab.click("Add them")
+}
+
+test "a ditto mark joins no questions, and a quoted cell of several lines is one" with test_tabs {
+  play(() => {
+    (chair, _) = invited("Chair", :chair)
+    id = draft_of(chair, [])
+    tab = chair.open_tab("/papers/{id}")
+    paste_questions(tab, "Cells\tDefine osmosis\t2\n\"\tDefine diffusion\t3\n\"\tName an enzyme\t5")
+    expect listed(tab) == ["Cells Define osmosis", `" Define diffusion`, `" Name an enzyme`]
+    expect tab.is_visible("10 points in all")
+
+    paste_questions(tab, "\"Read this:\n    x = 1\nWhat is x?\"\t3")
+    expect chair.send(Server.questions.list(id))[3..].map(it => it.wording)
+      == [Wording { text: "Read this:\n    x = 1\nWhat is x?", points: 3 }]
+    expect tab.is_visible("13 points in all")
   })
 }
 
