@@ -34,6 +34,7 @@
 21. A paper always has exactly one chair, and only they can hand it over.
 22. Handing a paper over changes none of its estimates or scores, nor its pass mark.
 23. An estimate has its tick only while the number that's shown is the one that's saved.
+24. Each pasted row becomes one candidate or question, as it was pasted, or nothing is saved.
 
 ## Other rules
 - A question is worth a whole number of points, from 1 to 1,000. An estimate is a whole number from 0 to 100.
@@ -42,6 +43,7 @@
 - The chair may close round one before every judge has finished, after a warning. Each middle comes from the estimates that were given, and a judge can't fill a gap in round two.
 - The close goes by each judge's number of missing estimates, and not by which they are. Someone who wasn't on the panel at the warning counts as having lacked none, and someone who was keeps their number, even if they're taken off and put back. A refused close says why, and trying again gives a fresh warning.
 - In a pasted spreadsheet, the points or the scores are in the last column that any row fills. If a row has none there, nothing is saved. On a line with no tabs, they follow the last comma and space. Blank rows are skipped, but count in a row's number.
+- In a paste, a tab always ends a cell. Quotes and apostrophes are ordinary characters, except where a spreadsheet has put quotes round a whole cell that has several lines, or a doubled quote. That's one cell, without them. Two ditto marks with only a line break between them aren't such a cell.
 - An estimate may have a reason of up to 500 characters, which is hidden for as long as the estimate is. Clearing an estimate clears its reason.
 - A typed estimate is saved two seconds after the last key, or as the judge leaves its field. An emptied field clears its estimate only when they leave it, and one that isn't valid then goes back to what's saved, with a message.
 - A judge's count of saved estimates is the number of ticks, and they're told that they've finished only while every question has one.

@@ -9,6 +9,8 @@ A web app with which an examination board sets a paper's pass mark from its judg
 
 Once a paper has opened, its chair can paste the candidates' scores. From round two on, the chair and the panel see how many the mark passes, the same for the marks near it, and a chart. Each judge sees their own mark, and how many that would pass. When the paper has finished, the chair can download a pass list.
 
+No pasted cell can hold a tab, since a tab always ends a cell, whatever quotes surround it. That goes for questions and for scores. A quoted cell may have several lines, so indent them with spaces.
+
 A chair who is leaving can hand each of their papers, at any stage, to another chair or an admin who isn't on its panel. They have to do so before their account is disabled or they're made a judge, since nobody else can.
 
 The chair tells judges of one name apart by their email addresses. Names that merely look alike, such as Ann and Anne, or one with a letter from another alphabet, aren't caught. So a warning or a reason shows those with no address.
@@ -26,7 +28,7 @@ Open http://127.0.0.1:8081 and sign in as that admin, who can chair papers. Invi
 ## What's proved
 These rest on Stet's store and sign-in working as they say. They cover the calls that don't panic, and all have these limits:
 - They stop at the server's reply, so they don't cover what the page shows, prints or downloads.
-- They don't cover how a paste is split into rows. A question or a candidate that was misread there is counted as it was saved, and REVIEWS.md has pastes that are misread.
+- They don't cover how a paste is split into rows. A question or a candidate that was misread there would be counted as it was saved.
 - "The chair" is whoever chairs the paper now. An earlier chair still knows what they saw, and can be put on the panel in round one.
 
 With those limits, this is proved:
@@ -70,7 +72,7 @@ With those limits, this is proved:
 
 ## What's only tested
 - Everything on the page, with its figures and drawings compared with answers that were worked out by hand. That includes the downloads, that no printout of a paper has a judge's name or address or a candidate's name, that a long address and a chart of 1,000 points fit on a phone, and that a slider shows what's saved.
-- That a question is saved with the points that the chair typed or pasted, and a candidate as they were pasted, though some pastes with quotes or apostrophes go wrong (REVIEWS.md). Also that a reason is saved as it was typed, and that someone's list has all of their papers.
+- That a question is saved with the points that the chair typed or pasted, and a candidate as they were pasted, with ditto marks, quotes and apostrophes drawn at random. Also that a reason is saved as it was typed, and that someone's list has all of their papers.
 - Whole reports, from the first call to the last, against a plain model (src/model.tests).
 - That no other route, including the list of papers and the writes, hints at a hidden estimate, reason or revision, at who said what, at who is on a panel, or at the scores. These tests name a few writes that they can't try, which the paper's stage refuses. Nothing checks how long a reply takes.
 - That the right writes are accepted, and that the wrong ones are refused with a message.
@@ -87,7 +89,7 @@ A hand-over writes one row, and takes about 2 milliseconds for a paper of 5,000 
 ## Finding your way
 src/ is the server. Start with rows.stet, rules.stet and access.stet. facts.stet, report_spec.stet and privacy.stet are only for the proofs, and never run. site/src/ is the page, where paper_screen.stet chooses a view for each stage.
 
-The page uses Stet's look, data_table, sortable, combobox, dialog, tabs, avatar and icons. It leaves out data_table's grid for entering estimates, since each needs its whole question, a slider and a reason beside it. It leaves out MultiSelect for the panel, since each judge's row shows their progress and some can't be removed. It has no toasts or tooltips, since each save and each explanation shows in place. Stet has no part for charts, so the dot plots and the chart of scores are drawn here.
+The page uses Stet's look, data_table, sortable, combobox, dialog, tabs, avatar and icons. It leaves out data_table's grid for entering estimates, since each needs its whole question, a slider and a reason beside it. It leaves out MultiSelect for the panel, since each judge's row shows their progress and some can't be removed. It leaves out data_table's clipboard_text for reading a paste, since that lets quotes hide a tab, and drops a leading apostrophe. It has no toasts or tooltips, since each save and each explanation shows in place. Stet has no part for charts, so the dot plots and the chart of scores are drawn here.
 
 ## Putting it online
 Stet's pages are experimental.

@@ -1,5 +1,4 @@
 // How a pasted list is laid out, whether it's from a spreadsheet or a document.
-import extra/data_table/clipboard_text
 
 // `value` is a question's points or a candidate's score, and `text` is what comes before it. Either
 // may be blank. `number` counts from 1, and includes the blank rows.
@@ -7,7 +6,7 @@ pub data Row { number: Int, text: Text, value: Text }
 
 // Leaves out the rows that are blank.
 pub fn read(pasted: Str) -> List<Row> {
-  table_rows = clipboard_text.read(pasted)
+  table_rows = split_table(pasted.replace("\r\n", "\n"))
 
   // The value is in the same column for every row, so a row that leaves it blank has none.
   last_filled = table_rows
@@ -28,6 +27,42 @@ pub fn read(pasted: Str) -> List<Row> {
   }
 
   rows
+}
+
+const cell_ends = ascii_set("\t\n")
+const quote_or_tab = ascii_set("\"\t")
+
+// Stet's clipboard_text lets quotes hide a tab, so it would join the rows between two ditto marks.
+fn split_table(pasted: Str) -> List<List<Text>> {
+  var rows = List<List<Text>>(), cells = List<Text>(), at = 0
+  while at <= pasted.size {
+    (cell, size) = quoted_cell(pasted[at..]) else plain_cell(pasted[at..])
+    cells.push(cell)
+    if pasted.bytes.get(at + size) != '\t' { rows.push(replace(edit cells, [])) }
+    at += size + 1
+  }
+
+  rows
+}
+
+// These two return the cell that `rest` starts with, and how many bytes it takes up.
+fn plain_cell(rest: Str) -> (Text, Int) {
+  size = rest.bytes.find_in(cell_ends) else rest.size
+  (rest[..size], size)
+}
+
+// A spreadsheet quotes a cell that has a line break or a quote in it, and doubles those quotes. For
+// anything else this is none, since the quotes are then the chair's own.
+fn quoted_cell(rest: Str) -> (Text, Int)? {
+  if not rest.starts_with(`"`) { return none }
+  var end = 1 + try rest.bytes[1..].find_in(quote_or_tab)
+  while rest[end..].starts_with(`""`) { end += 2 + try rest.bytes[end + 2..].find_in(quote_or_tab) }
+  is_closed = rest[end] == '"' and (end + 1 == rest.size or cell_ends.has(rest[end + 1]))
+  cell = rest[1..end].replace(`""`, `"`)
+
+  // If it's blank, one row ends with a ditto mark and the next begins with one.
+  needs_quotes = cell.has('"') or (cell.has('\n') and not cell.is_blank())
+  if is_closed and needs_quotes { (cell, end + 1) } else { none }
 }
 
 // A line from a document has no tabs, apart from any that indent it.

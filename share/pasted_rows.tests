@@ -33,3 +33,25 @@ test "so is each line of a document" (rows: List<(Cell, u8)>) {
       value: "{lines[i].1}",
     })
 }
+
+test "a ditto mark at the end of a row doesn't join it to the next" {
+  expect read("Okafor\tBen\t\"\n\"\tChi\t12") == [
+    Row { number: 1, text: "Okafor Ben", value: `"` },
+    Row { number: 2, text: `" Chi`, value: "12" },
+  ]
+}
+
+test "a tab ends even a quoted cell of several lines" {
+  expect read("\"If x:\n\ty\"\t3")
+    == [Row { number: 1, text: `"If x:`, value: "" }, Row { number: 2, text: `y"`, value: "3" }]
+}
+
+test "whatever is pasted, no text or value has a tab" (pieces: List<(Cell, Bool?)>) {
+  pasted = pieces.map(((cell, is_row_end)) => match is_row_end {
+    some(true) => "{cell.pasted}\n"
+    some(false) => "{cell.pasted}\t"
+    none => Text(cell.pasted)
+  })
+
+  expect read(pasted.join("")).all(row => not row.text.has('\t') and not row.value.has('\t'))
+}
