@@ -75,10 +75,10 @@ pub fn draft_of(chair: TestClient, texts: [Str], points: Points = 10) -> Text {
   id
 }
 
-// There are two questions of 10 points. Ann is the one judge, and has given 20 for each.
-pub fn with_one_judge() -> Board {
-  board = open_paper(seats: 1, chair => draft_of(chair, ["Cells", "Enzymes"]))
-  board.estimate(board.ann, [20, 20])
+// Each question is worth 10 points. Ann is the one judge, and has given 20 for each.
+pub fn with_one_judge(texts: [Str] = ["Cells", "Enzymes"]) -> Board {
+  board = open_paper(seats: 1, chair => draft_of(chair, texts))
+  board.estimate(board.ann, texts.map(_ => Count(20)))
   board
 }
 
