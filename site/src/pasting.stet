@@ -64,6 +64,11 @@ test "a line may be indented" {
   expect read_questions("\tCells, 2") == [Wording { text: "Cells", points: 2 }]
 }
 
+test "a question of several lines keeps the indentation of its first" {
+  expect read_questions("\"  x = 1\n  y = 2\n\"\t3")
+    == [Wording { text: "  x = 1\n  y = 2", points: 3 }]
+}
+
 test "a row that can't be read is named" {
   row = each("Halve 1,500", "Cells, 0", "Cells\t1.5", "7", ", 7")
   expect read_questions("Cells, 2\n\n{row}") fails e and e.message.starts_with("Row 3 ")
