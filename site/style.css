@@ -10,7 +10,7 @@
 }
 
 .flow > section { border-top: 1px solid var(--border) }
-.as-typed { white-space: pre-line; overflow-wrap: anywhere }
+.as-typed { white-space: pre-wrap; overflow-wrap: anywhere }
 .question-number { flex: none; min-width: 1.5rem; color: var(--primary-text); font: 700 1.15rem var(--font-heading) }
 .apart { justify-content: space-between }
 .top { align-items: start }

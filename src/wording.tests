@@ -9,6 +9,7 @@ import ./rounds { close_round_one }
 
 with scenarios, test_tabs
 
+const sheet_width = 718  // A4, inside its margins
 const gap: Text = " ".repeat(600)
 
 // The elements that show just this wording.
@@ -53,8 +54,8 @@ fn look_at(
   opening: Str? = none,
   look: fn(BrowserTab, Str),
 ) {
-  tab.resize(width, 2_000)
   for is_printing in [true, false] {
+    tab.resize(if is_printing { sheet_width } else { width }, 2_000)
     tab.set_printing(is_printing)
     for text in texts { look(tab, showing(text)) }
   }

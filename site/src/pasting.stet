@@ -47,10 +47,9 @@ fn read_questions(pasted: Str) -> List<Wording> {
 }
 
 fn wording_of(text: Str, points: Str) -> Wording? {
-  Wording {
-    text: try QuestionText.of(text.trim()),
-    points: try Points.of(try points.trim().to_int()),
-  }
+  // Trimming the first of several lines would put it out of line with the rest.
+  trimmed = if text.trim().has('\n') { text.trim_end() } else { text.trim() }
+  Wording { text: try QuestionText.of(trimmed), points: try Points.of(try points.trim().to_int()) }
 }
 
 test "points come from the last column, or from after the last comma" {

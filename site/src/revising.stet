@@ -5,6 +5,7 @@ import ../../src/estimates { Entry }
 import ../../src/report { Finding }
 import ./finding_card { Figures }
 import ./layout { Field }
+import ./parts { QuestionHeading }
 import ./spread { Spread }
 
 pub view Revision(paper_id: Text, finding: Finding, entry: Entry) {
@@ -50,7 +51,7 @@ view RevisionDialog(paper_id: Text, finding: Finding, first: Int, on.close) {
       }
     >
       <h2>"Revise your estimate of {first}"</h2>
-      <p class="as-typed">"{finding.number}. {finding.wording.text}"</p>
+      <QuestionHeading number={finding.number} wording={finding.wording}/>
       <Figures finding={finding}/>
       <Spread finding={finding} has_labels/>
       <Field
