@@ -4,7 +4,7 @@ import tasks
 import test_tabs { BrowserTab, css }
 import server/scenarios { TestClient, anonymous, becomes_true, checkpoint, kill, start, wait }
 import ./account { signed_in }
-import ./board { Board, with_no_gap }
+import ./board { Board, draft_of, with_no_gap, with_one_judge }
 import ./candidates
 import ./estimates
 import ./main { play }
@@ -15,7 +15,7 @@ import ./pass_list { downloaded }
 import ./people { id_of, invited }
 import ./questions
 import ./report
-import ./rounds { close_round_one }
+import ./rounds { close_round_one, open_round_one }
 import ./rows { Stage, Wording }
 
 with scenarios
@@ -374,5 +374,69 @@ test "a long address fits on a phone as the paper is handed over, and isn't prin
       expect not tab.screen().contains("www") and not tab.screen().contains("Hand")
       tab.set_printing(false)
     }
+  })
+}
+
+// ## Earlier chairs
+
+const has_chaired =
+  "That person has chaired this paper since round one opened, so they can't judge it."
+
+fn offered_as_judges(chair: TestClient, id: Str) -> List<Text> {
+  tab = chair.open_tab("/papers/{id}")
+  tab.type("Add a judge", "example")
+  tab.texts(css("[role=option] > span")).sorted()
+}
+
+test "nobody who has chaired a paper in round one can judge it, but they can judge its copy"
+    with test_tabs {
+  play(() => {
+    board = with_one_judge()
+    ((eve, eve_id), (fay, fay_id)) = (invited("Eve", :chair), invited("Fay", :chair))
+    (dee, dee_id) = (board.chair, id_of(eve, "Chair"))
+    board.enter("K1, 9")
+    board.hand(dee, eve_id)
+    eve.send(
+      Server.candidates.remove(board.id, Seen.of(eve.send(Server.candidates.receipt(board.id))))
+    )
+    board.hand(eve, fay_id)
+    for _ in 0..2 {
+      for id in [dee_id, eve_id] {
+        expect fay.send(Server.panel.add(board.id, id)) fails e and e.message == has_chaired
+      }
+
+      kill()
+      start([])
+    }
+
+    expect offered_as_judges(fay, board.id) == ["Admin", "Bo", "Cy", "Di"]
+    fay.send(Server.panel.add(board.id, id_of(fay, "admin")))
+    board.hand(fay, dee_id)
+    for id in [eve_id, fay_id] {
+      expect dee.send(Server.panel.add(board.id, id)) fails e and e.message == has_chaired
+    }
+
+    dee.send(Server.rounds.withdraw(board.id))
+    copy_id = dee.send(Server.papers.duplicate(board.id))
+    expect offered_as_judges(dee, copy_id) == ["Bo", "Cy", "Di", "Eve", "Fay"]
+    dee.send(Server.panel.add(copy_id, eve_id))
+    expect dee.send(Server.panel.list(copy_id)).map(it => it.name) == ["Admin", "Ann", "Eve"]
+  })
+}
+
+test "chairing only a draft keeps nobody off its panel" with test_tabs {
+  play(() => {
+    ((dee, dee_id), (_, ann_id)) = (invited("Dee", :chair), invited("Ann"))
+    ((eve, eve_id), (fay, fay_id)) = (invited("Eve", :chair), invited("Fay", :chair))
+    id = draft_of(dee, ["Cells"])
+    dee.send(Server.papers.hand_over(id, eve_id))
+    eve.send(Server.panel.add(id, ann_id))
+    open_round_one(eve, id)
+    eve.send(Server.papers.hand_over(id, fay_id))
+
+    expect fay.send(Server.panel.add(id, eve_id)) fails e and e.message == has_chaired
+    expect offered_as_judges(fay, id) == ["Admin", "Dee"]
+    fay.send(Server.panel.add(id, dee_id))
+    expect dee.send(Server.papers.get(id)).is_my_turn
   })
 }
