@@ -9,7 +9,8 @@ pub State is saved_state.Stored {
   // This runs after every change, and if a rule is broken, nothing is saved. Each `proved require`
   // shows that no mutation can break its rule, even one that's added later.
   fn rules(before: State, after: State, edit tx: saved_state.Tx) {
-    State { names, papers, questions, seats, estimates, revisions, score_lists } = after
+    State { names, papers, questions, seats, estimates, revisions, score_lists, past_chairs } =
+      after
 
     only_own_name = names.all_changes(before.names, (member_id, _, _) => member_id == tx.user_id)
     tx.guard_rule(
@@ -35,6 +36,32 @@ pub State is saved_state.Stored {
     kept_hand_overs =
       tx.keeps_rule("a paper is handed over as it is, never to its judge", is_fair_hand_over)
     proved require kept_hand_overs
+
+    is_remembered = papers.all_changes(before.papers, (id, old_paper, new_paper) => {
+      was = old_paper else return true
+      was.stage == :draft
+        or new_paper?.chair_id == was.chair_id
+        or past_chairs.has((id, was.chair_id))
+    })
+
+    kept_memory = tx.keeps_rule("whoever hands over an opened paper is remembered", is_remembered)
+    proved require kept_memory
+
+    only_real_chairs = past_chairs.all_changes(before.past_chairs, ((id, person_id), _, row) => {
+      was = before.papers.get(id) else return false
+      row is not none and was.chair_id == person_id and was.stage != :draft
+    })
+
+    kept_past = tx.keeps_rule("a past chair really was one, and stays one", only_real_chairs)
+    proved require kept_past
+
+    no_past_chair = seats.all_changes(before.seats, (key, old_seat, new_seat) => {
+      is_joining = old_seat is none and new_seat is not none
+      not is_joining or not past_chairs.has(key)
+    })
+
+    kept_off = tx.keeps_rule("a past chair never joins the panel", no_past_chair)
+    proved require kept_off
 
     moves_forward = papers.all_changes(before.papers, (_, old_paper, new_paper) => {
       old_paper?.stage == new_paper?.stage or is_step(old_paper?.stage, new_paper?.stage)

@@ -54,6 +54,9 @@ pub type State {
   pub estimates: Estimates = store.Table(),
   pub revisions: store.Table<EstimateKey, Private<Estimate>> = store.Table(),
   pub score_lists: ScoreLists = store.Table(),
+
+  // Whoever has handed a paper over since its round one opened, and so may not have a seat on it.
+  pub past_chairs: store.Table<SeatKey, ()> = store.Table(),
 }
 
 pub State is store.Tables

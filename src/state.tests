@@ -58,7 +58,11 @@ test "only its chair changes a paper" {
   expect stages_allowing("ann", db => db.papers.put("another", paper_at(:draft))) == []
 }
 
-fn hand_over(edit db: State, chair_id: Str) {
+fn hand_over(edit db: State, chair_id: Str, is_remembered: Bool = true) {
+  if is_remembered and db.papers.get("paper")?.stage != :draft {
+    db.past_chairs.put(("paper", "chair"), ())
+  }
+
   _ = db.papers.update("paper", paper => { paper.chair_id = chair_id })
 }
 
@@ -71,10 +75,37 @@ test "a paper is handed over as it is, never to its judge" {
     db.seats.put(("paper", "eve"), Seat {})
   }) == []
 
-  expect stages_allowing("chair", db => db.papers.put("paper", paper_at(:finished, "eve")))
-    == [:finished]
+  expect stages_allowing("chair", db => {
+    hand_over(edit db, "eve")
+    db.papers.put("paper", paper_at(:finished, "eve"))
+  }) == [:finished]
+
   later = Paper { ..paper_at(:finished, "eve"), since: Moment.epoch() + 1h }
-  expect stages_allowing("chair", db => db.papers.put("paper", later)) == []
+  expect stages_allowing("chair", db => {
+    hand_over(edit db, "eve")
+    db.papers.put("paper", later)
+  }) == []
+}
+
+test "whoever hands over an opened paper is remembered" {
+  expect stages_allowing("chair", db => hand_over(edit db, "eve", is_remembered: false)) == [:draft]
+}
+
+test "a past chair really was one, and stays one" {
+  expect stages_allowing("chair", db => db.past_chairs.put(("paper", "cy"), ())) == []
+  expect stages_allowing("chair", db => db.past_chairs.put(("another", "chair"), ())) == []
+  expect not stages_allowing("chair", db => db.past_chairs.put(("paper", "chair"), ())).has(:draft)
+
+  var handed_back = sample_state(:first_round)
+  handed_back.past_chairs.put(("paper", "chair"), ())
+  expect not is_allowed(handed_back, "chair", db => db.past_chairs.remove(("paper", "chair")))
+}
+
+test "a past chair never joins the panel" {
+  var handed = sample_state(:first_round)
+  hand_over(edit handed, "eve")
+  expect is_allowed(handed, "eve", db => db.seats.put(("paper", "cy"), Seat {}))
+  expect not is_allowed(handed, "eve", db => db.seats.put(("paper", "chair"), Seat {}))
 }
 
 test "a paper only moves forward" {
