@@ -1,12 +1,11 @@
 # Notes
 
 ## Open questions for the owner
-- **Should a judge of a paper ever be able to take it over?** The ticket lets any chair or admin have a paper, but rule 3 keeps its chair off its panel. So a hand-over to someone on that panel is refused at every stage, even once the paper has finished. They would learn who said what, and in round one the scores too.
-- **Should someone who has chaired a paper be kept off its panel?** For now the new chair may add them like anyone else, and they're then shown only what a judge is. But they may remember the panel, and any scores that they saw as its chair. Refusing them would mean saving who has chaired each paper.
+None.
 
 ## Who may see and do what
 - **A judge** sees the papers whose panel they're on, once round one has opened. They give and revise their own estimates. When a round has closed they see its estimates and reasons, without names. Once round one has closed they also see their own mark, and how many candidates the marks would pass.
-- **A chair** starts papers, invites judges, and deletes a judge's invitation unless it's disabled. On their own papers they list the questions, choose the panel, open and close the rounds, and enter the candidates' scores, and they may hand a paper to another chair. They see how far each judge has got, and when a round has closed, who said what. They can be a judge of another chair's paper.
+- **A chair** starts papers, invites judges, and deletes a judge's invitation unless it's disabled. On their own papers they list the questions, choose the panel, open and close the rounds, and enter the candidates' scores, and they may hand a paper to another chair. They see how far each judge has got, and when a round has closed, who said what. They can be a judge of another chair's paper, unless they've chaired it since its round one opened.
 - **An admin** is a chair who also gives out roles, disables and enables accounts, and deletes disabled invitations. That shows them nobody else's papers, and they can't take one from its chair.
 - **Anyone else** sees nothing. Accounts are by invitation.
 
@@ -35,6 +34,7 @@
 22. Handing a paper over changes none of its estimates or scores, nor its pass mark.
 23. An estimate has its tick only while the number that's shown is the one that's saved.
 24. Each pasted row becomes one candidate or question, as it was pasted, or nothing is saved.
+25. Nobody joins the panel of a paper that they've chaired since its round one opened.
 
 ## Other rules
 - A question is worth a whole number of points, from 1 to 1,000. An estimate is a whole number from 0 to 100.
@@ -65,9 +65,11 @@
 - Nobody is mailed when a round opens or closes. A screen that's open changes by itself.
 
 ### Handing over
-- A chair may hand a paper over at any stage, after a warning that they'll lose it. It goes to someone else who is a chair or an admin, has accepted their invitation, isn't disabled and isn't on its panel. The page offers only those people, by name and address.
-- It takes effect at once. The new chair isn't asked, nobody is mailed, and the paper doesn't show who chaired it before. Only its chair changes, so the times shown for it stay.
-- The old chair is then like anyone else who isn't on the paper, until it's handed back or they're put on its panel. Its copies are papers of their own, and don't go with it.
+- A chair may hand a paper over at any stage, after a warning that they'll lose it. It goes to someone else who is a chair or an admin, has accepted their invitation, isn't disabled and isn't on its panel. The page offers only those people, by name and address. So a paper's judge can never take it over, even once it has finished.
+- It takes effect at once. The new chair isn't asked, nobody is mailed, and the times shown for the paper stay.
+- The old chair is then like anyone else who isn't on the paper, and may be handed it back. Its copies are papers of their own, and don't go with it.
+- Whoever hands a paper over once round one has opened stays off its panel, whether or not it had scores. The page doesn't offer them, and an attempt is refused with the reason. So its present chair can tell who they are, but nobody else is told.
+- Chairing only a draft bars nobody, and a copy starts with nobody barred. Nor does a hand-over count if an earlier release saved it, and nobody is taken off a panel.
 - A chair who is disabled or made a judge can't hand anything over. Their papers wait until an admin gives them back their account and role.
 
 ### Scores

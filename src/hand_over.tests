@@ -50,7 +50,7 @@ fn Board.moved_to(self, stage: Stage) -> Board {
   self
 }
 
-// The status and body of each query about the paper, with its chair's name left out.
+// The status and body of each query about the paper, leaving out who chairs it and who has.
 fn Board.replies(self, person: TestClient) -> List<(Int, Text)> {
   [
     person.post_call(Server.papers.get(@id)),
@@ -133,11 +133,13 @@ test "a chair who is on the panel can't be given the paper, at any stage" {
   })
 }
 
-test "an old chair who is put on the panel is sent only what any judge is" {
+test "a draft's old chair who is put on the panel is sent only what any judge is" {
   play(() => {
-    Office { board, dee, dee_id, eve, eve_id } = new_office()
-    board.enter("K1, 9")
+    Office { board: open, dee, dee_id, eve, eve_id } = new_office()
+    board = Board { ..open.moved_to(:draft), chair: eve }
     board.hand(dee, eve_id)
+    open_round_one(eve, board.id)
+    board.enter("K1, 9")
     for id in [dee_id, board.judge_ids[3]] { eve.send(Server.panel.add(board.id, id)) }
     expect board.replies(dee) == board.replies(board.di)
     expect board.hand(dee, dee_id) fails e and e.kind is :forbidden
@@ -409,6 +411,7 @@ test "nobody who has chaired a paper in round one can judge it, but they can jud
       start([])
     }
 
+    expect board.ann.send(Server.panel.past_chairs(board.id)).is_empty()
     expect offered_as_judges(fay, board.id) == ["Admin", "Bo", "Cy", "Di"]
     fay.send(Server.panel.add(board.id, id_of(fay, "admin")))
     board.hand(fay, dee_id)
@@ -438,5 +441,25 @@ test "chairing only a draft keeps nobody off its panel" with test_tabs {
     expect offered_as_judges(fay, id) == ["Admin", "Dee"]
     fay.send(Server.panel.add(id, dee_id))
     expect dee.send(Server.papers.get(id)).is_my_turn
+  })
+}
+
+test "a chair who opens round one and hands over at once is barred just if it opened" {
+  play(() => {
+    Office { board: open, dee, dee_id, eve, eve_id } = new_office()
+    id = open.moved_to(:draft).id
+    seen = Seen.of(dee.send(Server.questions.list(id)))
+    accepted = simulate(only: [], () => tasks.map_index(3, i => {
+      reply = match i {
+        0 => dee.post_call(Server.rounds.open_first(id, seen))
+        1 => dee.post_call(Server.papers.hand_over(id, eve_id))
+        else => eve.post_call(Server.panel.add(id, dee_id))
+      }
+
+      reply.status() == 200
+    }))
+
+    expect accepted[1] and not (accepted[0] and accepted[2])
+    expect (eve.post_call(Server.panel.add(id, dee_id)).status() == 200) == not accepted[0]
   })
 }

@@ -65,11 +65,22 @@ pub fn addresses_in(user: User, db: State, accounts: Members, paper_id: Str) -> 
   found
 }
 
+// The ids of those who can't be put on the panel, because they have chaired the paper.
+export query past_chairs(user: User, db: State, paper_id: Text) -> List<Text> {
+  claim if succeeds and db.papers.get(paper_id)?.chair_id != user.id { result.is_empty() }
+
+  access.past_chairs(db, access.viewer(db, user, paper_id))
+}
+
 // Returns why a chair may not put this person on their panel, or none if they may.
-pub fn refusal(tx: Tx, judge_id: Str) -> Text? {
+pub fn refusal(db: State, tx: Tx, paper_id: Str, judge_id: Str) -> Text? {
   if judge_id == tx.user_id { return "You can't judge a paper that you chair." }
   if tx.members.get(judge_id)?.disabled != false {
     return "That person's account has been disabled or removed."
+  }
+
+  if db.past_chairs.has((paper_id, judge_id)) {
+    return "That person has chaired this paper since round one opened, so they can't judge it."
   }
 
   none
@@ -77,7 +88,7 @@ pub fn refusal(tx: Tx, judge_id: Str) -> Text? {
 
 export mutation add(user: User, edit db: State, edit tx: Tx, paper_id: Text, judge_id: Text) {
   _ = access.chair(db, user, paper_id, [:draft, :first_round])
-  if refusal(tx, judge_id) is some(reason) { fail calls.invalid(reason) }
+  if refusal(db, tx, paper_id, judge_id) is some(reason) { fail calls.invalid(reason) }
   if not db.seats.has((paper_id, judge_id)) { db.seats.insert((paper_id, judge_id), Seat {}) }
 }
 

@@ -107,7 +107,7 @@ export mutation duplicate(user: User, edit db: State, edit tx: Tx, paper_id: Tex
   }
 
   for ((_, judge_id), _) in access.seats(db, chair) {
-    if panel.refusal(tx, judge_id) is none { db.seats.insert((id, judge_id), Seat {}) }
+    if panel.refusal(db, tx, id, judge_id) is none { db.seats.insert((id, judge_id), Seat {}) }
   }
 
   id
@@ -146,8 +146,9 @@ export mutation hand_over(
     db.papers.row(paper_id) == Paper { ..was, chair_id: new_chair_id }
   }
 
-  claim identical(db, State { ..old db, papers: db.papers })
+  claim identical(db, State { ..old db, papers: db.papers, past_chairs: db.past_chairs })
     and db.papers.differs_only_at(old db.papers, paper_id)
+    and db.past_chairs.differs_only_at(old db.past_chairs, (paper_id, user.id))
   claim if fails { identical(db, old db) }
 
   // No candidate's result turns on who chairs the paper.
@@ -163,6 +164,7 @@ export mutation hand_over(
 
   if refusal(db, tx, chair, new_chair_id) is some(reason) { fail calls.invalid(reason) }
   db.papers.put(paper_id, Paper { ..chair.paper, chair_id: new_chair_id })
+  if chair.paper.stage != :draft { db.past_chairs.put((paper_id, user.id), ()) }
 }
 
 // Returns why a chair may not hand their paper to this person, or none if they may.

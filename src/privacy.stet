@@ -20,6 +20,7 @@ pub type Query =
   | listed
   | judges
   | addresses(Members)
+  | past_chairs
   | entries
   | results
   | receipt
@@ -31,6 +32,7 @@ type Reply =
   | listed(List<questions.Question>)
   | judges(List<panel.Judge>)
   | addresses(Map<Text, Text>)
+  | past_chairs(List<Text>)
   | entries(List<estimates.Entry>)
   | results(report.Report?)
   | receipt(candidates.Receipt?)
@@ -45,6 +47,7 @@ fn ask(user: User, db: State, paper_id: Text, query: Query) -> Reply {
     :listed => :listed(questions.list(user, db, paper_id))
     :judges => :judges(panel.list(user, db, paper_id))
     :addresses(accounts) => :addresses(panel.addresses_in(user, db, accounts, paper_id))
+    :past_chairs => :past_chairs(panel.past_chairs(user, db, paper_id))
     :entries => :entries(estimates.mine(user, db, paper_id))
     :results => :results(report.get(user, db, paper_id))
     :receipt => :receipt(candidates.receipt(user, db, paper_id))

@@ -50,8 +50,11 @@ pub view PanelCard(paper: Summary, judges: List<Judge>) {
 view JudgePicker(paper_id: Text, judges: List<Judge>) {
   var typed = ""
   live everyone = Server.people.list()
+  live past_chairs = Server.panel.past_chairs(paper_id)
   live choices = (@everyone else []).filter(person => {
     not (person.is_me or person.is_disabled or judges.any(judge => judge.id == person.id))
+      and @past_chairs is some(barred)
+      and not barred.has(person.id)
       and text_search.contains("{person.name} {person.email}", @typed)
   })
 
