@@ -126,3 +126,32 @@ test "a screen that's behind can't overwrite or remove a question that has chang
       and e.code == "changed_elsewhere"
   })
 }
+
+fn remove_by_page(tab: BrowserTab, number: Int) {
+  tab.click("Remove question {number}")
+  tab.click("Remove")
+}
+
+fn set_points(tab: BrowserTab, number: Int, points: Int) {
+  tab.click("Edit question {number}")
+  tab.type("Its points", "{points}")
+  tab.click("Save")
+}
+
+test "a question that has only been renumbered goes at the first try, but not one that has changed"
+    with test_tabs {
+  play(() => {
+    (chair, _) = invited("Chair", :chair)
+    address = "/papers/{draft_of(chair, ["A", "B", "C", "D", "E", "F"])}"
+    tab = chair.open_tab(address)
+    for number in [1, 4, 2] { remove_by_page(tab, number) }
+    expect listed(tab) == ["B", "D", "F"] and tab.texts(css("#notices")).join("") == ""
+
+    tab.click("Remove question 1")
+    set_points(chair.open_tab(address), 1, 7)
+    wait(each(0s, 5s))
+    tab.click("Remove")
+    expect tab.screen().contains("That wasn't saved, because this has changed since you opened it")
+    expect listed(tab) == ["B", "D", "F"]
+  })
+}
