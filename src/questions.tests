@@ -2,6 +2,7 @@ import test_tabs { BrowserTab, css }
 import server/scenarios { TestClient, wait }
 import ./board { draft_of }
 import ./main { play }
+import ./panel
 import ./people { invited }
 import ./rows { Details }
 import ./papers
@@ -153,5 +154,49 @@ test "a question that has only been renumbered goes at the first try, but not on
     tab.click("Remove")
     expect tab.screen().contains("That wasn't saved, because this has changed since you opened it")
     expect listed(tab) == ["B", "D", "F"]
+  })
+}
+
+type Place = Int where 0 <= it <= 5
+
+// Questions are moved from another tab, since dragging takes a real browser.
+type Change = remove(Place) | reprice(Place) | move_to_end(Place)
+type Changes = List<Change> where it.size <= 5
+
+test "a chair is never refused over a question that nobody else has edited" (
+  changes: Changes,
+  is_opening: Bool,
+) with test_tabs {
+  set_time_limit(5m)
+  play(() => {
+    ((chair, _), (_, ann_id)) = (invited("Chair", :chair), invited("Ann"))
+    id = draft_of(chair, ["A", "B", "C", "D", "E", "F"])
+    chair.send(Server.panel.add(id, ann_id))
+    tab = chair.open_tab("/papers/{id}")
+    var wanted = chair.send(Server.questions.list(id))
+    for change in changes {
+      match change {
+        :remove(place) => {
+          remove_by_page(tab, place % wanted.size + 1)
+          _ = wanted.remove(place % wanted.size)
+        }
+        :reprice(place) => set_points(tab, place % wanted.size + 1, 7)
+        :move_to_end(place) => {
+          moved = wanted.remove(place % wanted.size)
+          chair.send(Server.questions.move(id, moved.id, none))
+          wanted.push(moved)
+        }
+      }
+
+      wait(2s)
+      expect listed(tab) == wanted.map(it => Text(it.wording.text))
+      expect tab.texts(css("#notices")).join("") == ""
+    }
+
+    // The paper as a whole has changed if its order has, so that may take a second try.
+    if changes.any(it => it is :move_to_end(_)) { return }
+    tab.click(if is_opening { "Open round one" } else { "Delete draft" })
+    tab.click(if is_opening { "Open the round" } else { "Delete" })
+    expect tab.is_visible(if is_opening { "Close round one" } else { "You have no papers yet." })
   })
 }
