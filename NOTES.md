@@ -43,6 +43,7 @@ None.
 - The chair may close round one before every judge has finished, after a warning. Each middle comes from the estimates that were given, and a judge can't fill a gap in round two.
 - The close goes by each judge's number of missing estimates, and not by which they are. Someone who wasn't on the panel at the warning counts as having lacked none, and someone who was keeps their number, even if they're taken off and put back. A refused close says why, and trying again gives a fresh warning.
 - A question is shown and printed with its spaces and line breaks as they were saved, and a long line wraps. So are a reason and the description of the candidate. A paste drops the spaces at a question's ends, apart from those that indent the first of several lines.
+- Removing a question is refused if its wording or points have changed since the chair's screen showed it, but not if only its number has.
 - In a pasted spreadsheet, the points or the scores are in the last column that any row fills. If a row has none there, nothing is saved. On a line with no tabs, they follow the last comma and space. Blank rows are skipped, but count in a row's number.
 - In a paste, a tab always ends a cell. Quotes and apostrophes are ordinary characters, except where a spreadsheet has put quotes round a whole cell that has several lines, or a doubled quote. That's one cell, without them. Two ditto marks with only a line break between them aren't such a cell.
 - An estimate may have a reason of up to 500 characters, which is hidden for as long as the estimate is. Clearing an estimate clears its reason.

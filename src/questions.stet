@@ -59,10 +59,14 @@ export mutation update(
   wording
 }
 
-export mutation remove(user: User, edit db: State, paper_id: Text, seen: Seen<Question>) {
+// What a chair decides to remove. It has no number, since that changes as other questions move or
+// go.
+pub data Removal { key id: Text, wording: Wording }
+
+export mutation remove(user: User, edit db: State, paper_id: Text, seen: Seen<Removal>) {
   id = seen.value.id
   saved = access.question(db, access.chair(db, user, paper_id, [:draft]), id)
-  seen.check_unchanged(Question { ..seen.value, wording: saved.wording })
+  seen.check_unchanged(Removal { id, wording: saved.wording })
   db.questions.remove((paper_id, id))
 }
 

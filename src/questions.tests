@@ -20,6 +20,10 @@ pub fn new_draft(chair: TestClient, title: Str = "Biology") -> Text {
   id
 }
 
+pub fn removal_of(question: Question) -> Seen<Removal> {
+  Seen.of(Removal { id: question.id, wording: question.wording })
+}
+
 fn open_draft() -> BrowserTab {
   (chair, _) = invited("Chair", :chair)
   chair.open_tab("/papers/{new_draft(chair)}")
@@ -123,7 +127,7 @@ test "a screen that's behind can't overwrite or remove a question that has chang
     stale = Edit.of(seen.wording, Wording { text: "Cells", points: 5 })
     expect chair.send(Server.questions.update(id, seen.id, stale)) fails e
       and e.code == "changed_elsewhere"
-    expect chair.send(Server.questions.remove(id, Seen.of(seen))) fails e
+    expect chair.send(Server.questions.remove(id, removal_of(seen))) fails e
       and e.code == "changed_elsewhere"
   })
 }
@@ -141,6 +145,11 @@ fn set_points(tab: BrowserTab, number: Int, points: Int) {
 
 test "a question that has only been renumbered goes at the first try, but not one that has changed"
     with test_tabs {
+  (pause, refusal) = each(
+    (0s, "That didn't go through, because this has changed since you saw it."),
+    (5s, "That wasn't saved, because this has changed since you opened it."),
+  )
+
   play(() => {
     (chair, _) = invited("Chair", :chair)
     address = "/papers/{draft_of(chair, ["A", "B", "C", "D", "E", "F"])}"
@@ -150,9 +159,9 @@ test "a question that has only been renumbered goes at the first try, but not on
 
     tab.click("Remove question 1")
     set_points(chair.open_tab(address), 1, 7)
-    wait(each(0s, 5s))
+    wait(pause)
     tab.click("Remove")
-    expect tab.screen().contains("That wasn't saved, because this has changed since you opened it")
+    expect tab.screen().contains(refusal)
     expect listed(tab) == ["B", "D", "F"]
   })
 }

@@ -8,7 +8,7 @@ import ./main { play }
 import ./panel
 import ./papers
 import ./people { invited }
-import ./questions { new_draft }
+import ./questions { new_draft, removal_of }
 import ./rows { Count, Details }
 import ./report
 
@@ -57,7 +57,7 @@ test "round one needs a judge, and the questions that the chair saw" {
     expect open_round_one(chair, id) fails e and e.message == "Put a judge on the panel first."
     chair.send(Server.panel.add(id, ann_id))
     seen = chair.send(Server.questions.list(id))
-    chair.send(Server.questions.remove(id, Seen.of(seen[0])))
+    chair.send(Server.questions.remove(id, removal_of(seen[0])))
     expect chair.send(Server.rounds.open_first(id, Seen.of(seen))) fails e
       and e.code == "changed_elsewhere"
   })

@@ -7,6 +7,7 @@ import ./account { signed_in }
 import ./board { Board, finished, in_round_one, in_round_two }
 import ./main { play }
 import ./people { invited }
+import ./questions { removal_of }
 import ./rounds { close_round_one, gaps_now }
 
 with scenarios
@@ -24,7 +25,7 @@ fn try_editing(board: Board, person: TestClient) -> List<Int> {
       Server.questions.update(id, question.id, Edit.of(question.wording, listed[1].wording))
     ),
     person.post_call(Server.questions.move(id, question.id, none)),
-    person.post_call(Server.questions.remove(id, Seen.of(question))),
+    person.post_call(Server.questions.remove(id, removal_of(question))),
     person.post_call(Server.rounds.open_first(id, Seen.of(listed))),
   ].map(reply => Int(reply.status()))
 }

@@ -4,7 +4,7 @@ import editing { Draft }
 import icons { Icon }
 import extra/sortable { Sortable }
 import widgets/dialog
-import ../../src/questions { Question }
+import ../../src/questions { Question, Removal }
 import ../../src/rows { Wording }
 import ./layout { Field }
 import ./pasting { PasteDialog }
@@ -52,7 +52,7 @@ fn move(edit ordered: List<Question>, id: Str, before_id: Text?) {
 }
 
 view QuestionRow(paper_id: Text, question: Question) {
-  live decision = calls.deciding_on(question)
+  live decision = calls.deciding_on(Removal { id: question.id, wording: question.wording })
   var is_editing = false
 
   action remove() {
