@@ -330,6 +330,19 @@ test "a field that's empty or isn't a number has no tick, and changes nothing wh
   })
 }
 
+test "turning to another window isn't leaving an emptied field" with test_tabs {
+  play(() => {
+    board = with_one_judge()
+    tab = board.open(board.ann)
+    tab.type(first_field, "")
+    tab.fire_event(first_field, "blur")  // A browser sends this, though the cursor stays put.
+    wait(1m)
+    expect anns_counts(board) == [some(20), some(20)] and ticks(tab) == [false, true]
+    tab.press("tab")
+    expect anns_counts(board) == [none, some(20)]
+  })
+}
+
 test "a slider that's pressed straight after typing has the last word" with test_tabs {
   set_time_limit(5m)
   (drag, pause) = (each(Drag.mouse, Drag.finger), each(0s, 5s))
