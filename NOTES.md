@@ -47,7 +47,7 @@ None.
 - In a pasted spreadsheet, the points or the scores are in the last column that any row fills. If a row has none there, nothing is saved. On a line with no tabs, they follow the last comma and space. Blank rows are skipped, but count in a row's number.
 - In a paste, a tab always ends a cell. Quotes and apostrophes are ordinary characters, except where a spreadsheet has put quotes round a whole cell that has several lines, or a doubled quote. That's one cell, without them. Two ditto marks with only a line break between them aren't such a cell.
 - An estimate may have a reason of up to 500 characters, which is hidden for as long as the estimate is. Clearing an estimate clears its reason.
-- A typed estimate is saved two seconds after the last key, or as the judge leaves its field. An emptied field clears its estimate only when they leave it, and one that isn't valid then goes back to what's saved, with a message.
+- A typed estimate is saved two seconds after the last key, or as the judge leaves its field. An emptied field clears its estimate only when they leave it, and one that isn't valid then goes back to what's saved, with a message. Turning to another window isn't leaving it.
 - A judge's count of saved estimates is the number of ticks, and they're told that they've finished only while every question has one.
 - A typed estimate that can't reach the server stays in its field, and is sent once it can. If that estimate has been changed meanwhile, as from another device, it's dropped with a message instead.
 - A question's estimates are listed from low to high. A tie goes by the first estimate and then by the reasons, and of two that are just the same, the reader's own comes last.

@@ -1,4 +1,5 @@
 // Where a judge gives their first estimates. Each is saved as soon as it's entered.
+import browser
 import editing { Draft }
 import icons { Icon }
 import ../../src/estimates { Entry }
@@ -90,6 +91,9 @@ view EstimateRow(paper: Summary, entry: Entry, edit edits: Editing, is_saved: Bo
   // A mouse may have begun a drag by now, which goes on.
   fn leave_field() {
     typed = @edits.typed else return
+
+    // Turning to another window blurs the field too, but leaves the cursor in it.
+    if document.active_element?.id == "estimate-{entry.number}" { return }
     if typed.is_blank() { return save(none) }
     if read_count(typed) is some(count) {
       set_typed("{count}")
