@@ -92,7 +92,11 @@ pub fn seats(db: State, by: Viewer) -> List<(SeatKey, Seat)> {
 
 // Only the chair is told who has handed the paper over since its round one opened.
 pub fn past_chairs(db: State, by: Viewer) -> List<Text> {
-  if by.is_chair() { db.past_chairs.keys_in(:under(by.paper_id)).map(key => key.1) } else { [] }
+  if by.is_chair() {
+    db.past_chairs.keys_in(:under(by.paper_id)).map(key => key.1)
+  } else {
+    []
+  }
 }
 
 // Only the chair is told which judge said something.

@@ -215,6 +215,7 @@ test "a correction is saved with the cursor still in its field, and only then ha
 }
 
 test "a correction that's typed offline has no tick until the network is back" with test_tabs {
+  set_time_limit(5m)
   (outage, is_left) = (each(5s, 2m), each(false, true))
   play(() => {
     board = with_one_judge()

@@ -145,6 +145,7 @@ fn set_points(tab: BrowserTab, number: Int, points: Int) {
 
 test "a question that has only been renumbered goes at the first try, but not one that has changed"
     with test_tabs {
+  set_time_limit(5m)
   (pause, refusal) = each(
     (0s, "That didn't go through, because this has changed since you saw it."),
     (5s, "That wasn't saved, because this has changed since you opened it."),

@@ -1,4 +1,4 @@
-// Where a judge gives their first estimates. Each is saved as soon as it's entered.
+// Where a judge gives their first estimates. Each is saved once they pause, or move on.
 import browser
 import editing { Draft }
 import icons { Icon }
@@ -25,7 +25,6 @@ fn Editing.shows(self, saved: Count?) -> Bool {
 fn read_count(typed: Str) -> Count? { Count.of(try typed.trim().to_int()) }
 
 pub view EstimateSheet(paper: Summary, entries: List<Entry>) {
-  // One for each question, and those are fixed by now.
   var edits = entries.map(_ => Editing {})
   live ticks = List.filled_by(entries.size, i => {
     @edits[i].shows(entries[i].first?.count)
@@ -42,6 +41,7 @@ pub view EstimateSheet(paper: Summary, entries: List<Entry>) {
   <ol class="cards">
     for i, entry in entries {
       <li class="card">
+        // allow(old-index): A paper's questions are fixed once round one has opened.
         <EstimateRow paper={paper} entry={entry} edits={edit @edits[i]} is_saved={@ticks[i]}/>
       </li>
     }
@@ -112,7 +112,7 @@ view EstimateRow(paper: Summary, entry: Entry, edit edits: Editing, is_saved: Bo
     while not await send(paper.id, entry.question_id, count) {
       @problem = "This isn't saved yet, because the server can't be reached."
 
-      // She may have given up on this device, and saved a later number from another.
+      // They may have given up on this device, and saved a later number from another.
       if await saved_once_online(paper.id, entry.question_id) != before {
         @edits.typed = none
         @problem = "“{count}” wasn't saved, because this estimate has changed since."
@@ -120,7 +120,7 @@ view EstimateRow(paper: Summary, entry: Entry, edit edits: Editing, is_saved: Bo
       }
     }
 
-    // Rewriting a number such as 07 would move her cursor, so that waits until she leaves.
+    // Rewriting a number such as 07 would move their cursor, so that waits until they leave.
     if @edits.typed == "{count}" { @edits.typed = none }
     @problem = none
   }
