@@ -11,7 +11,7 @@ Once a paper has opened, its chair can paste the candidates' scores. From round 
 
 No pasted cell can hold a tab, since a tab always ends a cell, whatever quotes surround it. That goes for questions and for scores. A quoted cell may have several lines, so indent them with spaces.
 
-A chair who is leaving can hand each of their papers, at any stage, to another chair or an admin who isn't on its panel. They have to do so before their account is disabled or they're made a judge, since nobody else can.
+A chair who is leaving can hand each of their papers, at any stage, to another chair or an admin who isn't on its panel. They have to do so before their account is disabled or they're made a judge, since nobody else can. Anyone who has chaired a paper since its round one opened stays off its panel, since they may have seen its scores.
 
 The chair tells judges of one name apart by their email addresses. Names that merely look alike, such as Ann and Anne, or one with a letter from another alphabet, aren't caught. So a warning or a reason shows those with no address.
 
@@ -29,13 +29,14 @@ Open http://127.0.0.1:8081 and sign in as that admin, who can chair papers. Invi
 These rest on Stet's store and sign-in working as they say. They cover the calls that don't panic, and all have these limits:
 - They stop at the server's reply, so they don't cover what the page shows, prints or downloads.
 - They don't cover how a paste is split into rows. A question or a candidate that was misread there would be counted as it was saved.
-- "The chair" is whoever chairs the paper now. An earlier chair still knows what they saw, and can be put on the panel in round one.
+- "The chair" is whoever chairs the paper now. An earlier chair still knows what they saw. They can judge a copy of the paper, and the paper itself if they handed it over under a release that didn't save past chairs.
 
 With those limits, this is proved:
 
 - **No call to the server can break these** (src/rules.stet). They're about changes, so they say nothing of rows that another release saved.
   - Only a paper's chair changes it, its questions or who is on its panel, and can't put themselves there. A judge who has an estimate stays on the panel.
   - Only its chair hands a paper over, and never to someone on its panel. Its details, its stage and the time that it reached that stage stay as they were.
+  - Whoever hands a paper over once its round one has opened is saved as its past chair, for good, and a past chair never joins its panel. Nobody is saved as one unless they chaired it after it opened. That anyone else can be added, that the page doesn't offer a past chair, and the reason for refusing one are only tested.
   - A paper's stage only moves forward. Round one opens only with a question and a judge, and doesn't close while a question has no estimate.
   - A paper's title, its description of the candidate and its questions are fixed once round one opens, and its panel once that closes.
   - Only its own judge gives a first estimate, in round one, or revises it, once, in round two. Each is saved as that judge's, and each question as its paper's.
@@ -44,7 +45,7 @@ With those limits, this is proved:
 - **Handing over** (src/papers.stet).
   - Only a paper's chair can hand it over, and only while they hold the role of chair or admin.
   - They can give it to anyone else who holds one of those roles, has accepted their invitation, isn't disabled and isn't on the panel, and to nobody else.
-  - That person becomes its one chair. Nothing else about any paper changes, so no estimate, score or pass mark does. A refused hand-over changes no paper.
+  - That person becomes its one chair. Apart from saving the old one as a past chair, nothing else about any paper changes, so no estimate, score or pass mark does. A refused hand-over changes no paper.
   - The reason given for a refusal, that nobody is mailed, and that the paper moves between their lists are only tested.
 - **Closing round one** (src/rounds.stet). The page tells the server how many missing estimates the chair was warned of, for each judge. The round stays open if any judge lacks more than that, or if one who wasn't in the warning lacks any. That the page sends what it really warned of, and that the round does close otherwise, are only tested.
 - **What's saved** (src/estimates.stet). When an estimate or a revision is accepted, the number that's saved is the one that was sent, and no other in that round changes. A revision differs from the first estimate, and giving a reason changes no number.
@@ -59,12 +60,12 @@ With those limits, this is proved:
 - **Entering scores** (src/candidates.stet). Entering or removing a paper's scores changes nothing else about any paper, so it moves no pass mark. The check of a pasted list lets through at most 10,000 candidates, at least one of them with a score, and no score below 0 or above the top score that it's given. It's only tested that this top score is the paper's worth, that the checked list is the one saved, and that nobody is listed twice.
 - **Who the candidates are** (src/access.stet). Only a paper's chair is given the candidates' names, or their order. What a judge is told comes from just the scores without names, the number absent and the time of entry, and only once round one has closed. A judge who knows a candidate's score, or who watches a list being replaced, may still work something out from the counts.
 - **Who said what** (src/report_spec.stet). Only the paper's chair is told who gave each estimate in a report. A judge is told which are their own, and the order of the rest gives no clue to whose they are. On a very small panel, or from a reason's wording, they can still work it out.
-- **Names and addresses** (src/panel.stet). Only a paper's chair gets the list of its judges' names and addresses, and each is the one that's saved for that judge. Fetching the saved panel and accounts for the addresses, that nobody is missing, which names are shared, and what the page puts beside each estimate are only tested.
+- **Names and addresses** (src/panel.stet). Only a paper's chair gets the list of its judges' names and addresses, and each is the one that's saved for that judge. Only its chair gets the list of its past chairs. Fetching the saved panel and accounts for the addresses, that nobody is missing, which names are shared, and what the page puts beside each estimate are only tested.
 - **Who can read a paper** (src/access.stet, src/main.stet). A saved question, estimate or list of candidates is opened only for the paper's chair, or for its panel once round one has opened. Someone else's estimate or revision is opened only after its round has closed. The server has just six functions that open these, and each is proved to give what was saved.
-- **No hint of a secret** (src/privacy.stet). There are nine ways to ask the server about one paper, of which the report is one. The list of papers isn't among them.
+- **No hint of a secret** (src/privacy.stet). There are ten ways to ask the server about one paper, of which the report is one. The list of papers isn't among them.
   - In round one, and on a withdrawn paper, no reply or refusal depends on the number or the reason that someone else has saved. The chair can see how many estimates each judge has given.
-  - Until round two closes, the eight besides the report don't depend on whether someone else has revised.
-  - For anyone but the chair, those eight never depend on the scores, or on whether there are any. Nor does the report, until round one closes.
+  - Until round two closes, the nine besides the report don't depend on whether someone else has revised.
+  - For anyone but the chair, those nine never depend on the scores, or on whether there are any. Nor does the report, until round one closes.
 
 ## What's checked at run time
 - That only a chair or an admin sets someone else's name, at each change.
@@ -72,6 +73,7 @@ With those limits, this is proved:
 
 ## What's only tested
 - Everything on the page, with its figures and drawings compared with answers that were worked out by hand. That includes the downloads, that no printout of a paper has a judge's name or address or a candidate's name, that a long address and a chart of 1,000 points fit on a phone, and that a slider shows what's saved.
+- That a typed estimate is saved with the cursor still in its field, and has its tick only while it's the number that's saved, whatever mix of typing, sliding and outages comes before. Also that every screen and printout keeps a question's spaces and line breaks, and that a question that has only been renumbered can be removed.
 - That a question is saved with the points that the chair typed or pasted, and a candidate as they were pasted, with ditto marks, quotes and apostrophes drawn at random. Also that a reason is saved as it was typed, and that someone's list has all of their papers.
 - Whole reports, from the first call to the last, against a plain model (src/model.tests).
 - That no other route, including the list of papers and the writes, hints at a hidden estimate, reason or revision, at who said what, at who is on a panel, or at the scores. These tests name a few writes that they can't try, which the paper's stage refuses. Nothing checks how long a reply takes.
@@ -84,7 +86,7 @@ The list of papers is worked out again after anyone's save. With 60 finished pap
 
 Ten thousand candidates add about a millisecond to their paper's report, and nothing to the list of papers or to saving an estimate. Entering them takes 15 to 60 milliseconds, by the length of their names. While the chair looks through them, the server spends 10 to 20 milliseconds on that screen after anyone's save.
 
-A hand-over writes one row, and takes about 2 milliseconds for a paper of 5,000 questions and 10,000 candidates.
+A hand-over writes at most two rows, and takes about 2 milliseconds for a paper of 5,000 questions and 10,000 candidates.
 
 ## Finding your way
 src/ is the server. Start with rows.stet, rules.stet and access.stet. facts.stet, report_spec.stet and privacy.stet are only for the proofs, and never run. site/src/ is the page, where paper_screen.stet chooses a view for each stage.

@@ -1,5 +1,7 @@
 # Reviews
 
+Of the bugs below, two are still open: the first review's 3 and 4, about the pass list and the "Most disputed" tab. The rest have been fixed, and an old chair is now kept off the panel.
+
 ## 2027-01-08, after hand-overs were added (e6a3cfa)
 
 On the built server I ran 60 random papers against separate arithmetic, handing them over between stages and trying the old chair and the admin after each hand-over. I also tried 100 races for a hand-over, a repeated call, a kill and restart, calls at the wrong stage, 1,300 invitations, papers of 5,000 questions, and some 35 odd pastes. On the page I tried stale and open dialogs, reloads, a dead or slow network, both downloads, a printout and a phone. I found nothing wrong with hand-overs, who may see what, or the arithmetic on saved rows.
