@@ -10,7 +10,7 @@ import ./rounds { close_round_one, open_round_one }
 import ./rows { Stage }
 import ./main { play }
 import ./people { invited }
-import ./questions { new_draft }
+import ./questions { new_draft, removal_of }
 import ./panel
 import ./pass_list
 import ./report
@@ -319,6 +319,7 @@ fn paper_at(
     change = Edit.of(listed[0].wording, listed[2].wording)
     _ = chair.send(Server.questions.update(id, listed[0].id, change))
     chair.send(Server.questions.move(id, listed[1].id, listed[0].id))
+    chair.send(Server.questions.remove(id, removal_of(listed[2])))
     return id
   }
 
