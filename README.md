@@ -15,6 +15,11 @@ A chair who is leaving can hand each of their papers, at any stage, to another c
 
 The chair tells judges of one name apart by their email addresses. Names that merely look alike, such as Ann and Anne, or one with a letter from another alphabet, aren't caught. So a warning or a reason shows those with no address.
 
+Accounts are by invitation, and each has one of three roles.
+- **A judge** sees the papers whose panel they're on, once round one has opened.
+- **A chair** also starts and runs papers, invites judges, and deletes a judge's invitation unless it's disabled. They can judge another chair's paper.
+- **An admin** is a chair who also gives out roles, disables and enables accounts, and deletes disabled invitations. That shows them nobody else's papers, and they can't take one from its chair.
+
 NOTES.md has the rules.
 
 ## Starting it
