@@ -2,15 +2,18 @@ import calls { Edit, Seen }
 import server/access_test { Customer }
 import server/scenarios { TestClient, anonymous }
 import server/two_worlds
-import ./account { joined, signed_in }
-import ./board { in_round_one, in_round_two }
+import ./account { joined }
+import ./board {
+  close_round_one, in_round_one, in_round_two, invited, new_draft, open_round_one, removal_of,
+  signed_in,
+}
 import ./candidates
 import ./estimates
-import ./rounds { close_round_one, open_round_one }
+import ./rounds
 import ./rows { Stage }
 import ./main { play }
-import ./people { invited }
-import ./questions { new_draft, removal_of }
+import ./people
+import ./questions
 import ./panel
 import ./pass_list
 import ./report

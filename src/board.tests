@@ -1,16 +1,97 @@
-// The people and the paper that most scenes start from.
+// The set-up that scenes share: people, a chair's calls, and papers with their figures worked out.
+// browsing.tests has the steps in a tab. No other test file has a helper for the rest to import,
+// apart from `play` in main.tests.
+//
+// `Server.FILE.NAME(…)` makes the call that the page would. A client's `send` sends it and returns
+// the result, or fails as it would on the page. `post_call` returns the whole reply.
 import calls { Edit, Seen }
 import test_tabs { BrowserTab }
-import server/scenarios { Reply, TestClient }
+import server/scenarios {
+  Checkpoint, Reply, TestClient, anonymous, as_user, becomes_true, checkpoint, last_as_reply,
+}
+import ./account
 import ./candidates
 import ./estimates
 import ./panel
 import ./papers
-import ./people { invited }
-import ./questions { new_draft }
+import ./people
+import ./questions { Question, Removal }
 import ./report { Report }
-import ./rounds { close_round_one, open_round_one }
+import ./reset
+import ./roles { Role }
+import ./rounds
 import ./rows { Count, Details, Points, Reason, Wording }
+
+// ## People
+
+// The settings in `play` add an admin, who is `signed_in("admin")`.
+pub fn signed_in(name: Str) -> TestClient {
+  signing_in = Server.account.sign_in("{name}@example.com", "a-password")
+  as_user(name).with_login(anonymous().post_call(signing_in))
+}
+
+// Returns someone whom the admin has invited, and their account's id.
+pub fn invited(name: Str, role: Role = :judge) -> (TestClient, Text) {
+  (admin, since) = (signed_in("admin"), checkpoint())
+  admin.send(Server.people.invite(name, "{name}@example.com", role))
+  anonymous().send(Server.reset.set_password(mailed_code(name, since), "a-password"))
+  (signed_in(name), id_of(admin, name))
+}
+
+pub fn id_of(staff: TestClient, name: Str) -> Text {
+  everyone = staff.send(Server.people.list())
+  copy (everyone.first_where(it => it.email == "{name}@example.com") else panic("not listed")).id
+}
+
+// Returns the code in the newest mail to them, which starts with that or with a link that ends in
+// it.
+pub fn mailed_code(name: Str, since: Checkpoint) -> Text {
+  to_them: Text = "MAIL {name}@example.com"
+  expect becomes_true(20s, () => not since.outgoing_calls(to_them).is_empty())
+  line = copy last_as_reply(since.outgoing_calls(to_them)).body.lines()[0]
+  Text(line.cut('#').1 else line)
+}
+
+// ## A chair's calls
+
+// Returns the id of a new draft, whose questions are worth 2, 3 and 10 points.
+pub fn new_draft(chair: TestClient, title: Str = "Biology") -> Text {
+  id = chair.send(Server.papers.create(Details { title, profile: "Knows the basics." }))
+  chair.send(Server.questions.add(id, [
+    Wording { text: "Cells", points: 2 },
+    Wording { text: "Enzymes", points: 3 },
+    Wording { text: "An essay on {title}", points: 10 },
+  ]))
+  id
+}
+
+// Returns the id of a new draft with these questions.
+pub fn draft_of(chair: TestClient, texts: [Str], points: Points = 10) -> Text {
+  id = chair.send(Server.papers.create(Details { title: "Biology", profile: "" }))
+  chair.send(Server.questions.add(id, texts.map(text => Wording { text, points })))
+  id
+}
+
+pub fn removal_of(question: Question) -> Seen<Removal> {
+  Seen.of(Removal { id: question.id, wording: question.wording })
+}
+
+pub fn open_round_one(chair: TestClient, id: Str) {
+  chair.send(Server.rounds.open_first(id, Seen.of(chair.send(Server.questions.list(id)))))
+}
+
+// Closes it as a chair who has just been warned.
+pub fn close_round_one(chair: TestClient, id: Str) {
+  chair.send(Server.rounds.close_first(id, gaps_now(chair, id)))
+}
+
+pub fn gaps_now(chair: TestClient, id: Str) -> Map<Text, Int> {
+  wanted = chair.send(Server.papers.get(id)).question_count
+  unfinished = chair.send(Server.panel.list(id)).filter(judge => judge.estimated < wanted)
+  Map.of(unfinished, judge => (judge.id, wanted - judge.estimated))
+}
+
+// ## A paper and its people
 
 pub data Board {
   chair: TestClient,
@@ -22,6 +103,39 @@ pub data Board {
   id: Text,
   question_ids: List<Text>,
 }
+
+// Enters scores as a chair whose screen is up to date.
+pub fn Board.enter(self, pasted: Str) {
+  seen = Seen.of(@chair.send(Server.candidates.receipt(@id)))
+  @chair.send(Server.candidates.enter(@id, seen, pasted))
+}
+
+pub fn Board.report(self, person: TestClient) -> Report {
+  person.send(Server.report.get(@id)) else panic("round one is still open")
+}
+
+pub fn Board.open(self, person: TestClient) -> BrowserTab { person.open_tab("/papers/{@id}") }
+
+// Gives a judge's estimates, from the first question on.
+pub fn Board.estimate(self, judge: TestClient, counts: [Count]) {
+  for i, count in counts {
+    judge.send(Server.estimates.set(@question_ids[i], @id, count))
+  }
+}
+
+// Gives a first estimate its reason.
+pub fn Board.explain(self, judge: TestClient, number: Int, reason: Reason) -> Reply {
+  reply =
+    judge.post_call(Server.estimates.explain(@question_ids[number - 1], @id, Edit.of("", reason)))
+  expect reply.status() == 200
+  reply
+}
+
+pub fn Board.revise(self, judge: TestClient, number: Int, count: Count, reason: Str = "") {
+  judge.send(Server.estimates.revise(@question_ids[number - 1], @id, count, reason))
+}
+
+// ## Papers to start from
 
 // Four judges have yet to estimate three questions, which are worth 2, 3 and 10 points.
 pub fn in_round_one() -> Board { open_paper(seats: 4, chair => new_draft(chair)) }
@@ -68,13 +182,6 @@ pub fn finished() -> Board {
   board
 }
 
-// Returns the id of a new draft with these questions.
-pub fn draft_of(chair: TestClient, texts: [Str], points: Points = 10) -> Text {
-  id = chair.send(Server.papers.create(Details { title: "Biology", profile: "" }))
-  chair.send(Server.questions.add(id, texts.map(text => Wording { text, points })))
-  id
-}
-
 // Each question is worth 10 points. Ann is the one judge, and has given 20 for each.
 pub fn with_one_judge(texts: [Str] = ["Cells", "Enzymes"]) -> Board {
   board = open_paper(seats: 1, chair => draft_of(chair, texts))
@@ -113,33 +220,28 @@ pub fn with_a_mark_of_9() -> Board {
 pub const eight_candidates =
   "007, 9\n7, 10\nOkafor, Ada, 11\nK4, 12\nK5, Absent\nK6, 0\nK7, 20\nK8, 10\n"
 
-// Enters scores as a chair whose screen is up to date.
-pub fn Board.enter(self, pasted: Str) {
-  seen = Seen.of(@chair.send(Server.candidates.receipt(@id)))
-  @chair.send(Server.candidates.enter(@id, seen, pasted))
+// The provisional mark is 10. Bo's revision will raise it to 12.
+pub fn scored_in_round_two() -> Board {
+  board = with_no_gap()
+  board.enter(eight_candidates)
+  close_round_one(board.chair, board.id)
+  board
 }
 
-pub fn Board.report(self, person: TestClient) -> Report {
-  person.send(Server.report.get(@id)) else panic("round one is still open")
+pub fn scored_and_finished() -> Board {
+  board = scored_in_round_two()
+  board.revise(board.bo, 1, 63)
+  board.chair.send(Server.rounds.close_second(board.id))
+  board
 }
 
-pub fn Board.open(self, person: TestClient) -> BrowserTab { person.open_tab("/papers/{@id}") }
-
-// Gives a judge's estimates, from the first question on.
-pub fn Board.estimate(self, judge: TestClient, counts: [Count]) {
-  for i, count in counts {
-    judge.send(Server.estimates.set(@question_ids[i], @id, count))
-  }
-}
-
-// Gives a first estimate its reason.
-pub fn Board.explain(self, judge: TestClient, number: Int, reason: Reason) -> Reply {
-  reply =
-    judge.post_call(Server.estimates.explain(@question_ids[number - 1], @id, Edit.of("", reason)))
-  expect reply.status() == 200
-  reply
-}
-
-pub fn Board.revise(self, judge: TestClient, number: Int, count: Count, reason: Str = "") {
-  judge.send(Server.estimates.revise(@question_ids[number - 1], @id, count, reason))
+// Ann and Bo have changed their estimates to 0, and Cy has cleared his second.
+pub fn scored_with_a_mark_of_0() -> Board {
+  board = with_no_gap()
+  for judge in [board.ann, board.bo] { board.estimate(judge, [0, 0]) }
+  board.cy.send(Server.estimates.set(board.question_ids[1], board.id, none))
+  close_round_one(board.chair, board.id)
+  board.chair.send(Server.rounds.close_second(board.id))
+  board.enter(eight_candidates)
+  board
 }

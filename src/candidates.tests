@@ -1,11 +1,10 @@
 import tasks
 import test_tabs { BrowserTab, css }
 import server/scenarios { anonymous, becomes_true, kill, start, wait }
-import ./account { signed_in }
-import ./board { Board, eight_candidates, finished, with_no_gap }
+import ./board { Board, eight_candidates, finished, invited, signed_in, with_no_gap }
+import ./browsing { paste_scores }
 import ./main { play }
 import ./papers
-import ./people { invited }
 import ./rounds
 
 with scenarios
@@ -154,14 +153,6 @@ test "of two lists that race each other, only one is saved, and neither outlives
 }
 
 // ## Through the page
-
-pub fn paste_scores(tab: BrowserTab, pasted: Str) {
-  is_replacing = tab.is_visible("Replace scores")
-  tab.click(if is_replacing { "Replace scores" } else { "Paste scores" })
-  tab.paste("One candidate on each line", pasted)
-  tab.click("Save the scores")
-  if is_replacing { tab.click("Replace them") }
-}
 
 fn shown_list(tab: BrowserTab) -> List<Text> {
   tab.texts(css(".candidates td")).chunks(3).map(cells => cells[1..].join(" "))

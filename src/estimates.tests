@@ -1,9 +1,9 @@
 import test_tabs { BrowserTab, css }
 import server/scenarios { becomes_true, wait }
-import ./board { Board, in_round_one, in_round_two, with_one_judge }
+import ./board { Board, close_round_one, in_round_one, in_round_two, with_one_judge }
+import ./browsing { notices }
 import ./main { play }
 import ./panel
-import ./rounds { close_round_one }
 
 with scenarios
 
@@ -196,8 +196,6 @@ fn ticks(tab: BrowserTab) -> List<Bool> {
 }
 
 fn says_finished(tab: BrowserTab) -> Bool { tab.is_visible("You've finished this round.") }
-
-fn notices(tab: BrowserTab) -> Text { tab.texts(css("#notices")).join("") }
 
 test "a correction is saved with the cursor still in its field, and only then has its tick"
     with test_tabs {

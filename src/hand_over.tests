@@ -3,19 +3,21 @@ import calls { Seen }
 import tasks
 import test_tabs { BrowserTab, css }
 import server/scenarios { TestClient, anonymous, becomes_true, checkpoint, kill, start, wait }
-import ./account { signed_in }
-import ./board { Board, draft_of, with_no_gap, with_one_judge }
+import ./board {
+  Board, close_round_one, draft_of, id_of, invited, open_round_one, signed_in, with_no_gap,
+  with_one_judge,
+}
+import ./browsing { download_pass_list, expect_to_fit }
 import ./candidates
 import ./estimates
 import ./main { play }
-import ./naming { expect_to_fit }
 import ./panel
 import ./papers
-import ./pass_list { downloaded }
-import ./people { id_of, invited }
+import ./pass_list
+import ./people
 import ./questions
 import ./report
-import ./rounds { close_round_one, open_round_one }
+import ./rounds
 import ./rows { Stage, Wording }
 
 with scenarios
@@ -287,7 +289,7 @@ test "a finished paper keeps its mark and its times, and its pass list goes with
     expect tab.is_visible("The pass mark of 10 passes 1, or 50.0%")
     expect tab.is_visible("Chaired by Eve · Set Mar 1, 2027, 9:00 AM")
     expect tab.screen().contains("Scores entered Mar 1, 2027, 9:00 AM")
-    expect downloaded(tab)[4..] == ["K1|9|Fail", "K2|10|Pass", "K3||Absent"]
+    expect download_pass_list(tab)[4..] == ["K1|9|Fail", "K2|10|Pass", "K3||Absent"]
     expect dee.send(Server.candidates.list(board.id)) fails e and e.kind is :not_found
     expect dee.send(Server.pass_list.get(board.id)) fails e and e.kind is :not_found
   })

@@ -1,13 +1,14 @@
 import test_tabs { BrowserTab, css }
 import server/scenarios { becomes_true, wait }
-import ./board { Board, eight_candidates, with_no_gap }
-import ./candidates { paste_scores }
-import ./estimates
+import ./board {
+  Board, close_round_one, eight_candidates, open_round_one, scored_and_finished,
+  scored_in_round_two, scored_with_a_mark_of_0, with_no_gap,
+}
+import ./browsing { paste_scores }
 import ./main { play }
 import ./panel
 import ./papers
 import ./questions
-import ./rounds { close_round_one, open_round_one }
 import ./rows { Details, Wording }
 
 with scenarios
@@ -35,21 +36,6 @@ test "a paper of 1,000 points has bars of 50 scores, which part at the mark" {
 }
 
 // ## Through the page
-
-// The provisional mark is 10. Bo's revision will raise it to 12.
-fn scored_in_round_two() -> Board {
-  board = with_no_gap()
-  board.enter(eight_candidates)
-  close_round_one(board.chair, board.id)
-  board
-}
-
-pub fn scored_and_finished() -> Board {
-  board = scored_in_round_two()
-  board.revise(board.bo, 1, 63)
-  board.chair.send(Server.rounds.close_second(board.id))
-  board
-}
 
 fn nearby_rows(tab: BrowserTab) -> List<Text> {
   tab.texts(css(".nearby td")).chunks(3).map(cells => cells.join(" "))
@@ -111,17 +97,6 @@ test "a judge's own count follows their revision, and the chair's table waits fo
     desk.click("Set the pass mark")
     expect judge_rows(desk) == ["Ann 4 6 85.7%", "Bo 12 2 28.6%", "Cy 17 1 14.3%"]
   })
-}
-
-// Ann and Bo have changed their estimates to 0, and Cy has cleared his second.
-pub fn scored_with_a_mark_of_0() -> Board {
-  board = with_no_gap()
-  for judge in [board.ann, board.bo] { board.estimate(judge, [0, 0]) }
-  board.cy.send(Server.estimates.set(board.question_ids[1], board.id, none))
-  close_round_one(board.chair, board.id)
-  board.chair.send(Server.rounds.close_second(board.id))
-  board.enter(eight_candidates)
-  board
 }
 
 test "a mark of 0 passes all who sat, and a judge with a gap has no count" with test_tabs {

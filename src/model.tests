@@ -2,16 +2,16 @@
 // a plain model. The model shares no code with the server or with its claims.
 import calls { Edit, Seen }
 import server/scenarios { TestClient }
+import ./board { close_round_one, invited, open_round_one }
 import ./candidates
 import ./estimates { Answer }
 import ./impact { Impact, Passing }
 import ./main { play }
 import ./panel
 import ./papers
-import ./people { invited }
 import ./questions
 import ./report { Finding, Opinion, Report }
-import ./rounds { close_round_one, open_round_one }
+import ./rounds
 import ./rows { Count, Details, Points, Wording }
 import ./scoring { Tenths }
 

@@ -4,13 +4,13 @@ import test_tabs { BrowserTab, css }
 import unicode
 import server/scenarios { TestClient }
 import ./account
-import ./board { Board, with_one_gap }
+import ./board { Board, close_round_one, invited, with_one_gap }
+import ./browsing { expect_to_fit }
 import ./main { play }
 import ./panel
 import ./papers
-import ./people { invited }
 import ./report
-import ./rounds { close_round_one }
+import ./rounds
 import ./rows { Stage }
 
 with scenarios, test_tabs
@@ -158,9 +158,4 @@ test "a long address fits on a phone, wherever it's shown" {
     tab.visit("/people")
     expect_to_fit(tab, ".list")
   })
-}
-
-pub fn expect_to_fit(tab: BrowserTab, part: Str) {
-  expect tab.texts(css(part)).join(" ").contains("www@example.com")
-  expect not tab.overflows_horizontally(css("html, {part}, {part} :is(li, td, p, small)"))
 }

@@ -1,11 +1,10 @@
 import test_tabs { css }
 import server/scenarios { wait }
-import ./account { signed_in }
-import ./board { in_round_one }
+import ./board { in_round_one, invited, new_draft, signed_in }
 import ./main { play }
 import ./papers
-import ./people { invited }
-import ./questions { new_draft }
+import ./people
+import ./questions
 
 with scenarios
 

@@ -1,10 +1,9 @@
 import test_tabs { css }
 import server/scenarios
-import ./board { in_round_one }
+import ./board { close_round_one, in_round_one, invited }
 import ./estimates
-import ./rounds { close_round_one }
+import ./rounds
 import ./main { play }
-import ./people { invited }
 
 with scenarios
 

@@ -1,27 +1,20 @@
-import csv
 import test_tabs { BrowserTab }
 import server/scenarios { anonymous, becomes_true }
-import ./account { signed_in }
-import ./board { eight_candidates, with_a_mark_of_9, with_no_gap }
-import ./candidates { paste_scores }
-import ./impact { scored_and_finished, scored_with_a_mark_of_0 }
+import ./board {
+  close_round_one, eight_candidates, invited, scored_and_finished, scored_with_a_mark_of_0,
+  signed_in, with_a_mark_of_9, with_no_gap,
+}
+import ./browsing { download_pass_list, paste_scores }
 import ./main { play }
-import ./people { invited }
-import ./rounds { close_round_one }
+import ./rounds
 
 with scenarios
-
-pub fn downloaded(tab: BrowserTab) -> List<Text> {
-  tab.click("Pass list")
-  text = (tab.downloads().last() else panic("nothing was downloaded")).text()
-  csv.rows(text, ',').map(cells => cells.join("|"))
-}
 
 test "the chair downloads each candidate's result, in the order pasted" with test_tabs {
   play(() => {
     board = scored_and_finished()
     tab = board.open(board.chair)
-    expect downloaded(tab) == [
+    expect download_pass_list(tab) == [
       "Paper|Biology|",
       "Pass mark|12|",
       "||",
@@ -38,14 +31,14 @@ test "the chair downloads each candidate's result, in the order pasted" with tes
     expect tab.downloads()[0].name == "Biology pass list.csv"
 
     board.enter("=1+1, 12")
-    expect downloaded(tab)[4..] == ["'=1+1|12|Pass"]
+    expect download_pass_list(tab)[4..] == ["'=1+1|12|Pass"]
   })
 }
 
 test "with a mark of 0, a score of 0 passes and an absence doesn't" with test_tabs {
   play(() => {
     board = scored_with_a_mark_of_0()
-    expect downloaded(board.open(board.chair))[8..10] == ["K5||Absent", "K6|0|Pass"]
+    expect download_pass_list(board.open(board.chair))[8..10] == ["K5||Absent", "K6|0|Pass"]
   })
 }
 
@@ -91,11 +84,11 @@ test "candidates under a ditto mark each have their own result" with test_tabs {
     paste_scores(tab, "Okafor\tAda\t11\n\"\tBen\t4\n\"\tChi\t12\nSmith\tDi\t9")
     expect tab.is_visible("The pass mark of 9 passes 3, or 75.0%")
     results: List<Text> = ["Okafor Ada|11|Pass", `" Ben|4|Fail`, `" Chi|12|Pass`, "Smith Di|9|Pass"]
-    expect downloaded(tab)[4..] == results
+    expect download_pass_list(tab)[4..] == results
 
     paste_scores(tab, "Ada\t11\nBen\t\"\nChi\t\"")
     expect tab.screen().contains("Row 2 has a score that isn't a whole number")
     tab.click("Cancel")
-    expect downloaded(tab)[4..] == results
+    expect download_pass_list(tab)[4..] == results
   })
 }

@@ -1,28 +1,12 @@
 import test_tabs { BrowserTab, css }
 import server/scenarios { TestClient, wait }
-import ./board { draft_of }
+import ./board { draft_of, invited, new_draft, removal_of }
+import ./browsing { notices, paste_questions }
 import ./main { play }
 import ./panel
-import ./people { invited }
 import ./rows { Details }
-import ./papers
 
 with scenarios
-
-// Returns the id of a new draft, whose questions are worth 2, 3 and 10 points.
-pub fn new_draft(chair: TestClient, title: Str = "Biology") -> Text {
-  id = chair.send(Server.papers.create(Details { title, profile: "Knows the basics." }))
-  chair.send(Server.questions.add(id, [
-    Wording { text: "Cells", points: 2 },
-    Wording { text: "Enzymes", points: 3 },
-    Wording { text: "An essay on {title}", points: 10 },
-  ]))
-  id
-}
-
-pub fn removal_of(question: Question) -> Seen<Removal> {
-  Seen.of(Removal { id: question.id, wording: question.wording })
-}
 
 fn open_draft() -> BrowserTab {
   (chair, _) = invited("Chair", :chair)
@@ -68,12 +52,6 @@ test "a pasted list is added whole, or not at all" with test_tabs {
     expect listed(tab) == ["Cells", "Enzymes", "An essay on Biology", "Osmosis", "Genes"]
     expect tab.is_visible("25 points in all")
   })
-}
-
-fn paste_questions(tab: BrowserTab, pasted: Str) {
-  tab.click("Paste a list")
-  tab.paste("One question on each line", pasted)
-  tab.click("Add them")
 }
 
 test "a ditto mark joins no questions, and a quoted cell of several lines is one" with test_tabs {
@@ -156,7 +134,7 @@ test "a question that has only been renumbered goes at the first try, but not on
     address = "/papers/{draft_of(chair, ["A", "B", "C", "D", "E", "F"])}"
     tab = chair.open_tab(address)
     for number in [1, 4, 2] { remove_by_page(tab, number) }
-    expect listed(tab) == ["B", "D", "F"] and tab.texts(css("#notices")).join("") == ""
+    expect listed(tab) == ["B", "D", "F"] and notices(tab) == ""
 
     tab.click("Remove question 1")
     set_points(chair.open_tab(address), 1, 7)
@@ -200,7 +178,7 @@ test "a chair is never refused over a question that nobody else has edited" (
 
       wait(2s)
       expect listed(tab) == wanted.map(it => Text(it.wording.text))
-      expect tab.texts(css("#notices")).join("") == ""
+      expect notices(tab) == ""
     }
 
     // The paper as a whole has changed if its order has, so that may take a second try.

@@ -1,11 +1,13 @@
 import calls { Edit }
 import test_tabs { BrowserTab, css }
 import server/scenarios
-import ./account { signed_in }
-import ./board { Board, finished, in_round_one, in_round_two, with_one_gap }
+import ./board {
+  Board, close_round_one, finished, in_round_one, in_round_two, invited, new_draft, open_round_one,
+  signed_in, with_one_gap,
+}
 import ./main { play }
-import ./people { invited }
-import ./rounds { close_round_one }
+import ./people
+import ./rounds
 import ./panel
 import ./papers
 
@@ -330,14 +332,14 @@ test "a paper of 120 questions is rounded once, and its last row can be reached"
   set_time_limit(5m)
   play(() => {
     ((chair, _), (ann, ann_id)) = (invited("Chair", :chair), invited("Ann"))
-    id = questions.new_draft(chair)
+    id = new_draft(chair)
     chair.send(Server.questions.add(id, List.filled_by(117, i => Wording {
       text: "Item {i + 4}",
       points: 1,
     })))
 
     chair.send(Server.panel.add(id, ann_id))
-    rounds.open_round_one(chair, id)
+    open_round_one(chair, id)
     for question in ann.send(Server.questions.list(id)) {
       ann.send(Server.estimates.set(question.id, id, 1))
     }

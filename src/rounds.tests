@@ -1,33 +1,20 @@
 import tasks
 import test_tabs { BrowserTab, css }
 import server/scenarios { TestClient, becomes_true }
-import ./account { signed_in }
-import ./board { Board, in_round_one, in_round_two, with_one_gap }
+import ./board {
+  Board, gaps_now, in_round_one, in_round_two, invited, new_draft, open_round_one, removal_of,
+  signed_in, with_one_gap,
+}
 import ./estimates
 import ./main { play }
 import ./panel
 import ./papers
-import ./people { invited }
-import ./questions { new_draft, removal_of }
+import ./people
+import ./questions
 import ./rows { Count, Details }
 import ./report
 
 with scenarios
-
-pub fn open_round_one(chair: TestClient, id: Str) {
-  chair.send(Server.rounds.open_first(id, Seen.of(chair.send(Server.questions.list(id)))))
-}
-
-// Closes it as a chair who has just been warned.
-pub fn close_round_one(chair: TestClient, id: Str) {
-  chair.send(Server.rounds.close_first(id, gaps_now(chair, id)))
-}
-
-pub fn gaps_now(chair: TestClient, id: Str) -> Map<Text, Int> {
-  wanted = chair.send(Server.papers.get(id)).question_count
-  unfinished = chair.send(Server.panel.list(id)).filter(judge => judge.estimated < wanted)
-  Map.of(unfinished, judge => (judge.id, wanted - judge.estimated))
-}
 
 test "a paper reaches its judges when the chair opens round one" with test_tabs {
   play(() => {

@@ -3,12 +3,13 @@ import calls { Edit, Seen }
 import tasks
 import test_tabs
 import server/scenarios { TestClient, anonymous, kill, start, wait }
-import ./account { signed_in }
-import ./board { Board, finished, in_round_one, in_round_two }
+import ./board {
+  Board, close_round_one, finished, gaps_now, in_round_one, in_round_two, invited, removal_of,
+  signed_in,
+}
 import ./main { play }
-import ./people { invited }
-import ./questions { removal_of }
-import ./rounds { close_round_one, gaps_now }
+import ./questions
+import ./rounds
 
 with scenarios
 

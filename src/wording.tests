@@ -2,10 +2,10 @@
 // use runs of spaces that are wider than the window, and count the lines that a question takes up.
 import test_tabs { BrowserTab, css }
 import server/scenarios
-import ./board { draft_of, with_one_judge }
+import ./board { close_round_one, draft_of, with_one_judge }
 import ./main { play }
 import ./panel
-import ./rounds { close_round_one }
+import ./rounds
 
 with scenarios, test_tabs
 
