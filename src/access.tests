@@ -5,7 +5,7 @@ import server/two_worlds
 import ./account { joined }
 import ./board {
   close_round_one, in_round_one, in_round_two, invited, new_draft, open_round_one, removal_of,
-  signed_in,
+  signed_in, take_to,
 }
 import ./candidates
 import ./estimates
@@ -290,7 +290,18 @@ fn set_up_users(name: Str) -> Customer {
 fn set_up_panel(name: Str) -> Customer {
   ((chair, _), (judge, judge_id)) = (invited("chair-{name}", :chair), invited("judge-{name}"))
   (leaver, leaver_id) = invited("left-{name}")
-  ids = Stage.all.map(stage => paper_at(stage, name, chair, judge, judge_id, leaver_id))
+  ids = Stage.all.map(stage => {
+    id = new_draft(chair, title: name)
+    chair.send(Server.panel.add(id, judge_id))
+    if stage is :draft {
+      edit_draft(chair, id)
+    } else {
+      run_rounds(stage, name, chair, judge, id, leaver_id)
+    }
+
+    id
+  })
+
   open_id = ids[Int(Stage.first_round)]
   chair.send(Server.panel.add(open_id, leaver_id))
   chair.send(
@@ -307,41 +318,37 @@ fn set_up_panel(name: Str) -> Customer {
   }
 }
 
-fn paper_at(
+// The test learns how to call each route from these two, which put the customer's name in what
+// they save.
+fn edit_draft(chair: TestClient, id: Str) {
+  listed = chair.send(Server.questions.list(id))
+  change = Edit.of(listed[0].wording, listed[2].wording)
+  _ = chair.send(Server.questions.update(id, listed[0].id, change))
+  chair.send(Server.questions.move(id, listed[1].id, listed[0].id))
+  chair.send(Server.questions.remove(id, removal_of(listed[2])))
+}
+
+fn run_rounds(
   stage: Stage,
-  title: Str,
+  name: Str,
   chair: TestClient,
   judge: TestClient,
-  judge_id: Str,
+  id: Str,
   leaver_id: Str,
-) -> Text {
-  id = new_draft(chair, title: title)
+) {
   listed = chair.send(Server.questions.list(id))
-  chair.send(Server.panel.add(id, judge_id))
-  if stage is :draft {
-    change = Edit.of(listed[0].wording, listed[2].wording)
-    _ = chair.send(Server.questions.update(id, listed[0].id, change))
-    chair.send(Server.questions.move(id, listed[1].id, listed[0].id))
-    chair.send(Server.questions.remove(id, removal_of(listed[2])))
-    return id
-  }
-
   open_round_one(chair, id)
   for question in listed { judge.send(Server.estimates.set(question.id, id, 40)) }
-  _ = judge.send(Server.estimates.explain(listed[0].id, id, Edit.of("", "{title} is hard.")))
+  _ = judge.send(Server.estimates.explain(listed[0].id, id, Edit.of("", "{name} is hard.")))
   chair.send(Server.candidates.remove(id, Seen.of(none)))
-  chair.send(Server.candidates.enter(id, Seen.of(none), "{title} Okafor, 3"))
-  if stage is :withdrawn { chair.send(Server.rounds.withdraw(id)) }
-  if not stage.is_past_round_one() { return id }
+  chair.send(Server.candidates.enter(id, Seen.of(none), "{name} Okafor, 3"))
 
-  // The test copies this call to close the leaver's paper, so it accepts their gaps.
-  chair.send(Server.rounds.close_first(id, Map.of([leaver_id], it => (Text(it), listed.size))))
-  expect chair.send(Server.report.get(id)) is not none
-  judge.send(Server.estimates.revise(listed[0].id, id, 50, "{title} is easier."))
-  if stage is :finished {
-    chair.send(Server.rounds.close_second(id))
-    expect chair.send(Server.pass_list.get(id)).lines.size == 1
-  }
+  // The test copies this close for the leaver's paper, so it accepts their gaps.
+  gaps = Map.of([leaver_id], it => (Text(it), listed.size))
+  _ = take_to(stage, chair, id, accepted_gaps: gaps, () => {
+    expect chair.send(Server.report.get(id)) is not none
+    judge.send(Server.estimates.revise(listed[0].id, id, 50, "{name} is easier."))
+  })
 
-  id
+  if stage is :finished { expect chair.send(Server.pass_list.get(id)).lines.size == 1 }
 }

@@ -20,7 +20,7 @@ import ./report { Report }
 import ./reset
 import ./roles { Role }
 import ./rounds
-import ./rows { Count, Details, Points, Reason, Wording }
+import ./rows { Count, Details, Points, Reason, Stage, Wording }
 
 // ## People
 
@@ -54,22 +54,31 @@ pub fn mailed_code(name: Str, since: Checkpoint) -> Text {
 
 // ## A chair's calls
 
-// Returns the id of a new draft, whose questions are worth 2, 3 and 10 points.
-pub fn new_draft(chair: TestClient, title: Str = "Biology") -> Text {
-  id = chair.send(Server.papers.create(Details { title, profile: "Knows the basics." }))
-  chair.send(Server.questions.add(id, [
-    Wording { text: "Cells", points: 2 },
-    Wording { text: "Enzymes", points: 3 },
-    Wording { text: "An essay on {title}", points: 10 },
-  ]))
+// Returns the id of a new draft with these questions.
+pub fn draft_of(
+  chair: TestClient,
+  wordings: List<Wording>,
+  title: Str = "Biology",
+  profile: Str = "",
+) -> Text {
+  id = chair.send(Server.papers.create(Details { title, profile }))
+  chair.send(Server.questions.add(id, wordings))
   id
 }
 
-// Returns the id of a new draft with these questions.
-pub fn draft_of(chair: TestClient, texts: [Str], points: Points = 10) -> Text {
-  id = chair.send(Server.papers.create(Details { title: "Biology", profile: "" }))
-  chair.send(Server.questions.add(id, texts.map(text => Wording { text, points })))
-  id
+pub fn each_worth(points: Points, texts: [Str]) -> List<Wording> {
+  texts.map(text => Wording { text, points })
+}
+
+// The usual draft, whose questions are worth 2, 3 and 10 points.
+pub fn new_draft(chair: TestClient, title: Str = "Biology") -> Text {
+  wordings: List<Wording> = [
+    Wording { text: "Cells", points: 2 },
+    Wording { text: "Enzymes", points: 3 },
+    Wording { text: "An essay on {title}", points: 10 },
+  ]
+
+  draft_of(chair, wordings, title: title, profile: "Knows the basics.")
 }
 
 pub fn removal_of(question: Question) -> Seen<Removal> {
@@ -91,6 +100,30 @@ pub fn gaps_now(chair: TestClient, id: Str) -> Map<Text, Int> {
   Map.of(unfinished, judge => (judge.id, wanted - judge.estimated))
 }
 
+// Takes a paper from round one to this stage, and returns its id. For a draft, that's a copy's.
+// `while_revising` is called if the paper gets that far. Round one closes with whatever gaps it
+// has, unless `accepted_gaps` gives others.
+pub fn take_to(
+  stage: Stage,
+  chair: TestClient,
+  id: Str,
+  accepted_gaps: Map<Text, Int>? = none,
+  while_revising: fn(),
+) -> Text {
+  match stage {
+    :draft => return chair.send(Server.papers.duplicate(id))
+    :first_round => {}
+    :withdrawn => chair.send(Server.rounds.withdraw(id))
+    :second_round | :finished => {
+      chair.send(Server.rounds.close_first(id, accepted_gaps else gaps_now(chair, id)))
+      while_revising()
+      if stage is :finished { chair.send(Server.rounds.close_second(id)) }
+    }
+  }
+
+  id
+}
+
 // ## A paper and its people
 
 pub data Board {
@@ -102,6 +135,25 @@ pub data Board {
   judge_ids: List<Text>,
   id: Text,
   question_ids: List<Text>,
+}
+
+// All four judges have accounts, and the first `seats` of them are on the panel.
+pub fn open_paper(seats: Int, make_draft: fn(TestClient) -> Text) -> Board {
+  (chair, _) = invited("Chair", :chair)
+  judges = ["Ann", "Bo", "Cy", "Di"].map(name => invited(name))
+  id = make_draft(chair)
+  for (_, judge_id) in judges[..seats] { chair.send(Server.panel.add(id, judge_id)) }
+  open_round_one(chair, id)
+  Board {
+    question_ids: chair.send(Server.questions.list(id)).map(question => question.id),
+    chair,
+    ann: judges[0].0,
+    bo: judges[1].0,
+    cy: judges[2].0,
+    di: judges[3].0,
+    judge_ids: judges.map(judge => judge.1),
+    id,
+  }
 }
 
 // Enters scores as a chair whose screen is up to date.
@@ -135,29 +187,24 @@ pub fn Board.revise(self, judge: TestClient, number: Int, count: Count, reason: 
   judge.send(Server.estimates.revise(@question_ids[number - 1], @id, count, reason))
 }
 
+// Takes a paper from `with_one_gap` or `with_no_gap` to this stage, with something of every kind
+// that it can have there. Ann and Bo give reasons, the chair enters scores, Bo revises, and Cy says
+// that he's done.
+pub fn Board.moved_to(self, stage: Stage) -> Board {
+  for judge in [@ann, @bo] { _ = @explain(judge, 1, "It's taught late.") }
+  @enter("K1, 9\nK2, 10\nK3, absent")
+  id = take_to(stage, @chair, @id, () => {
+    @revise(@bo, 1, 63, reason: "It was in the mock exam.")
+    @cy.send(Server.estimates.set_done(@id, true))
+  })
+
+  Board { ..self, id }
+}
+
 // ## Papers to start from
 
 // Four judges have yet to estimate three questions, which are worth 2, 3 and 10 points.
 pub fn in_round_one() -> Board { open_paper(seats: 4, chair => new_draft(chair)) }
-
-// All four judges have accounts, and the first `seats` of them are on the panel.
-fn open_paper(seats: Int, make_draft: fn(TestClient) -> Text) -> Board {
-  (chair, _) = invited("Chair", :chair)
-  judges = ["Ann", "Bo", "Cy", "Di"].map(name => invited(name))
-  id = make_draft(chair)
-  for (_, judge_id) in judges[..seats] { chair.send(Server.panel.add(id, judge_id)) }
-  open_round_one(chair, id)
-  Board {
-    question_ids: chair.send(Server.questions.list(id)).map(question => question.id),
-    chair,
-    ann: judges[0].0,
-    bo: judges[1].0,
-    cy: judges[2].0,
-    di: judges[3].0,
-    judge_ids: judges.map(judge => judge.1),
-    id,
-  }
-}
 
 // The middle estimates are 62.5, 52.5 and 42.5, which are worth 1.25 + 1.575 + 4.25 = 7.075 points.
 // So the pass mark is 8, where the nearest point would be 7, and rounding each question up, 9.
@@ -184,7 +231,7 @@ pub fn finished() -> Board {
 
 // Each question is worth 10 points. Ann is the one judge, and has given 20 for each.
 pub fn with_one_judge(texts: [Str] = ["Cells", "Enzymes"]) -> Board {
-  board = open_paper(seats: 1, chair => draft_of(chair, texts))
+  board = open_paper(seats: 1, chair => draft_of(chair, each_worth(10, texts)))
   board.estimate(board.ann, texts.map(_ => Count(20)))
   board
 }
@@ -192,7 +239,7 @@ pub fn with_one_judge(texts: [Str] = ["Cells", "Enzymes"]) -> Board {
 // There are two questions of 10 points, and Di isn't on the panel. Ann has given 20 for the first
 // and nothing for the second, Bo 50 and 50, and Cy 80 and 90.
 pub fn with_one_gap() -> Board {
-  board = open_paper(seats: 3, chair => draft_of(chair, ["Cells", "Enzymes"]))
+  board = open_paper(seats: 3, chair => draft_of(chair, each_worth(10, ["Cells", "Enzymes"])))
   board.estimate(board.ann, [20])
   board.estimate(board.bo, [50, 50])
   board.estimate(board.cy, [80, 90])
@@ -209,7 +256,7 @@ pub fn with_no_gap() -> Board {
 
 // A finished paper has one question of 15 points. Its one estimate is 60, so the pass mark is 9.
 pub fn with_a_mark_of_9() -> Board {
-  board = open_paper(seats: 1, chair => draft_of(chair, ["Cells"], points: 15))
+  board = open_paper(seats: 1, chair => draft_of(chair, each_worth(15, ["Cells"])))
   board.estimate(board.ann, [60])
   close_round_one(board.chair, board.id)
   board.chair.send(Server.rounds.close_second(board.id))

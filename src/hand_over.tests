@@ -4,8 +4,8 @@ import tasks
 import test_tabs { BrowserTab, css }
 import server/scenarios { TestClient, anonymous, becomes_true, checkpoint, kill, start, wait }
 import ./board {
-  Board, close_round_one, draft_of, id_of, invited, open_round_one, signed_in, with_no_gap,
-  with_one_judge,
+  Board, close_round_one, draft_of, each_worth, id_of, invited, open_round_one, signed_in,
+  with_no_gap, with_one_judge,
 }
 import ./browsing { download_pass_list, expect_to_fit }
 import ./candidates
@@ -32,26 +32,6 @@ fn new_office() -> Office {
 
 fn Board.hand(self, from: TestClient, to_id: Str) { from.send(Server.papers.hand_over(@id, to_id)) }
 
-// Takes the paper from round one to this stage, with scores where it can have them. For a draft,
-// it's a copy.
-fn Board.moved_to(self, stage: Stage) -> Board {
-  _ = @explain(@ann, 1, "It's taught late.")
-  @enter("K1, 9\nK2, 10\nK3, absent")
-  if stage is :draft {
-    return Board { ..self, id: @chair.send(Server.papers.duplicate(@id)) }
-  }
-
-  if stage is :withdrawn { @chair.send(Server.rounds.withdraw(@id)) }
-  if stage.is_past_round_one() {
-    close_round_one(@chair, @id)
-    @revise(@bo, 1, 63, reason: "It was in the mock exam.")
-    @ann.send(Server.estimates.set_done(@id, true))
-  }
-
-  if stage is :finished { @chair.send(Server.rounds.close_second(@id)) }
-  self
-}
-
 // The status and body of each query about the paper, leaving out who chairs it and who has.
 fn Board.replies(self, person: TestClient) -> List<(Int, Text)> {
   [
@@ -73,15 +53,15 @@ test "at every stage, the new chair is sent what the old one was, and each judge
   play(() => {
     Office { board: open, dee, dee_id, eve, eve_id } = new_office()
     board = open.moved_to(stage)
-    before = [dee, eve, board.ann, board.bo].map(person => board.replies(person))
+    before = [dee, eve, board.ann, board.bo, board.cy].map(person => board.replies(person))
     expect before[1].all(reply => reply.0 == 404)
 
     wait(1h)
     since = checkpoint()
     board.hand(dee, eve_id)
-    expect [eve, dee, board.ann, board.bo].map(person => board.replies(person)) == before
+    expect [eve, dee, board.ann, board.bo, board.cy].map(person => board.replies(person)) == before
     board.hand(eve, dee_id)
-    expect [dee, eve, board.ann, board.bo].map(person => board.replies(person)) == before
+    expect [dee, eve, board.ann, board.bo, board.cy].map(person => board.replies(person)) == before
     wait(1m)
     expect since.outgoing_calls("MAIL").is_empty()
   })
@@ -433,7 +413,7 @@ test "chairing only a draft keeps nobody off its panel" with test_tabs {
   play(() => {
     ((dee, dee_id), (_, ann_id)) = (invited("Dee", :chair), invited("Ann"))
     ((eve, eve_id), (fay, fay_id)) = (invited("Eve", :chair), invited("Fay", :chair))
-    id = draft_of(dee, ["Cells"])
+    id = draft_of(dee, each_worth(10, ["Cells"]))
     dee.send(Server.papers.hand_over(id, eve_id))
     eve.send(Server.panel.add(id, ann_id))
     open_round_one(eve, id)

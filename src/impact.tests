@@ -1,15 +1,11 @@
 import test_tabs { BrowserTab, css }
 import server/scenarios { becomes_true, wait }
 import ./board {
-  Board, close_round_one, eight_candidates, open_round_one, scored_and_finished,
+  Board, close_round_one, draft_of, each_worth, eight_candidates, open_paper, scored_and_finished,
   scored_in_round_two, scored_with_a_mark_of_0, with_no_gap,
 }
 import ./browsing { paste_scores }
 import ./main { play }
-import ./panel
-import ./papers
-import ./questions
-import ./rows { Details, Wording }
 
 with scenarios
 
@@ -222,12 +218,7 @@ test "the report's download ends with the counts and shares, and names no candid
 
 // One question is worth 1,000 points, and the provisional mark is this many hundredths of that.
 fn on_a_long_paper(estimate: Int) -> Board {
-  var board = with_no_gap()
-  board.id = board.chair.send(Server.papers.create(Details { title: "Biology", profile: "" }))
-  board.chair.send(Server.questions.add(board.id, [Wording { text: "Essay", points: 1_000 }]))
-  board.chair.send(Server.panel.add(board.id, board.judge_ids[0]))
-  open_round_one(board.chair, board.id)
-  board.question_ids = board.chair.send(Server.questions.list(board.id)).map(it => it.id)
+  board = open_paper(seats: 1, chair => draft_of(chair, each_worth(1_000, ["Essay"])))
   board.estimate(board.ann, [estimate])
   close_round_one(board.chair, board.id)
   board.enter(List.filled_by(300, i => "K{i}, {i * 37 % 501 + i * i % 499}").join("\n"))

@@ -2,7 +2,7 @@
 // a plain model. The model shares no code with the server or with its claims.
 import calls { Edit, Seen }
 import server/scenarios { TestClient }
-import ./board { close_round_one, invited, open_round_one }
+import ./board { close_round_one, draft_of, invited, open_round_one }
 import ./candidates
 import ./estimates { Answer }
 import ./impact { Impact, Passing }
@@ -75,12 +75,10 @@ fn check_papers(plans: [Plan]) {
 
 // Returns the paper's id.
 fn Room.run_round_one(self, plan: [Item]) -> Text {
-  id = @chair.send(Server.papers.create(Details { title: "Biology", profile: "" }))
-
   // The questions are added backward and then moved, so that their order isn't that of their ids.
   wordings =
     List.filled_by(plan.size, i => Wording { text: "Item {i + 1}", points: plan[i].points })
-  @chair.send(Server.questions.add(id, wordings.reversed()))
+  id = draft_of(@chair, wordings.reversed())
   listed = @chair.send(Server.questions.list(id)).reversed()
   for question in listed { @chair.send(Server.questions.move(id, question.id, none)) }
 

@@ -4,11 +4,10 @@ import test_tabs { BrowserTab, css }
 import unicode
 import server/scenarios { TestClient }
 import ./account
-import ./board { Board, close_round_one, invited, with_one_gap }
+import ./board { Board, close_round_one, invited, with_no_gap, with_one_gap }
 import ./browsing { expect_to_fit }
 import ./main { play }
 import ./panel
-import ./papers
 import ./report
 import ./rounds
 import ./rows { Stage }
@@ -21,8 +20,7 @@ fn rename(person: TestClient, name: Str) {
 
 // Round one has closed with no gap, and Bo has since changed his name to "ann".
 fn with_two_anns() -> Board {
-  board = with_one_gap()
-  board.estimate(board.ann, [20, 20])
+  board = with_no_gap()
   close_round_one(board.chair, board.id)
   rename(board.bo, "ann")
   board
@@ -73,7 +71,7 @@ test "wherever the chair's screen has a name that two judges share, an address f
   )
 
   play(() => {
-    board = with_reasons(stage)
+    board = with_one_gap().moved_to(stage)
     rename(board.ann, "Zoë")
     rename(board.bo, bos_name)
     tab = board.open(board.chair)
@@ -83,23 +81,6 @@ test "wherever the chair's screen has a name that two judges share, an address f
     followers = shown.split_text("zoë").list()[1..].map(rest => Text(rest.trim().cut('@').0))
     expect Set.of(followers) == Set.of<Text>(["ann", "bo"])
   })
-}
-
-// Ann and Bo have each given a reason, and in round one only Ann has a gap.
-fn with_reasons(stage: Stage) -> Board {
-  var board = with_one_gap()
-  for judge in [board.ann, board.bo] { _ = board.explain(judge, 1, "It's taught late.") }
-  if stage is :draft {
-    board.id = board.chair.send(Server.papers.duplicate(board.id))
-  }
-
-  if stage.is_past_round_one() { close_round_one(board.chair, board.id) }
-  if stage is :finished {
-    board.revise(board.bo, 1, 60, reason: "It was in the mock exam.")
-    board.chair.send(Server.rounds.close_second(board.id))
-  }
-
-  board
 }
 
 test "the panel has every address, and a warning or a reason only those of namesakes" {

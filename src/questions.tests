@@ -1,6 +1,6 @@
 import test_tabs { BrowserTab, css }
 import server/scenarios { TestClient, wait }
-import ./board { draft_of, invited, new_draft, removal_of }
+import ./board { draft_of, each_worth, invited, new_draft, removal_of }
 import ./browsing { notices, paste_questions }
 import ./main { play }
 import ./panel
@@ -131,7 +131,7 @@ test "a question that has only been renumbered goes at the first try, but not on
 
   play(() => {
     (chair, _) = invited("Chair", :chair)
-    address = "/papers/{draft_of(chair, ["A", "B", "C", "D", "E", "F"])}"
+    address = "/papers/{draft_of(chair, each_worth(10, ["A", "B", "C", "D", "E", "F"]))}"
     tab = chair.open_tab(address)
     for number in [1, 4, 2] { remove_by_page(tab, number) }
     expect listed(tab) == ["B", "D", "F"] and notices(tab) == ""
@@ -158,7 +158,7 @@ test "a chair is never refused over a question that nobody else has edited" (
   set_time_limit(5m)
   play(() => {
     ((chair, _), (_, ann_id)) = (invited("Chair", :chair), invited("Ann"))
-    id = draft_of(chair, ["A", "B", "C", "D", "E", "F"])
+    id = draft_of(chair, each_worth(10, ["A", "B", "C", "D", "E", "F"]))
     chair.send(Server.panel.add(id, ann_id))
     tab = chair.open_tab("/papers/{id}")
     var wanted = chair.send(Server.questions.list(id))

@@ -2,14 +2,13 @@ import calls { Edit }
 import test_tabs { BrowserTab, css }
 import server/scenarios
 import ./board {
-  Board, close_round_one, finished, in_round_one, in_round_two, invited, new_draft, open_round_one,
+  close_round_one, finished, in_round_one, in_round_two, invited, new_draft, open_round_one,
   signed_in, with_one_gap,
 }
 import ./main { play }
 import ./people
 import ./rounds
 import ./panel
-import ./papers
 
 with scenarios
 
@@ -263,14 +262,16 @@ test "a printout has no judge's name or address, whatever the chair has open" wi
     (Stage.first_round, ""),
     (Stage.first_round, "Close round one"),
     (Stage.second_round, ""),
-    (Stage.second_round, "What was said of question 2"),
+    (Stage.second_round, "What was said of question 1"),
     (Stage.second_round, "Close round two"),
     (Stage.finished, ""),
-    (Stage.finished, "Enzymes"),
+    (Stage.finished, "Cells"),
   )
 
   play(() => {
-    board = board_at(stage)
+    open = with_one_gap()
+    open.chair.send(Server.panel.add(open.id, open.judge_ids[3]))
+    board = open.moved_to(stage)
     tab = board.open(board.chair)
     if not button.is_empty() { tab.click(button) }
     if button == "Add a judge" { tab.type(button, "example") }
@@ -280,17 +281,6 @@ test "a printout has no judge's name or address, whatever the chair has open" wi
     expect tab.screen()
       .contains(if stage.is_past_round_one() { "How it adds up" } else { "Enzymes" })
   })
-}
-
-fn board_at(stage: Stage) -> Board {
-  if stage is :finished { return finished() }
-  if stage is :second_round { return in_round_two() }
-  var board = in_round_one()
-  if stage is :draft {
-    board.id = board.chair.send(Server.papers.duplicate(board.id))
-  }
-
-  board
 }
 
 fn names_shown(tab: BrowserTab) -> List<Str> {

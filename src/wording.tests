@@ -2,7 +2,7 @@
 // use runs of spaces that are wider than the window, and count the lines that a question takes up.
 import test_tabs { BrowserTab, css }
 import server/scenarios
-import ./board { close_round_one, draft_of, with_one_judge }
+import ./board { close_round_one, draft_of, each_worth, with_one_judge }
 import ./main { play }
 import ./panel
 import ./rounds
@@ -36,7 +36,8 @@ fn look_everywhere(texts: [Str], width: Int, look: fn(BrowserTab, Str)) {
   board = with_one_judge(texts: texts)
   board.chair.send(Server.panel.add(board.id, board.judge_ids[1]))
   board.estimate(board.bo, [60, 60])
-  look_at(board.chair.open_tab("/papers/{draft_of(board.chair, texts)}"), texts, width, look)
+  draft_id = draft_of(board.chair, each_worth(10, texts))
+  look_at(board.chair.open_tab("/papers/{draft_id}"), texts, width, look)
   for person in [board.chair, board.ann] { look_at(board.open(person), texts, width, look) }
 
   close_round_one(board.chair, board.id)
