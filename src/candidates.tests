@@ -1,8 +1,10 @@
 import tasks
 import test_tabs { BrowserTab, css }
 import server/scenarios { anonymous, becomes_true, kill, start, wait }
-import ./board { Board, eight_candidates, finished, invited, signed_in, with_no_gap }
-import ./browsing { paste_scores }
+import ./board {
+  Board, eight_candidates, finished, invited, signed_in, with_no_gap, with_one_judge,
+}
+import ./browsing { notices, paste_scores }
 import ./main { play }
 import ./papers
 import ./rounds
@@ -217,6 +219,24 @@ test "a list that was saved while the chair was being asked isn't lost" with tes
     wait(each(0s, 5s))
     tab.click("Remove them")
     expect saved_list(board) == ["K1 5"]
+  })
+}
+
+test "a list that's refused stays in its dialog, but isn't kept on the device" with test_tabs {
+  play(() => {
+    board = with_one_judge()
+    tab = board.open(board.chair)
+    tab.click("Paste scores")
+    tab.type("One candidate on each line", "Okafor, Ada, 21")
+    tab.click("Save the scores")
+    expect tab.is_visible("Row 1 {bad_score}")
+    expect tab.value("One candidate on each line") == "Okafor, Ada, 21"
+
+    wait(5s)
+    tab.reload()
+    expect not tab.screen().contains("Okafor") and notices(tab) == ""
+    tab.click("Paste scores")
+    expect tab.value("One candidate on each line") == ""
   })
 }
 

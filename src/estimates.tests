@@ -4,6 +4,7 @@ import ./board { Board, close_round_one, in_round_one, in_round_two, with_one_ju
 import ./browsing { notices }
 import ./main { play }
 import ./panel
+import ./rounds
 
 with scenarios
 
@@ -354,6 +355,76 @@ test "a slider that's pressed straight after typing has the last word" with test
     wait(5s)
     expect tab.value(first_field) == "50" and anns_counts(board) == [some(50), some(20)]
     expect says_finished(tab) and notices(tab) == ""
+  })
+}
+
+test "a number that's typed on past 100 loses its tick, and goes back to what was saved on the way"
+    with test_tabs {
+  play(() => {
+    board = with_one_judge()
+    tab = board.open(board.ann)
+    tab.type(first_field, "15")
+    wait(5s)
+    tab.press("0")
+    expect tab.value(first_field) == "150" and ticks(tab) == [false, true]
+    expect anns_counts(board) == [some(15), some(20)]
+
+    tab.press("enter")
+    expect tab.value(first_field) == "15" and ticks(tab) == [true, true]
+    expect tab.is_visible("“150” wasn't saved. Enter a whole number from 0 to 100.")
+    close_round_one(board.chair, board.id)
+    expect board.report(board.chair).pass_mark == 4
+  })
+}
+
+test "a typed estimate outlasts an outage, and one that was slid doesn't" with test_tabs {
+  play(() => {
+    board = with_one_judge()
+    tab = board.open(board.ann)
+    tab.set_network(:offline)
+    tab.type("Slider for question 1", "45")
+    tab.type(second_field, "90")
+    expect tab.value(first_field) == "45" and ticks(tab) == [false, false]
+
+    wait(2m)
+    expect tab.value(first_field) == "20" and tab.value(second_field) == "90"
+    expect ticks(tab) == [true, false] and notices(tab).contains("The server can't be reached")
+
+    tab.set_network(:ok)
+    wait(1m)
+    expect anns_counts(board) == [some(20), some(90)] and ticks(tab) == [true, true]
+  })
+}
+
+test "a reason or a revision that's past its limit is refused, and costs her nothing"
+    with test_tabs {
+  set_time_limit(5m)
+  play(() => {
+    board = with_one_judge()
+    tab = board.open(board.ann)
+    tab.type(first_field, "70")
+    tab.click("Add a reason for question 1")
+    tab.type("Your reason", "r".repeat(501))
+    tab.click("Save reason")
+    expect tab.is_visible("Keep your reason to 500 characters.")
+    expect board.ann.send(Server.estimates.mine(board.id))[0].first
+      == Answer { count: 70, reason: "" }
+    tab.type("Your reason", "r".repeat(500))
+    tab.click("Save reason")
+    expect board.ann.send(Server.estimates.mine(board.id))[0].first?.reason == "r".repeat(500)
+
+    close_round_one(board.chair, board.id)
+    expect becomes_true(5s, () => tab.is_visible("Revise question 1"))
+    wait(1s)
+    tab.click("Revise question 1")
+    tab.type("Your revised estimate", "101")
+    tab.click("Make it final")
+    expect tab.is_visible("Enter a whole number from 0 to 100.")
+    tab.type("Your revised estimate", "0")
+    tab.click("Make it final")
+    board.chair.send(Server.rounds.close_second(board.id))
+    results = board.report(board.chair)
+    expect results.pass_mark == 2 and results.first_pass_mark == 9
   })
 }
 

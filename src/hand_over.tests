@@ -409,6 +409,21 @@ test "nobody who has chaired a paper in round one can judge it, but they can jud
   })
 }
 
+test "a past chair is refused as disabled, and then still as a past chair once she's a judge" {
+  play(() => {
+    Office { board, dee, dee_id, eve, eve_id } = new_office()
+    (admin, seating) = (signed_in("admin"), Server.panel.add(board.id, dee_id))
+    board.hand(dee, eve_id)
+    admin.send(Server.people.set_disabled(dee_id, true))
+    expect eve.send(seating) fails e
+      and e.message == "That person's account has been disabled or removed."
+
+    admin.send(Server.people.set_disabled(dee_id, false))
+    admin.send(Server.people.set_role(dee_id, :judge))
+    expect eve.send(seating) fails e and e.message == has_chaired
+  })
+}
+
 test "chairing only a draft keeps nobody off its panel" with test_tabs {
   play(() => {
     ((dee, dee_id), (_, ann_id)) = (invited("Dee", :chair), invited("Ann"))

@@ -1,8 +1,9 @@
+import csv
 import test_tabs { BrowserTab, css }
 import server/scenarios { becomes_true, wait }
 import ./board {
   Board, close_round_one, draft_of, each_worth, eight_candidates, open_paper, scored_and_finished,
-  scored_in_round_two, scored_with_a_mark_of_0, with_no_gap,
+  scored_in_round_two, scored_with_a_mark_of_0, take_to, with_no_gap,
 }
 import ./browsing { paste_scores }
 import ./main { play }
@@ -152,6 +153,27 @@ test "a finished paper shows what both marks pass, and a chart that parts at the
     expect (tab.attribute(css(`.slot[title="1 scored 20"] .passes`), "style") else "").contains(
       "50"
     )
+  })
+}
+
+test "a paper of 21 points has bars of two scores, and its download runs no formula"
+    with test_tabs {
+  play(() => {
+    wordings = each_worth(1, ["=1+1"]) + each_worth(20, ["Genes"])
+    board = open_paper(seats: 1, chair => draft_of(chair, wordings))
+    board.estimate(board.ann, [100, 50])
+    board.enter("K1, 0\nK2, 10\nK3, 11\nK4, 21")
+    _ = take_to(:finished, board.chair, board.id, () => {})
+    tab = board.open(board.ann)
+    expect tab.is_visible("The pass mark of 11 passes 2, or 50.0%")
+    expect tab.is_visible("Your own mark is 11, which would pass 2, or 50.0%.")
+    expect tab.attribute(css(".plot"), "aria-label")
+      == "Candidates by score: 1 scored 0, 0 scored 1–2, 0 scored 3–4, 0 scored 5–6, 0 scored 7–8, "
+        + "1 scored 9–10, 1 scored 11–12, 0 scored 13–14, 0 scored 15–16, 0 scored 17–18, "
+        + "0 scored 19–20, 1 scored 21"
+    tab.click("Download")
+    expect csv.rows(tab.downloads()[0].text(), ',')[1].join("|")
+      == "1|'=1+1|100|100|0.0|1|100.0|1.000"
   })
 }
 

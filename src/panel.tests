@@ -1,6 +1,7 @@
+import calls { Seen }
 import test_tabs { css }
 import server/scenarios { wait }
-import ./board { in_round_one, invited, new_draft, signed_in }
+import ./board { id_of, in_round_one, invited, new_draft, signed_in }
 import ./main { play }
 import ./papers
 import ./people
@@ -65,6 +66,20 @@ test "an invitation can't be withdrawn from under a panel" {
     expect chair.send(Server.people.list()).any(person => person.id == ann_id and person.is_invited)
     chair.send(Server.panel.remove(id, ann_id))
     chair.send(Server.people.withdraw(ann_id))
+  })
+}
+
+test "deleting a draft frees an invitation that was on its panel" {
+  play(() => {
+    (chair, _) = invited("Chair", :chair)
+    chair.send(Server.people.invite("Ed", "ed@example.com", :judge))
+    (id, ed_id) = (new_draft(chair), id_of(chair, "ed"))
+    chair.send(Server.panel.add(id, ed_id))
+    expect chair.send(Server.people.withdraw(ed_id)) fails e
+      and e.message == "They're on a panel. Have its chair take them off it."
+    chair.send(Server.papers.delete(Seen.of(chair.send(Server.papers.get(id)))))
+    chair.send(Server.people.withdraw(ed_id))
+    expect not chair.send(Server.people.list()).any(person => person.id == ed_id)
   })
 }
 

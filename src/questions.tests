@@ -54,6 +54,30 @@ test "a pasted list is added whole, or not at all" with test_tabs {
   })
 }
 
+test "a list that's past a limit stays in its dialog, and is given back after a reload"
+    with test_tabs {
+  set_time_limit(5m)
+  play(() => {
+    (chair, _) = invited("Chair", :chair)
+    tab = chair.open_tab("/papers/{draft_of(chair, [])}")
+    tab.click("Paste a list")
+    tab.type("One question on each line", "Essay, 1000\nCells, 1001")
+    tab.click("Add them")
+    expect tab.screen().contains("Row 2 needs a question")
+    expect tab.value("One question on each line") == "Essay, 1000\nCells, 1001"
+
+    wait(5s)
+    tab.reload()
+    expect notices(tab).contains("Essay, 1000") and notices(tab).contains("Cells, 1001")
+
+    paste_questions(tab, "Essay, 1000\n{"w".repeat(2_001)}, 1")
+    expect tab.screen().contains("Row 2 needs a question") and listed(tab) == []
+    tab.type("One question on each line", "Essay, 1000\n{"w".repeat(2_000)}, 1")
+    tab.click("Add them")
+    expect listed(tab).size == 2 and tab.is_visible("1,001 points in all")
+  })
+}
+
 test "a ditto mark joins no questions, and a quoted cell of several lines is one" with test_tabs {
   play(() => {
     (chair, _) = invited("Chair", :chair)
