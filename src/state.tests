@@ -146,14 +146,24 @@ test "only the chair changes questions, in a draft" {
   expect stages_allowing("ann", db => add_question(edit db, "q2")) == []
 }
 
-test "the chair chooses the panel, but drops no estimate" {
+test "only the chair chooses the panel, until round one closes" {
   early: List<Stage> = [:draft, :first_round]
   expect stages_allowing("chair", db => db.seats.put(("paper", "cy"), Seat {})) == early
   expect stages_allowing("chair", db => db.seats.remove(("paper", "bo"))) == early
-  expect stages_allowing("chair", db => db.seats.remove(("paper", "ann"))) == []
-  expect stages_allowing("chair", db => db.seats.put(("paper", "chair"), Seat {})) == []
   user_id = each("ann", "cy")
   expect stages_allowing(user_id, db => db.seats.put(("paper", "cy"), Seat {})) == []
+}
+
+test "nobody puts themselves on a panel" {
+  expect stages_allowing("chair", db => db.seats.put(("paper", "chair"), Seat {})) == []
+}
+
+test "a judge who has an estimate stays on the panel" {
+  expect stages_allowing("chair", db => db.seats.remove(("paper", "ann"))) == []
+  expect stages_allowing("chair", db => {
+    db.seats.clear()
+    db.papers.remove("paper")
+  }) == [:draft]
 }
 
 test "nobody says for a judge that they're done" {
