@@ -5,7 +5,7 @@ import server/backend { User }
 import server/private_rows
 import ./facts
 import ./roles { Role }
-import ./rows { Estimate, Paper, Question, ScoreList, Seat, Stage }
+import ./rows { Estimate, Paper, SavedQuestion, ScoreList, Seat, Stage }
 import ./state { EstimateKey, SeatKey, State }
 
 // Someone who may see a paper. Only this module can make one, so a query can't skip the test.
@@ -108,7 +108,7 @@ pub fn judges_id(by: Viewer, judge_id: Str) -> Text? {
 
 // ## Questions
 
-pub fn question(db: State, by: Viewer, id: Str) -> Question {
+pub fn question(db: State, by: Viewer, id: Str) -> SavedQuestion {
   claim if succeeds { db.questions.get((by.paper_id, id))?.owner == by.paper_id }
   claim succeeds == db.questions.has((by.paper_id, id))
   claim if succeeds { result == facts.inside(db.questions.row((by.paper_id, id))) }
@@ -119,7 +119,7 @@ pub fn question(db: State, by: Viewer, id: Str) -> Question {
 }
 
 // A paper's questions with their ids, in order.
-pub fn questions(db: State, by: Viewer) -> List<(Text, Question)> {
+pub fn questions(db: State, by: Viewer) -> List<(Text, SavedQuestion)> {
   claim succeeds and is_permutation(result.map(it => it.0), facts.question_ids(db, by.paper_id))
   claim succeeds
     and every (id, saved) in result { saved == facts.inside(db.questions.row((by.paper_id, id))) }

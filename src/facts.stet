@@ -60,12 +60,12 @@ pub spec fn total_points(db: State, paper_id: Str) -> Int {
 }
 
 // What one question adds to the pass mark, in thousandths of a point.
-pub spec fn share(db: State, paper_id: Str, question_id: Str, stage: Stage) -> Int {
+pub spec fn contribution(db: State, paper_id: Str, question_id: Str, stage: Stage) -> Int {
   points(db, paper_id, question_id) * median(counts(db, paper_id, question_id, stage))
 }
 
 pub spec fn exact_total(db: State, paper_id: Str, stage: Stage) -> Int {
-  question_ids(db, paper_id).sum(id => share(db, paper_id, id, stage))
+  question_ids(db, paper_id).sum(id => contribution(db, paper_id, id, stage))
 }
 
 pub spec fn pass_mark(db: State, paper_id: Str, stage: Stage) -> Int {

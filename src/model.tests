@@ -286,8 +286,8 @@ fn most_disputed(plan: [Item]) -> List<Int> {
 }
 
 fn own_mark(plan: [Item], seat: Int) -> Int? {
-  shares = plan.filter_map(item => item.said[seat].map(it => 10 * item.points * it.standing()))
-  if shares.size == plan.size { whole_points(shares.sum()) } else { none }
+  added = plan.filter_map(item => item.said[seat].map(it => 10 * item.points * it.standing()))
+  if added.size == plan.size { whole_points(added.sum()) } else { none }
 }
 
 fn thousandths(plan: [Item]) -> Int { plan.sum(item => item.points * item.middle()) }

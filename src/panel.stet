@@ -9,9 +9,9 @@ import ./rows { Seat }
 import ./state { database, State }
 
 // `estimated` is how many questions they've given a first estimate for.
-pub data Judge { key id: Text, name: Text, has_namesake: Bool, estimated: Int, is_done: Bool }
+pub data SeatedJudge { key id: Text, name: Text, has_namesake: Bool, estimated: Int, is_done: Bool }
 
-export query list(user: User, db: State, paper_id: Text) -> List<Judge> {
+export query list(user: User, db: State, paper_id: Text) -> List<SeatedJudge> {
   claim if succeeds and db.papers.get(paper_id)?.chair_id != user.id { result.is_empty() }
   claim if succeeds {
     every judge in result { judge.name == (db.names.row(judge.id) else "") }
@@ -21,7 +21,7 @@ export query list(user: User, db: State, paper_id: Text) -> List<Judge> {
   repeated = repeated_names(seats.map(((key, _)) => account.name_of(db, key.1)))
   judges = seats.map(((key, seat)) => {
     name = account.name_of(db, key.1)
-    Judge {
+    SeatedJudge {
       id: key.1,
       has_namesake: repeated.has(unicode.name_key(name)),
       name,

@@ -30,7 +30,7 @@ pub type Query =
 type Reply =
   | summary(papers.Summary)
   | listed(List<questions.Question>)
-  | judges(List<panel.Judge>)
+  | judges(List<panel.SeatedJudge>)
   | addresses(Map<Text, Text>)
   | past_chairs(List<Text>)
   | entries(List<estimates.Entry>)

@@ -4,9 +4,10 @@ import server/backend { Tx, User }
 import server/private_rows { Private }
 import ./access { Viewer }
 import ./facts
-import ./rows { Wording }
+import ./rows { SavedQuestion, Wording }
 import ./state { State }
 
+// A question as it's shown. Its number comes from the order of the saved ones.
 pub data Question { key id: Text, number: Int, wording: Wording }
 
 pub fn in_order(db: State, viewer: Viewer) -> List<Question> {
@@ -41,7 +42,7 @@ export mutation add(
   chair = access.chair(db, user, paper_id, [:draft])
   last_position = access.questions(db, chair).map(((_, saved)) => saved.position).max() else 0
   for i, wording in wordings {
-    question = rows.Question { position: last_position + 1 + i, wording }
+    question = SavedQuestion { position: last_position + 1 + i, wording }
     db.questions.insert((paper_id, tx.new_id()), Private(paper_id, question))
   }
 }
@@ -55,7 +56,8 @@ export mutation update(
 ) -> Wording {
   saved = access.question(db, access.chair(db, user, paper_id, [:draft]), question_id)
   wording = change.over(saved.wording)
-  db.questions.put((paper_id, question_id), Private(paper_id, rows.Question { ..saved, wording }))
+  db.questions.put((paper_id, question_id), Private(paper_id, SavedQuestion { ..saved, wording }))
+
   wording
 }
 
@@ -82,10 +84,10 @@ export mutation move(
   moved = ordered.remove(place_of(ordered, question_id))
   ordered.insert(if before_id is some(id) { place_of(ordered, id) } else { ordered.size }, moved)
   for position, (id, saved) in ordered {
-    db.questions.put((paper_id, id), Private(paper_id, rows.Question { ..saved, position }))
+    db.questions.put((paper_id, id), Private(paper_id, SavedQuestion { ..saved, position }))
   }
 }
 
-fn place_of(ordered: [(Text, rows.Question)], id: Str) -> Int {
+fn place_of(ordered: [(Text, SavedQuestion)], id: Str) -> Int {
   ordered.find_where(it => it.0 == id) else fail calls.not_found("That question has been removed.")
 }

@@ -201,13 +201,13 @@ proof fn totals_agree(findings: [Finding], db: State, paper_id: Str, stage: Stag
     findings,
     ids,
     it => it.wording.points * it.middle.units,
-    id => facts.share(db, paper_id, id, stage),
+    id => facts.contribution(db, paper_id, id, stage),
   )
   sum_by_id(
     findings,
     ids,
     it => it.wording.points * it.first_middle.units,
-    id => facts.share(db, paper_id, id, :second_round),
+    id => facts.contribution(db, paper_id, id, :second_round),
   )
 }
 

@@ -25,7 +25,7 @@ pub type Points = Int where 1 <= it <= 1_000, "Enter a whole number from 1 to 1,
 pub data Wording { text: QuestionText, points: Points }
 
 // A paper's questions go in the order of their positions, which may have gaps.
-pub data Question { position: Int, wording: Wording }
+pub data SavedQuestion { position: Int, wording: Wording }
 
 // A judge's place on a panel. In round two, they tell the chair when they have no more to revise.
 pub data Seat { is_done: Bool = false }

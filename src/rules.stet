@@ -184,9 +184,9 @@ fn nobody_seats_themselves(before: State, after: State, edit tx: saved_state.Tx)
 }
 
 fn past_chair_never_joins_panel(before: State, after: State, edit tx: saved_state.Tx) {
-  holds = after.seats.all_changes(before.seats, (key, old_seat, new_seat) => {
+  holds = after.seats.all_changes(before.seats, ((paper_id, judge_id), old_seat, new_seat) => {
     is_joining = old_seat is none and new_seat is not none
-    not is_joining or not after.past_chairs.has(key)
+    not is_joining or not after.past_chairs.has((paper_id, judge_id))
   })
 
   kept = tx.keeps_rule("a past chair never joins the panel", holds)

@@ -7,7 +7,7 @@ import server/private_rows { Private }
 import server/saved_state
 import server/store
 import ./roles { Role }
-import ./rows { Estimate, Paper, Question, ScoreList, Seat, Stage }
+import ./rows { Estimate, Paper, SavedQuestion, ScoreList, Seat, Stage }
 
 // A form shows the message that follows each `where`.
 pub type UserName = Text
@@ -16,6 +16,7 @@ pub type UserName = Text
 pub type QuestionKey = (Text, Text)        // the paper and the question
 pub type SeatKey = (Text, Text)            // the paper and the judge
 pub type EstimateKey = (Text, Text, Text)  // the paper, the question and the judge
+pub type PastChairKey = (Text, Text)       // the paper and the person who chaired it
 
 pub data PaperIndexes { chair: store.Index<Text> }
 
@@ -37,7 +38,7 @@ pub EstimateIndexes is store.Indexes<EstimateKey, Private<Estimate>> {
 
 // Only access.stet can look inside these rows. The owner of a question or a score list is its
 // paper, and an estimate's is its judge.
-pub type Questions = store.Table<QuestionKey, Private<Question>>
+pub type Questions = store.Table<QuestionKey, Private<SavedQuestion>>
 pub type Estimates = store.Table<EstimateKey, Private<Estimate>, store.InMemory, EstimateIndexes>
 
 // By paper. A list is Frozen so that reading it doesn't copy ten thousand names.
@@ -56,7 +57,7 @@ pub type State {
   pub score_lists: ScoreLists = store.Table(),
 
   // Whoever has handed a paper over since its round one opened, and so may not have a seat on it.
-  pub past_chairs: store.Table<SeatKey, ()> = store.Table(),
+  pub past_chairs: store.Table<PastChairKey, ()> = store.Table(),
 }
 
 pub State is store.Tables

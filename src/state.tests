@@ -22,7 +22,7 @@ fn paper_at(stage: Stage, chair_id: Str = "chair") -> Paper {
 }
 
 fn add_question(edit db: State, id: Str) {
-  question = Question { position: 0, wording: Wording { text: "Why?", points: 2 } }
+  question = SavedQuestion { position: 0, wording: Wording { text: "Why?", points: 2 } }
   db.questions.put(("paper", id), Private("paper", question))
 }
 
@@ -230,7 +230,8 @@ test "a private row has the owner that its key names" {
   expect stages_allowing("ann", db => db.estimates.put(key, bos)) == []
   expect stages_allowing("ann", db => db.revisions.put(key, bos)) == []
 
-  stray = Private("another", Question { position: 0, wording: Wording { text: "Why?", points: 2 } })
+  stray =
+    Private("another", SavedQuestion { position: 0, wording: Wording { text: "Why?", points: 2 } })
   expect stages_allowing("chair", db => db.questions.put(("paper", "q2"), stray)) == []
   expect stages_allowing("chair", db => enter_scores(edit db, "another")) == []
 }

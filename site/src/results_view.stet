@@ -55,7 +55,7 @@ pub view ResultsView(paper: Summary, results: Report, judges: List<Judge>) {
 }
 
 view PassMark(results: Report, is_final: Bool) {
-  live share = F64(results.pass_mark) / F64(results.total_points)
+  live fraction = F64(results.pass_mark) / F64(results.total_points)
   live opinions = results.findings.flat_map(it => it.opinions)
 
   <div class="card pass-mark">
@@ -67,14 +67,16 @@ view PassMark(results: Report, is_final: Bool) {
     </div>
     <div class="stack">
       <div class="ruler" aria-hidden="true">
-        <div class="failing" style.width="{@share * 100.0}%"></div>
+        <div class="failing" style.width="{@fraction * 100.0}%"></div>
       </div>
       <p class="row bands">
         if results.pass_mark > 0 { <span class="muted">"Fail: 0–{results.pass_mark - 1}"</span> }
         <span class="primary end">"Pass: {results.pass_mark}–{results.total_points}"</span>
       </p>
       <dl class="facts">
-        <div><dt>"Share of the paper"</dt><dd>{locale.percent(@share, max_decimals: 1)}</dd></div>
+        <div>
+          <dt>"Share of the paper"</dt><dd>{locale.percent(@fraction, max_decimals: 1)}</dd>
+        </div>
         <div><dt>"Before rounding"</dt><dd>{locale.number(results.exact_total)}</dd></div>
         if is_final {
           <div><dt>"After round one"</dt><dd>"{results.first_pass_mark}"</dd></div>
