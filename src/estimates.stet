@@ -9,18 +9,21 @@ import ./questions
 import ./rows { Count, Estimate, Reason, Seat, Wording }
 import ./state { EstimateKey, State }
 
-// An estimate as the page has it.
-pub data Answer { count: Count, reason: Reason }
+// An estimate as the page has it. Stet won't send a saved row itself, so that a field that's added
+// to `Estimate` later, such as when it was given, can't reach the other judges by accident.
+pub data ShownEstimate { count: Count, reason: Reason }
 
-pub fn Answer.new(saved: Estimate) -> Answer { Answer { count: saved.count, reason: saved.reason } }
+pub fn ShownEstimate.new(saved: Estimate) -> ShownEstimate {
+  ShownEstimate { count: saved.count, reason: saved.reason }
+}
 
 // A question, and what the user has said about it.
 pub data Entry {
   key question_id: Text,
   number: Int,
   wording: Wording,
-  first: Answer?,
-  revised: Answer?,
+  first: ShownEstimate?,
+  revised: ShownEstimate?,
 }
 
 export query mine(user: User, db: State, paper_id: Text) -> List<Entry> {
@@ -29,8 +32,8 @@ export query mine(user: User, db: State, paper_id: Text) -> List<Entry> {
     question_id: question.id,
     number: question.number,
     wording: question.wording,
-    first: access.first_estimate(db, viewer, question.id, user.id).map(it => Answer(it)),
-    revised: access.own_revision(db, viewer, question.id).map(it => Answer(it)),
+    first: access.first_estimate(db, viewer, question.id, user.id).map(it => ShownEstimate(it)),
+    revised: access.own_revision(db, viewer, question.id).map(it => ShownEstimate(it)),
   })
 }
 

@@ -137,7 +137,7 @@ test "clearing an estimate clears its reason" {
     board.ann.send(Server.estimates.set(board.question_ids[0], board.id, none))
     board.estimate(board.ann, [45])
     expect board.ann.send(Server.estimates.mine(board.id))[0].first
-      == Answer { count: 45, reason: "" }
+      == ShownEstimate { count: 45, reason: "" }
   })
 }
 
@@ -310,7 +310,7 @@ test "a field that's empty or isn't a number has no tick, and changes nothing wh
     wait(1m)
     expect ticks(tab) == [false, true] and not says_finished(tab)
     expect board.ann.send(Server.estimates.mine(board.id))[0].first
-      == Answer { count: 20, reason: "It's taught late." }
+      == ShownEstimate { count: 20, reason: "It's taught late." }
 
     tab.press("7")
     wait(1m)
@@ -318,7 +318,7 @@ test "a field that's empty or isn't a number has no tick, and changes nothing wh
     wait(5s)
     expect tab.value(first_field) == "75" and ticks(tab) == [true, true]
     expect board.ann.send(Server.estimates.mine(board.id))[0].first
-      == Answer { count: 75, reason: "It's taught late." }
+      == ShownEstimate { count: 75, reason: "It's taught late." }
 
     tab.type(second_field, "abc")
     wait(1m)
@@ -408,7 +408,7 @@ test "a reason or a revision that's past its limit is refused, and costs her not
     tab.click("Save reason")
     expect tab.is_visible("Keep your reason to 500 characters.")
     expect board.ann.send(Server.estimates.mine(board.id))[0].first
-      == Answer { count: 70, reason: "" }
+      == ShownEstimate { count: 70, reason: "" }
     tab.type("Your reason", "r".repeat(500))
     tab.click("Save reason")
     expect board.ann.send(Server.estimates.mine(board.id))[0].first?.reason == "r".repeat(500)

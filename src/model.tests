@@ -4,7 +4,7 @@ import calls { Edit, Seen }
 import server/scenarios { TestClient }
 import ./board { close_round_one, draft_of, invited, open_round_one }
 import ./candidates
-import ./estimates { Answer }
+import ./estimates { ShownEstimate }
 import ./impact { Impact, Passing }
 import ./main { play }
 import ./panel
@@ -86,7 +86,7 @@ fn Room.run_round_one(self, plan: [Item]) -> Text {
   open_round_one(@chair, id)
   for i, item in plan {
     for seat, (judge, _) in @judges {
-      first = (item.said[seat] else continue).first.answer()
+      first = (item.said[seat] else continue).first.estimate()
       judge.send(Server.estimates.set(listed[i].id, id, first.count))
       _ = judge.send(Server.estimates.explain(listed[i].id, id, Edit.of("", first.reason)))
     }
@@ -178,7 +178,7 @@ fn check_finding(finding: Finding, item: Item, judge_ids: [Text], reader: Int?) 
     opinion = Opinion {
       judge_id: if reader is none { judge_ids[seat] } else { none },
       is_mine: reader == seat,
-      first: said.first.answer(),
+      first: said.first.estimate(),
       revised: said.revision(),
       count: said.standing(),
     }
@@ -225,13 +225,16 @@ fn passing(scores: [Int], mark: Int) -> Passing {
   Passing { mark, count, share: Tenths.units(tenths) }
 }
 
-fn Given.answer(self) -> Answer {
-  Answer { count: @count, reason: if @why is :blank { "" } else { "It's taught {@why.name}." } }
+fn Given.estimate(self) -> ShownEstimate {
+  ShownEstimate {
+    count: @count,
+    reason: if @why is :blank { "" } else { "It's taught {@why.name}." },
+  }
 }
 
 // A judge whose second thought is the same number doesn't revise.
-fn Said.revision(self) -> Answer? {
-  if @revised?.count == @first.count { none } else { @revised?.answer() }
+fn Said.revision(self) -> ShownEstimate? {
+  if @revised?.count == @first.count { none } else { @revised?.estimate() }
 }
 
 fn Said.standing(self) -> Int { @revised?.count else @first.count }

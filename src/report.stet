@@ -3,7 +3,7 @@ part report_spec
 
 import server/backend { User }
 import ./access { Viewer }
-import ./estimates { Answer }
+import ./estimates { ShownEstimate }
 import ./facts
 import ./impact { Impact, Marks }
 import ./questions { Question }
@@ -13,7 +13,13 @@ import ./state { EstimateKey, State }
 
 // One judge's view of one question. Only the chair is given their id, and panel.stet has the name
 // and address for it. `count` is the estimate that stands.
-pub data Opinion { judge_id: Text?, is_mine: Bool, first: Answer, revised: Answer?, count: Count }
+pub data Opinion {
+  judge_id: Text?,
+  is_mine: Bool,
+  first: ShownEstimate,
+  revised: ShownEstimate?,
+  count: Count,
+}
 
 pub data Finding {
   key id: Text,
@@ -169,8 +175,8 @@ fn opinion(db: State, viewer: Viewer, question_id: Str, judge_id: Str) -> Opinio
   Opinion {
     judge_id: access.judges_id(viewer, judge_id),
     is_mine: judge_id == viewer.user_id,
-    first: Answer(first),
-    revised: revised.map(it => Answer(it)),
+    first: ShownEstimate(first),
+    revised: revised.map(it => ShownEstimate(it)),
     count: scoring.standing(first.count, revised?.count),
   }
 }

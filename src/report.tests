@@ -60,7 +60,7 @@ fn finding_for(counts: [Count], points: Int = 1, number: Int = 1) -> Finding {
   given = counts.map(count => Opinion {
     judge_id: none,
     is_mine: false,
-    first: Answer { count, reason: "" },
+    first: ShownEstimate { count, reason: "" },
     revised: none,
     count,
   })

@@ -38,9 +38,10 @@ spec fn saved_opinion(db: State, viewer: Viewer, key: EstimateKey) -> Opinion {
   Opinion {
     judge_id: if viewer.user_id == viewer.paper.chair_id { key.2 } else { none },
     is_mine: key.2 == viewer.user_id,
-    first: answer_in(facts.inside(db.estimates.row(key))) else Answer { count: 0, reason: "" },
+    first: shown_as(facts.inside(db.estimates.row(key)))
+      else ShownEstimate { count: 0, reason: "" },
     revised: if viewer.paper.stage is :finished {
-      answer_in(facts.inside(db.revisions.row(key)))
+      shown_as(facts.inside(db.revisions.row(key)))
     } else {
       none
     },
@@ -48,8 +49,8 @@ spec fn saved_opinion(db: State, viewer: Viewer, key: EstimateKey) -> Opinion {
   }
 }
 
-spec fn answer_in(saved: Estimate?) -> Answer? {
-  saved.map(it => Answer { count: it.count, reason: it.reason })
+spec fn shown_as(saved: Estimate?) -> ShownEstimate? {
+  saved.map(it => ShownEstimate { count: it.count, reason: it.reason })
 }
 
 spec fn Finding.has_right_figures(self) -> Bool {
