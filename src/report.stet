@@ -8,7 +8,7 @@ import ./facts
 import ./impact { Impact, Marks }
 import ./questions { Question }
 import ./rows { Count, Estimate, Stage, Wording }
-import ./scoring { ExactPoints, Middle, Tenths, Weighted }
+import ./scoring { Estimated, ExactPoints, Middle, Tenths, Weighted }
 import ./state { EstimateKey, State }
 
 // One judge's view of one question. Only the chair is given their id, and panel.stet has the name
@@ -69,7 +69,7 @@ export query get(user: User, db: State, paper_id: Text) -> Report? {
 
   viewer = access.viewer(db, user, paper_id)
   var report = try seen_by(db, viewer)
-  report.own_mark = own_mark(db, viewer, report.findings)
+  report.own_mark = readers_own_mark(db, viewer, report.findings)
   report.impact = impact_of(db, viewer, report.marks())
   report
 }
@@ -208,15 +208,15 @@ fn judge_record(db: State, viewer: Viewer, listed: [Question], judge_id: Str) ->
   require viewer.paper.stage.is_past_round_one()
   claim if result is some(record) { record.is_true_for(db, viewer, listed) }
 
-  var alone = List<Weighted>(), revised = 0
+  var alone = List<Estimated>(), revised = 0
   for done, question in listed {
     invariant alone.size == estimated_by(db, viewer, judge_id, listed[..done])
     invariant revised == revised_by(db, viewer, judge_id, listed[..done])
-    invariant alone.sum(it => it.points * it.middle.units)
-      == 10 * own_total(db, viewer, judge_id, listed[..done])
+    invariant alone.sum(it => it.points * it.count)
+      == own_total(db, viewer, judge_id, listed[..done])
 
     given = opinion(db, viewer, question.id, judge_id) else continue
-    alone.push(Weighted { points: question.wording.points, middle: scoring.middle([given.count]) })
+    alone.push(Estimated { points: question.wording.points, count: given.count })
     if given.revised is not none { revised += 1 }
   }
 
@@ -224,29 +224,29 @@ fn judge_record(db: State, viewer: Viewer, listed: [Question], judge_id: Str) ->
     id: try access.judges_id(viewer, judge_id),
     estimated: alone.size,
     revised,
-    own_mark: if alone.size == listed.size { scoring.pass_mark(alone) } else { none },
+    own_mark: if alone.size == listed.size { scoring.own_mark(alone) } else { none },
   }
 }
 
-// Returns none unless the reader estimated every question, so a chair has none.
-fn own_mark(db: State, viewer: Viewer, findings: [Finding]) -> Int? {
+// Unlike the chair's record of them, this counts a revision while round two is still open. It's
+// none unless the reader estimated every question, so a chair has none.
+fn readers_own_mark(db: State, viewer: Viewer, findings: [Finding]) -> Int? {
   claim is_own_mark(result, db, viewer, findings)
 
-  var alone = List<Weighted>()
+  var alone = List<Estimated>()
   for done, finding in findings {
     invariant every it in findings[..done] {
       db.estimates.has((viewer.paper_id, it.id, viewer.user_id))
     }
 
-    invariant alone.sum(it => it.points * it.middle.units)
-      == 10 * revised_total(db, viewer, findings[..done])
+    invariant alone.sum(it => it.points * it.count) == revised_total(db, viewer, findings[..done])
 
     first = try access.first_estimate(db, viewer, finding.id, viewer.user_id)
     count = scoring.standing(first.count, access.own_revision(db, viewer, finding.id)?.count)
-    alone.push(Weighted { points: finding.wording.points, middle: scoring.middle([count]) })
+    alone.push(Estimated { points: finding.wording.points, count })
   }
 
-  scoring.pass_mark(alone)
+  scoring.own_mark(alone)
 }
 
 fn add_up(take findings: List<Finding>, take judges: List<JudgeRecord>) -> Report {

@@ -57,6 +57,19 @@ pub fn pass_mark(questions: [Weighted]) -> Int {
   exact_total(questions).units.ceil_div(1_000)
 }
 
+// A question, and one judge's estimate for it.
+pub data Estimated { points: Points, count: Count }
+
+// The pass mark that one judge's estimates would give alone.
+pub fn own_mark(questions: [Estimated]) -> Int {
+  claim result == (questions.sum(question => question.points * question.count) + 99) / 100
+
+  pass_mark(questions.map(it => Weighted {
+    points: it.points,
+    middle: Tenths.units(10 * it.count),
+  }))
+}
+
 pub fn passes(score: Int, mark: Int) -> Bool { score >= mark }
 
 // How far the estimates lie from their middle on average, to the nearest tenth. Unlike the range,

@@ -30,6 +30,11 @@ test "the pass mark can be nothing, or all that the paper is worth" {
   expect pass_mark([Weighted { points: 1_000, middle: 100 }]) == 1_000
 }
 
+test "a judge's own mark is rounded up once too" {
+  expect own_mark(List.filled(3, Estimated { points: 1, count: 40 })) == 2
+  expect own_mark([Estimated { points: 100, count: 7 }]) == 7
+}
+
 test "a split panel disagrees more than one with a stray estimate" {
   expect disagreement([30, 70, 30, 70]) == 20
   expect disagreement([50, 50, 100, 50]) == 12.5
