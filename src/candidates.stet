@@ -73,6 +73,9 @@ spec fn is_only_scores_change(before: State, after: State, paper_id: Str) -> Boo
 
 // ## Reading what was pasted
 
+// Unlike a list of questions, this is read on the server. Its limits depend on the paper's worth
+// and on the other rows, so the server has to check them, and it needs the text to name a wrong
+// row.
 fn read_list(pasted: Str, worth: Int) -> List<Candidate> {
   claim if succeeds {
     result.size <= 10_000 and result.any(it => it.score is not none)

@@ -7,7 +7,7 @@ import widgets/dialog
 import ../../src/questions { Question, Removal }
 import ../../src/rows { Wording }
 import ./layout { Field }
-import ./pasting { PasteDialog }
+import ./question_pasting { PasteQuestions }
 import ./words
 
 pub view QuestionList(paper_id: Text, saved: List<Question>) {
@@ -149,6 +149,6 @@ view NewQuestionForm(paper_id: Text) {
     </div>
   </form>
   if @is_pasting {
-    <PasteDialog paper_id={paper_id} on.close={@is_pasting = false}/>
+    <PasteQuestions paper_id={paper_id} on.close={@is_pasting = false}/>
   }
 }

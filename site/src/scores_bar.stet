@@ -7,6 +7,7 @@ import extra/data_table { column }
 import widgets/dialog
 import ../../src/candidates { Receipt }
 import ./exporting { PassListButton }
+import ./paste_dialog { PasteDialog }
 import ./words
 
 pub view ScoresBar(paper_id: Text, receipt: Receipt?, is_final: Bool) {
@@ -67,43 +68,21 @@ pub view ScoresBar(paper_id: Text, receipt: Receipt?, is_final: Bool) {
     if @is_pasting {
       <PasteDialog
         paper_id={paper_id}
+        title="Paste the scores"
+        label="One candidate on each line"
+        example="Okafor, Ada, 11"
+        accept="Save the scores"
+        is_secret
         on.paste={await enter(value)}
         on.close={@is_pasting = false}
-      />
+      >
+        "Copy the candidates' numbers or names from a spreadsheet, with each score or “absent” in the last column. Or end each line with a comma, a space and the score. Only you will see who they are."
+      </PasteDialog>
     }
     if @is_looking {
       <ListDialog paper_id={paper_id} on.close={@is_looking = false}/>
     }
   </div>
-}
-
-view PasteDialog(paper_id: Text, on.paste: Text, on.close) {
-  fn paste(pasted: Text) { await on.paste(pasted) }
-
-  <dialog.Dialog aria-label="Paste the scores" on.close={on.close()}>
-    <form key={paper_id} data-never-store="" on.submit={await paste(form)}>
-      <h2>"Paste the scores"</h2>
-      <p class="muted">
-        "Copy the candidates' numbers or names from a spreadsheet, with each score or “absent” in the last column. Or end each line with a comma, a space and the score. Only you will see who they are."
-      </p>
-      <div>
-        <label>
-          "One candidate on each line"
-          <textarea
-            name="pasted"
-            rows="8"
-            placeholder="Okafor, Ada, 11"
-            required
-            autofocus
-          ></textarea>
-        </label>
-      </div>
-      <footer>
-        <button type="button" on.click={on.close()}>"Cancel"</button>
-        <button class="primary">"Save the scores"</button>
-      </footer>
-    </form>
-  </dialog.Dialog>
 }
 
 data Row { place: Int, name: Text, score: Int? }

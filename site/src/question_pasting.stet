@@ -1,42 +1,30 @@
 // Adding many questions at once, from a spreadsheet or a document.
+//
+// These are read on the page, so that they go by the same call as a typed question. That's safe
+// because all of a question's limits are in `Wording`, which the server checks. Scores are read on
+// the server, for the reason in src/candidates.stet.
 import calls
-import widgets/dialog
 import ../../share/pasted_rows
 import ../../src/questions
 import ../../src/rows { Points, QuestionText, Wording }
+import ./paste_dialog { PasteDialog }
 
-pub view PasteDialog(paper_id: Text, on.close) {
-  fn add(pasted: Text) { await Server.questions.add(paper_id, read_questions(pasted)) }
-
-  <dialog.Dialog aria-label="Paste questions" on.close={on.close()}>
-    <form
-      on.submit={
-        await add(form)
-        on.close()
-      }
-    >
-      <h2>"Paste questions"</h2>
-      <p class="muted">
-        "Copy the questions and their points from a spreadsheet, with the points in the last column. Or end each line with a comma and its points."
-      </p>
-      <div>
-        <label>
-          "One question on each line"
-          <textarea
-            name="pasted"
-            rows="8"
-            placeholder="Define osmosis, 2"
-            required
-            autofocus
-          ></textarea>
-        </label>
-      </div>
-      <footer>
-        <button type="button" on.click={on.close()}>"Cancel"</button>
-        <button class="primary">"Add them"</button>
-      </footer>
-    </form>
-  </dialog.Dialog>
+pub view PasteQuestions(paper_id: Text, on.close) {
+  <PasteDialog
+    paper_id={paper_id}
+    title="Paste questions"
+    label="One question on each line"
+    example="Define osmosis, 2"
+    accept="Add them"
+    is_secret={false}
+    on.paste={
+      await Server.questions.add(paper_id, read_questions(value))
+      on.close()
+    }
+    on.close={on.close()}
+  >
+    "Copy the questions and their points from a spreadsheet, with the points in the last column. Or end each line with a comma and its points."
+  </PasteDialog>
 }
 
 fn read_questions(pasted: Str) -> List<Wording> {
