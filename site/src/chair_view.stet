@@ -1,6 +1,5 @@
 // What the chair sees while a round is open.
 import locale
-import router
 import widgets/dialog
 import ../../src/panel
 import ../../src/papers { Summary }
@@ -95,16 +94,4 @@ pub view SecondRoundProgress(paper: Summary, judges: List<Judge>) {
       <button class="primary" on.click={close()}>"Close round two"</button>
     </Banner>
   </div>
-}
-
-pub view CopyButton(paper_id: Text) {
-  <button
-    class="screen-only"
-    on.click={
-      id = await Server.papers.duplicate(paper_id)
-      router.push("/papers/{id}")
-    }
-  >
-    "Copy to a new draft"
-  </button>
 }

@@ -5,7 +5,8 @@ import ../../src/questions
 import ../../src/panel
 import ../../src/estimates
 import ../../src/report
-import ./chair_view { CopyButton, FirstRoundProgress, SecondRoundProgress }
+import ./chair_view { FirstRoundProgress, SecondRoundProgress }
+import ./copying { CopyButton }
 import ./draft_view { DraftView }
 import ./estimate_sheet { EstimateSheet }
 import ./exporting { ExportButtons }

@@ -19,10 +19,17 @@ pub view Profile(text: Str) {
   }
 }
 
-pub view QuestionHeading(number: Int, wording: Wording) {
-  <div class="question-heading">
+// Its children are buttons, which follow the points. Another `class` lays it out in another way.
+pub view QuestionHeading(
+  number: Int,
+  wording: Wording,
+  class: HtmlName = "question-heading",
+  children: view(),
+) {
+  <div class={class}>
     <span class="question-number">"{number}"</span>
     <p class="as-typed">{wording.text}</p>
     <span class="badge">{words.points(wording.points)}</span>
+    children()
   </div>
 }

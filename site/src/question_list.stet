@@ -7,6 +7,7 @@ import widgets/dialog
 import ../../src/questions { Question, Removal }
 import ../../src/rows { Wording }
 import ./layout { Field }
+import ./parts { QuestionHeading }
 import ./question_pasting { PasteQuestions }
 import ./words
 
@@ -67,10 +68,7 @@ view QuestionRow(paper_id: Text, question: Question) {
     }
   }
 
-  <div class="question-row">
-    <span class="question-number">"{question.number}"</span>
-    <p class="as-typed">{question.wording.text}</p>
-    <span class="badge end">{words.points(question.wording.points)}</span>
+  <QuestionHeading number={question.number} wording={question.wording} class="question-row">
     <button
       class="ghost icon small"
       aria-label="Edit question {question.number}"
@@ -85,7 +83,7 @@ view QuestionRow(paper_id: Text, question: Question) {
     >
       <Icon name={icons.trash_2}/>
     </button>
-  </div>
+  </QuestionHeading>
   if @is_editing {
     <QuestionDialog
       key={question.id}
