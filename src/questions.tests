@@ -40,6 +40,16 @@ test "a chair adds, edits and removes questions, and the total follows" with tes
   })
 }
 
+test "on a desktop, a question's number, wording, points and buttons share a line" with test_tabs {
+  set_time_limit(5m)
+  play(() => {
+    tab = open_draft()
+    tab.resize(1200, 900)
+    rows = tab.bounding_boxes(css(".question-row"))
+    expect rows.size == 3 and rows.all(row => row.height < 45.0)
+  })
+}
+
 test "a pasted list is added whole, or not at all" with test_tabs {
   play(() => {
     tab = open_draft()

@@ -9,3 +9,7 @@
 .question-heading { display: flex; flex-direction: row; gap: .75rem; align-items: baseline }
 .question-heading p { flex: 1; max-width: none }
 .question-heading .badge { flex: none }
+
+.question-row { display: flex; flex: 1; flex-wrap: wrap; gap: .25rem .6rem; align-items: center; min-width: 0 }
+.question-row p { flex: 1 1 14rem; margin: .25rem 0 }
+.question-row .badge { margin-inline-start: auto }

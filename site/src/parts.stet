@@ -19,14 +19,9 @@ pub view Profile(text: Str) {
   }
 }
 
-// Its children are buttons, which follow the points. Another `class` lays it out in another way.
-pub view QuestionHeading(
-  number: Int,
-  wording: Wording,
-  class: HtmlName = "question-heading",
-  children: view(),
-) {
-  <div class={class}>
+// As a row in a draft's list, it has buttons for children, and wraps to make room for them.
+pub view QuestionHeading(number: Int, wording: Wording, is_row: Bool = false, children: view()) {
+  <div class={if is_row { "question-row" } else { "question-heading" }}>
     <span class="question-number">"{number}"</span>
     <p class="as-typed">{wording.text}</p>
     <span class="badge">{words.points(wording.points)}</span>

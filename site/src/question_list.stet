@@ -68,7 +68,7 @@ view QuestionRow(paper_id: Text, question: Question) {
     }
   }
 
-  <QuestionHeading number={question.number} wording={question.wording} class="question-row">
+  <QuestionHeading number={question.number} wording={question.wording} is_row>
     <button
       class="ghost icon small"
       aria-label="Edit question {question.number}"
