@@ -52,12 +52,16 @@ pub view EstimateSheet(paper: Summary, entries: List<Entry>) {
 view EstimateRow(paper: Summary, entry: Entry, edit editing: Editing, is_saved: Bool) {
   live saver = estimate_saver(paper.id, entry, on.type: @editing.typed = value)
   live text = @editing.text(@saver.latest)
-  live id = field_id(entry.number)
-  live is_last = entry.number == paper.question_count
+
+  fn end_drag() {
+    count = @editing.dragged else return
+    @editing.dragged = none
+    @saver.save_or_give_up(count)
+  }
 
   fn leave_field() {
     // Turning to another window blurs the field too, but leaves the cursor in it.
-    if document.active_element?.id == @id { return }
+    if document.active_element?.id == field_id(entry.number) { return }
 
     // A mouse may have begun a drag by now, which goes on.
     if @editing.typed is some(typed) { @saver.leave_field(typed) }
@@ -68,11 +72,11 @@ view EstimateRow(paper: Summary, entry: Entry, edit editing: Editing, is_saved: 
     <Slider
       number={entry.number}
       count={if read_count(@text) is some(count) { some(count) } else { @saver.latest }}
-      dragged={edit @editing.dragged}
-      on.drop={@saver.save_or_give_up(value)}
+      on.drag={@editing.dragged = value}
+      on.drop={end_drag()}
     />
     <input
-      id={@id}
+      id={field_id(entry.number)}
       inputmode="numeric"
       autocomplete="off"
       aria-label="Estimate for question {entry.number}"
@@ -80,7 +84,7 @@ view EstimateRow(paper: Summary, entry: Entry, edit editing: Editing, is_saved: 
       on.input={@saver.take_key(value)}
       on.blur={leave_field()}
       on.keydown.enter={Window.focus(
-        if @is_last { progress_id } else { field_id(entry.number + 1) }
+        if entry.number < paper.question_count { field_id(entry.number + 1) } else { progress_id }
       )}
     />
     <span class="muted">"of 100"</span>
@@ -94,14 +98,9 @@ view EstimateRow(paper: Summary, entry: Entry, edit editing: Editing, is_saved: 
   <ReasonLine paper_id={paper.id} entry={entry}/>
 }
 
-view Slider(number: Int, count: Count?, edit dragged: Count?, on.drop: Count) {
-  // A drag that ends where it began sends no change, so the pointer's events end it too.
-  fn end_drag() {
-    last = @dragged else return
-    @dragged = none
-    on.drop(last)
-  }
-
+// `on.drag` is given none if the drag is called off. One that ends where it began sends no change,
+// so the pointer's release counts as a drop too.
+view Slider(number: Int, count: Count?, on.drag: Count?, on.drop) {
   // The keyboard has the field, so Tab skips the slider.
   <input
     type="range"
@@ -111,10 +110,10 @@ view Slider(number: Int, count: Count?, edit dragged: Count?, on.drop: Count) {
     aria-label="Slider for question {number}"
     class.unset={count is none}
     value={count else 0}
-    on.input={@dragged = value}
-    on.change={end_drag()}
-    on.pointerup={end_drag()}
-    on.pointercancel={@dragged = none}
+    on.input={on.drag(value)}
+    on.change={on.drop()}
+    on.pointerup={on.drop()}
+    on.pointercancel={on.drag(none)}
   />
 }
 
