@@ -44,7 +44,7 @@ None.
 - A typed estimate is saved two seconds after the last key, or as the judge leaves its field. An emptied field clears its estimate only when they leave it, and one that isn't valid then goes back to what's saved, with a message. Turning to another window isn't leaving it.
 - A typed estimate that can't reach the server stays in its field, and is sent once it can. If that estimate has been changed meanwhile, as from another device, it's dropped with a message instead. One that was slid or cleared goes back to what's saved after 30 seconds, with a notice.
 - A judge's count of saved estimates is the number of ticks, and they're told that they've finished only while every question has one.
-- A revision has to differ from the first estimate, and can't fill a gap from round one.
+- A judge can't fill a gap from round one in round two.
 
 ### Closing the rounds
 - The chair may close round one before every judge has finished, after a warning. Each middle comes from the estimates that were given, even if there's only one.
@@ -63,18 +63,18 @@ None.
 - A judge has an own mark only if they estimated every question. The one that they see follows their revisions at once, and the chair's table goes by first estimates until round two closes. Own marks aren't printed or downloaded.
 
 ### Scores
-- A candidate has a number or name of 1 to 40 characters, and a whole score from 0 to the paper's worth, or "absent" in any case. Nobody is listed twice, ignoring case and spaces at the ends, so 007 and 7 are two people. A list has at least one score and at most 10,000 candidates.
+- A candidate has a number or name of 1 to 40 characters, and a whole score from 0 to the paper's worth, or "absent" in any case. Nobody is listed twice, ignoring case and spaces at the ends, so 007 and 7 are two people.
 - When a list is refused, the message gives the first wrong row's number and why, but never its candidate.
 - The chair replaces or removes the whole list, after a confirmation. That's refused if the list has changed since their screen showed it.
-- Absent candidates are counted apart. A share is a percentage of those who sat, to one decimal place, with halves rounded up.
+- Absent candidates are counted apart. A share is a percentage of those who sat, to one decimal place.
 - The nearby marks go from three below the pass mark to three above, within 0 and the paper's worth.
 - A bar of the chart covers up to a twentieth of the paper's worth, rounded up. The bars are counted out from the mark, so those at the ends may cover fewer scores.
 - Where a judge revises, the counts show at once, and the nearby marks and the chart are behind a button. A printout has them all.
-- The pass list is a CSV file, in the order pasted. A name such as 007 or =1+1 has a ' before it, so that a spreadsheet doesn't change or run it. One such as MAR12 doesn't, though it may be read as a date.
+- The pass list is a CSV file. A name such as 007 or =1+1 has a ' before it, so that a spreadsheet doesn't change or run it. One such as MAR12 doesn't get one.
 - A printout leaves out the page's notices, since one may quote a list that wasn't saved.
 
 ### People
-- A hand-over takes effect at once, after a warning. The new chair isn't asked, and the times shown for the paper stay. The old chair is then like anyone else who isn't on the paper, and may be handed it back.
+- A hand-over takes effect at once, after a warning. The new chair isn't asked, nobody is mailed, and the times shown for the paper stay. The old chair is then like anyone else who isn't on the paper, and may be handed it back.
 - The page offers only those who could take a paper over or join its panel, by name and address. Anyone else is refused with the reason.
 - People may change their names freely, and even a finished report follows. The chair always sees a judge's address with their name in the panel, the table of judges and a question's list of estimates. Anywhere else it's added if two on that panel share the name, ignoring case and spaces at its ends.
 - An invitation can't be deleted while that person is on a panel, so until they accept, any chair can learn that they're on one.

@@ -1,90 +1,126 @@
 # Where the Pass Mark Falls
 
-A web app with which an examination board sets a paper's pass mark from its judges' estimates.
+This is a web app with which an examination board sets a paper's pass mark. A panel of judges estimates how a barely qualified candidate would do on each question, and the app adds their estimates up into a mark.
 
+A paper goes through four stages.
 1. **Draft.** The chair lists or pastes the questions and their points, and picks a panel.
 2. **Round one.** Each judge says, alone, how many of a hundred barely qualified candidates would get each question right.
 3. **Round two.** The judges see the spread and each other's reasons, without names, and may revise each estimate once.
 4. **Finished.** Everyone on the paper sees the pass mark, its working and the most disputed questions, and can print or download them.
 
-Once a paper has opened, its chair can paste the candidates' scores. From round two on, the chair and the panel see how many the mark passes, the same for the marks near it, and a chart. Each judge sees their own mark, and how many that would pass. When the paper has finished, the chair can download a pass list.
+## An example
+This takes a paper of two questions to its pass mark. You play the chair and both judges, in one browser.
 
-No pasted cell can hold a tab, since a tab always ends a cell, whatever quotes surround it. That goes for questions and for scores. A quoted cell may have several lines, so indent them with spaces.
+1. **Start the server** from this folder. It saves what you enter in data/.
 
-A chair who is leaving can hand each of their papers, at any stage, to another chair or an admin who isn't on its panel. They have to do so before their account is disabled or they're made a judge, since nobody else can. Anyone who has chaired a paper since its round one opened stays off its panel, since they may have seen its scores.
+       ADMIN_EMAIL=admin@example.com ADMIN_PASSWORD=a-long-password SMTP=log stet run
 
-The chair tells judges of one name apart by their email addresses. Names that merely look alike, such as Ann and Anne, or one with a letter from another alphabet, aren't caught. So a warning or a reason shows those with no address.
+2. **Invite two judges.** Open http://127.0.0.1:8080, and sign in with that address and password. Under People, invite Ann at ann@example.com and Bo at bo@example.com. With SMTP=log nothing is mailed, and each invitation's link is printed in the terminal instead.
+3. **Draft the paper.** Under Papers, press New paper, and create one called Biology. Press Paste a list, and add these two lines.
 
-Accounts are by invitation, and each has one of three roles.
+       Define osmosis, 4
+       Explain natural selection, 6
+
+4. **Open round one.** Choose Ann and then Bo in the box that says "Add a judge". Press Open round one, and confirm.
+5. **Estimate.** Open Ann's link, set a password, and sign in with it. Open Biology, and enter 60 and 30. Then do the same with Bo's link, and enter 70 and 80.
+6. **Close round one.** Sign out, sign in as the admin, open Biology and press Close round one. The middle estimates are 65 and 55, which make 5.9 points, so the provisional pass mark is 6.
+7. **Revise.** Sign in as Bo, and revise question 2 from 80 to 40.
+8. **Close round two** as the admin. The pass mark is **5 of 10 points**, since this total is rounded up.
+
+   | Question | Points | Ann | Bo | Middle | Adds |
+   |-|-|-|-|-|-|
+   | Define osmosis | 4 | 60 | 70 | 65 | 2.6 |
+   | Explain natural selection | 6 | 30 | 40 | 35 | 2.1 |
+   | Total | 10 | | | | 4.7 |
+
+9. **See who would pass.** Press Paste scores, and save these four lines. The page says "The pass mark of 5 passes 2, or 66.7%", and the Pass list button downloads each candidate's result.
+
+       K1, 4
+       K2, 5
+       K3, 9
+       K4, absent
+
+## Who does what
+Accounts are by invitation, so nobody can sign in until the server has been started with an admin. Each account has one of three roles.
 - **A judge** sees the papers whose panel they're on, once round one has opened.
 - **A chair** also starts and runs papers, invites judges, and deletes a judge's invitation unless it's disabled. They can judge another chair's paper.
-- **An admin** is a chair who also gives out roles, disables and enables accounts, and deletes disabled invitations. That shows them nobody else's papers, and they can't take one from its chair.
+- **An admin** is a chair who also gives out roles, disables and enables accounts, and deletes disabled invitations. Any admin can demote or disable the others. The role shows them nobody else's papers, and they can't take one from its chair.
 
-NOTES.md has the rules.
+Once a paper has opened, its chair can paste the candidates' scores. From round two on, the chair and the panel see a chart, and how many would pass at the mark and at those near it. Each judge also sees their own mark, which is where their estimates alone would put it.
 
-## Starting it
+A chair who finds a mistake in round one can withdraw the paper. A withdrawn or finished paper can be copied to a new draft.
 
-    ADMIN_EMAIL=you@example.com ADMIN_PASSWORD=a-long-password SMTP=log stet run --watch
+A chair who is leaving can hand a paper over at any stage. It can go to another chair or an admin who has accepted their invitation, isn't disabled and isn't on its panel. Nobody else can hand it over, so if its chair is disabled or made a judge, the paper waits until an admin gives them back their account and role.
 
-Open http://127.0.0.1:8081 and sign in as that admin, who can chair papers. Invite judges and other chairs under People. With SMTP=log, each invitation's link is printed in the terminal, and isn't mailed. The server also starts with no settings, but accounts are by invitation, so nobody can sign in until there's an admin. Only an admin can disable or enable anyone, and any admin can demote or disable the others.
+NOTES.md has the rest of the rules.
 
-`stet prove` checks the proofs, and `stet test` runs the tests. Those and `--watch` need Node 22.15 or later.
+## Limits
+- The pass list doesn't protect a name such as MAR12, which a spreadsheet may read as a date.
+- A judge's "Most disputed" tab breaks a tie by the question's number, so its order can differ from the report's.
+- A draft of 1,000 questions of 2,000 characters is too large to open, though one of 500 isn't.
+- A pasted Total row or extra last column is taken in like any other. Names that differ by an invisible space inside them are two candidates.
+- The warning before a withdrawal doesn't say that the scores go too.
+- No pasted cell can hold a tab, since a tab always ends a cell, whatever quotes surround it. Indent the lines of a quoted cell with spaces.
+- A warning or a reason shows a judge's address if another judge has the same name, but not if their names merely look alike, such as Ann and Anne, or differ by a letter from another alphabet.
+- One judge is enough for a panel, and nothing stops a chair from inviting a second address of their own.
+- An earlier chair still knows what they saw. They can judge a copy of the paper, and even the paper itself if they chaired only its draft, or handed it over under a release that didn't save past chairs.
+- On a very small panel, or from a reason's wording, a judge may work out who said what. One who knows a candidate's score, or watches a list being replaced, may work something out from the counts.
 
 ## What's proved
-These rest on Stet's store and sign-in working as they say. They cover the calls that don't panic, and all have these limits:
-- They stop at the server's reply, so they don't cover what the page shows, prints or downloads.
-- They don't cover how a paste is split into rows. A question or a candidate that was misread there would be counted as it was saved.
-- "The chair" is whoever chairs the paper now. An earlier chair still knows what they saw. They can judge a copy of the paper, and the paper itself if they handed it over under a release that didn't save past chairs.
+A proof covers every input, where a test tries only some. These proofs are all about the server, and stop at its reply, so nothing that the page shows, prints or downloads is proved. They assume that Stet's store and sign-in work as they say, and they leave out a call that panics. "The chair" means whoever chairs the paper now.
 
-With those limits, this is proved:
+### The pass mark is right
+These are in src/scoring.stet, src/report_spec.stet, src/impact.stet and src/pass_list.stet.
+- The pass mark counts each question once, and one estimate from each judge who gave one. That's their first, unless they revised it and round two has closed.
+- Each question adds its points times its median estimate out of a hundred. The exact sum is rounded up once, and is never more than the paper is worth. The list of papers gives the same mark as the report.
+- Once round one has closed, the chair and every judge can get the report, and it has the estimates and reasons that were saved.
+- Each question's range and disagreement, the report's three most disputed questions and each judge's own mark are worked out rightly.
+- A report says who would pass just when the paper has scores. Each count is of the saved scores at or above its mark, and each share is rounded with halves up. The numbers who sat and were absent, and the time of entry, are the saved list's.
+- The chart has at most 22 bars. Each score from 0 to the paper's worth counts in just one, and no bar mixes passes with fails.
+- A pass list has the paper's title, its pass mark and the saved candidates in their order. Each passes just when their score reaches the mark.
 
-- **No call to the server can break these** (src/rules.stet). They're about changes, so they say nothing of rows that another release saved.
-  - Only a paper's chair changes it, its questions or who is on its panel, and can't put themselves there. A judge who has an estimate stays on the panel.
-  - Only its chair hands a paper over, and never to someone on its panel. Its details, its stage and the time that it reached that stage stay as they were.
-  - Whoever hands a paper over once its round one has opened is saved as its past chair, for good, and a past chair never joins its panel. Nobody is saved as one unless they chaired it after it opened. That anyone else can be added, that the page doesn't offer a past chair, and the reason for refusing one are only tested.
-  - A paper's stage only moves forward. Round one opens only with a question and a judge, and doesn't close while a question has no estimate.
-  - A paper's title, its description of the candidate and its questions are fixed once round one opens, and its panel once that closes.
-  - Only its own judge gives a first estimate, in round one, or revises it, once, in round two. Each is saved as that judge's, and each question as its paper's.
-  - Only a paper's chair enters, replaces or removes its scores. A draft or a withdrawn paper takes none, and withdrawing one deletes them.
-- **Who is locked out** (src/people.stet, src/main.stet). Only an admin can disable or enable an account, or delete a disabled invitation. It's only tested that a disabled person can't sign in or be invited again, that only an admin changes roles, and that an account in use can't be deleted.
-- **Handing over** (src/papers.stet).
-  - Only a paper's chair can hand it over, and only while they hold the role of chair or admin.
-  - They can give it to anyone else who holds one of those roles, has accepted their invitation, isn't disabled and isn't on the panel, and to nobody else.
-  - That person becomes its one chair. Apart from saving the old one as a past chair, nothing else about any paper changes, so no estimate, score or pass mark does. A refused hand-over changes no paper.
-  - The reason given for a refusal, that nobody is mailed, and that the paper moves between their lists are only tested.
-- **Closing round one** (src/rounds.stet). The page tells the server how many missing estimates the chair was warned of, for each judge. The round stays open if any judge lacks more than that, or if one who wasn't in the warning lacks any. That the page sends what it really warned of, and that the round does close otherwise, are only tested.
-- **What's saved** (src/estimates.stet). When an estimate or a revision is accepted, the number that's saved is the one that was sent, and no other in that round changes. A revision differs from the first estimate, and giving a reason changes no number.
-- **The pass mark** (src/report_spec.stet, src/scoring.stet), both in a report and in the list of papers. It counts each of the paper's questions once, with its own points, and one estimate from each judge who gave one. That's their first, unless they revised it and round two has closed. The middle is the median, with at most half of the estimates on either side. Each question adds its points times its middle out of a hundred. The pass mark is that exact sum rounded up once, and is never more than the paper is worth.
-- **The rest of a report** (src/report_spec.stet).
-  - Once round one has closed, the chair and every judge can get the report. Its estimates and reasons are those that were saved.
-  - It shows and counts no revision until round two has closed, except in the own mark of the judge who is reading it.
-  - Each question's lowest and highest estimate and its disagreement, the three most disputed questions, and each judge's own mark are worked out rightly. The order of a judge's "Most disputed" tab isn't proved, and can differ in a tie.
-  - That it has the questions in the chair's order, and lists every judge for the chair, is only tested.
-- **Who would pass** (src/impact.stet, src/report_spec.stet). A report has these figures just when the paper has scores. The numbers who sat and were absent, and the time of entry, are the saved list's. For the pass mark, round one's, each nearby mark and each own mark in the report, the count is of the scores at or above it, and the share is rounded with halves up. The chart has at most 22 bars, each score from 0 to the paper's worth counts in just one, and no bar mixes passes with fails.
-- **The pass list** (src/pass_list.stet). It's given only to the chair of a finished paper. It has the paper's title and pass mark, and the saved candidates in their order, and each passes just when their score reaches the mark. That the chair isn't refused it, and the file that the page makes of it, are only tested.
-- **Entering scores** (src/candidates.stet). Entering or removing a paper's scores changes nothing else about any paper, so it moves no pass mark. The check of a pasted list lets through at most 10,000 candidates, at least one of them with a score, and no score below 0 or above the top score that it's given. It's only tested that this top score is the paper's worth, that the checked list is the one saved, and that nobody is listed twice.
-- **Who the candidates are** (src/access.stet). Only a paper's chair is given the candidates' names, or their order. What a judge is told comes from just the scores without names, the number absent and the time of entry, and only once round one has closed. A judge who knows a candidate's score, or who watches a list being replaced, may still work something out from the counts.
-- **Who said what** (src/report_spec.stet). Only the paper's chair is told who gave each estimate in a report. A judge is told which are their own, and the order of the rest gives no clue to whose they are. On a very small panel, or from a reason's wording, they can still work it out.
-- **Names and addresses** (src/panel.stet). Only a paper's chair gets the list of its judges' names and addresses, and each is the one that's saved for that judge. Only its chair gets the list of its past chairs. Fetching the saved panel and accounts for the addresses, that nobody is missing, which names are shared, and what the page puts beside each estimate are only tested.
-- **Who can read a paper** (src/access.stet, src/main.stet). A saved question, estimate or list of candidates is opened only for the paper's chair, or for its panel once round one has opened. Someone else's estimate or revision is opened only after its round has closed. The server has just six functions that open these, and each is proved to give what was saved.
-- **No hint of a secret** (src/privacy.stet). There are ten ways to ask the server about one paper, of which the report is one. The list of papers isn't among them.
-  - In round one, and on a withdrawn paper, no reply or refusal depends on the number or the reason that someone else has saved. The chair can see how many estimates each judge has given.
-  - Until round two closes, the nine besides the report don't depend on whether someone else has revised.
-  - For anyone but the chair, those nine never depend on the scores, or on whether there are any. Nor does the report, until round one closes.
+### No call breaks a paper's rules
+These are in src/rules.stet. They're about changes, so they say nothing of rows that another release saved.
+- Only its chair changes a paper, its questions, its panel or its scores.
+- A paper only moves forward. Round one opens only with a question and a judge, and doesn't close while a question has no estimate.
+- A paper's details and questions are fixed once round one opens, and its panel once that closes.
+- A chair can't put themselves on the panel, or take off a judge who has an estimate.
+- Only its own judge gives an estimate, in round one, or revises it, once, in round two. Nobody else can say that they're done.
+- A draft or a withdrawn paper takes no scores, and withdrawing a paper deletes them.
+- Whoever hands a paper over after it has opened is saved as a past chair for good, and never joins its panel. Nobody is saved as one who didn't chair it after it opened.
 
-## What's checked at run time
-- That only a chair or an admin sets someone else's name, at each change.
-- That a private row has the right owner, when it's opened, that each question in a report has an estimate, and that a list of candidates has a score. No route can break these, but a row from another release that did would make the request panic.
+### A call saves what it should
+These are in src/estimates.stet, src/rounds.stet, src/papers.stet, src/candidates.stet and src/people.stet.
+- An accepted estimate or revision is saved as it was sent, and no other in that round changes. A revision differs from the first estimate, and giving a reason changes no number.
+- Round one stays open if any judge lacks more estimates than the page says that the chair was warned of.
+- A hand-over is accepted just when it's from the paper's chair, who still holds that role, to someone who may take it over. It changes the chair, saves the old one as a past chair if the paper has opened, and changes nothing else about any paper.
+- Entering or removing scores changes nothing else about any paper, so it moves no pass mark.
+- The check of a pasted list lets through at most 10,000 candidates, at least one of them with a score. No score is below 0, or above the top score that the check is given.
+- Only an admin can disable or enable an account, or delete a disabled invitation.
+
+### Secrets are kept
+These are in src/access.stet, src/panel.stet, src/report_spec.stet and src/privacy.stet.
+- A paper's questions and estimates are opened only for its chair, and for its panel once round one has opened. Someone else's estimate or revision is opened only after its round has closed.
+- In round one, and on a withdrawn paper, no query about the paper depends on the number or the reason that someone else has saved. The chair can see how many estimates each judge has given.
+- Until round two closes, a report counts no revision, except in the reader's own mark. No other query about the paper depends on whether someone else has revised.
+- Only the chair is told who gave each estimate. A judge is told which are their own, and the order of the rest gives no clue.
+- Only the chair gets the judges' names and addresses, each as it's saved, or the list of past chairs.
+- Only the chair gets the candidates' names or their order, and only a finished paper has a pass list.
+- Until round one closes, no query about the paper tells a judge that it has scores. After that only the report does, from the scores without their names.
+
+## What's checked on every call
+These aren't proved, but a call that would break one fails and saves nothing.
+- Only a chair or an admin sets someone else's name.
+- A private row that's opened has the right owner, each question in a report has an estimate, and a list of candidates has a score. No call can save rows that break these, but another release might have.
 
 ## What's only tested
-- Everything on the page, with its figures and drawings compared with answers that were worked out by hand. That includes the downloads, that no printout of a paper has a judge's name or address or a candidate's name, that a long address and a chart of 1,000 points fit on a phone, and that a slider shows what's saved.
-- That a typed estimate is saved with the cursor still in its field, and has its tick only while it's the number that's saved, whatever mix of typing, sliding and outages comes before. Also that every screen and printout keeps a question's spaces and line breaks, and that a question that has only been renumbered can be removed.
-- That a question is saved with the points that the chair typed or pasted, and a candidate as they were pasted, with ditto marks, quotes and apostrophes drawn at random. Also that a reason is saved as it was typed, and that someone's list has all of their papers.
-- Whole reports, from the first call to the last, against a plain model (src/model.tests).
-- That no other route, including the list of papers and the writes, hints at a hidden estimate, reason or revision, at who said what, at who is on a panel, or at the scores. These tests name a few writes that they can't try, which the paper's stage refuses. Nothing checks how long a reply takes.
-- That the right writes are accepted, and that the wrong ones are refused with a message.
-- That the longest list of scores goes through the built server, and on to a new chair (test/largest_list.py).
-- Copying a paper, roles, stale screens, lost replies, races, crashes and restarts.
+- **Everything on the page is only tested,** against figures that were worked out by hand. That includes the example above, the downloads, the fit on a phone, and that no printout names a judge or a candidate. It also includes that a tick is only beside the saved number, and that the page sends the gaps that it really warned of.
+- **So is reading a paste.** A row that was misread would be counted as it was saved. Tests check that questions and candidates are saved as they were pasted, that nobody is listed twice, and that the top score is the paper's worth.
+- **Most proofs don't say that a right call is accepted.** Tests check that it is, as when the chair closes a round, adds a judge or asks for the pass list, and that a wrong one is refused with its reason.
+- **Most proofs don't say that a list is complete.** Tests check that someone's list has all of their papers, that the chair is shown every judge, and that the questions are in the chair's order. Whole reports are compared with a plain model in src/model.tests.
+- **The proofs of secrecy cover the ten queries about one paper.** Tests check that the list of papers and the writes give no hint either, apart from a few writes that they can't try. Nothing checks how long a reply takes.
+- **The rest of the rules about accounts are only tested.** A disabled person can't sign in or be invited again, only an admin changes roles, and nobody joins without an invitation. Fetching the judges' addresses and spotting shared names are only tested too.
+- **So is what happens when things go wrong,** such as stale screens, lost replies, races, crashes and restarts. Copying a paper, saving a reason as it was typed, and the longest list of scores (test/largest_list.py) have tests too.
 
 ## Speed
 The list of papers is worked out again after anyone's save. With 60 finished papers of 200 questions and 20 judges, it takes 0.4 to 0.8 seconds, and twelve open lists keep three cores busy during a round. Closing round one looks at every judge's every question, which takes 0.2 seconds for 5,000 questions and 20 judges.
@@ -94,7 +130,9 @@ Ten thousand candidates add about a millisecond to their paper's report, and not
 A hand-over writes at most two rows, and takes about 2 milliseconds for a paper of 5,000 questions and 10,000 candidates.
 
 ## Finding your way
-src/ is the server. Start with rows.stet, rules.stet and access.stet. facts.stet, report_spec.stet and privacy.stet are only for the proofs, and never run. site/src/ is the page, where paper_screen.stet chooses a view for each stage.
+The server is in src/, where rows.stet, rules.stet and access.stet are the files to read first. facts.stet, report_spec.stet and privacy.stet are only for the proofs, and never run. The page is in site/src/, where paper_screen.stet chooses a view for each stage. The tests' shared set-up is in src/board.tests and src/browsing.tests.
+
+`stet prove` checks the proofs, and `stet test` runs the tests. While you edit the page, `stet run --watch` shows your changes at http://127.0.0.1:8081. All three need Node 22.15 or later.
 
 The page uses Stet's look, data_table, sortable, combobox, dialog, tabs, avatar and icons. It leaves out data_table's grid for entering estimates, since each needs its whole question, a slider and a reason beside it. It leaves out MultiSelect for the panel, since each judge's row shows their progress and some can't be removed. It leaves out data_table's clipboard_text for reading a paste, since that lets quotes hide a tab, and drops a leading apostrophe. It has no toasts or tooltips, since each save and each explanation shows in place. Stet has no part for charts, so the dot plots and the chart of scores are drawn here.
 
